@@ -1,0 +1,19 @@
+# Notes
+
+## Open questions about the spec
+- **Who wins a tie?** The spec only makes a match wait for a *higher* priority, and asks for as few
+  bytes as possible. So between equal priorities the signature that ends first wins, and then the
+  one that was declared first. The other choice, where the first declared always wins, would make
+  some ties wait for more bytes.
+- **What is "the number of bytes it needs next"?** Here it's the distance to the next byte that
+  could matter, so a caller who waits for that many never waits too long. It isn't a promise that
+  they will be enough.
+- **How small is a "small integer"?** Here it's unsigned, of one to four bytes, in either byte order.
+
+## Rules that must always hold
+1. Once I'm given a verdict, no later bytes could have changed it.
+2. A lower priority match waits while a higher one is still possible.
+3. I'm never kept waiting for bytes that can't change the verdict.
+4. I get back every byte that I put in, in order.
+5. Every overlap that's reported comes with bytes that really match both signatures.
+6. If some bytes match the signatures of two kinds, the audit tells me.

@@ -1,0 +1,2 @@
+# sniffer
+Decides which of your binary formats a stream holds, from as few leading bytes as it can, and reports signatures that could be confused.
