@@ -1,3 +1,89 @@
 // Decides which of your binary formats a stream holds, from as few leading bytes as it can.
 
 pub module
+
+import ./decision
+import ./rule { Masked, Range }
+import ./signature { Signature }
+
+// One thing that a format's bytes have to satisfy. Make one with `bytes_at`, `masked_at` or
+// `number_at`. Offsets count from the start of the stream, which has to be long enough to have
+// every byte that the rule covers.
+pub type Rule = rule.Rule
+
+// `:byte`, `:be16`, `:le16`, `:be24`, `:le24`, `:be32` or `:le32`. All of them are unsigned.
+pub type Encoding = rule.Encoding
+
+// The stream has exactly these bytes at this offset.
+pub fn bytes_at(offset: Int, pattern: [u8]) -> Rule {
+  masked_at(offset, pattern, List.filled(pattern.size, u8(0xff)))
+}
+
+// The stream agrees with the pattern in every bit that's set in the mask.
+pub fn masked_at(offset: Int, pattern: [u8], mask: [u8]) -> Rule {
+  Rule { offset, test: :masked(Masked { pattern, mask }) }
+}
+
+// The number at this offset is from `low` to `high`, inclusive.
+pub fn number_at(offset: Int, encoding: Encoding, low: Int, high: Int) -> Rule {
+  Rule { offset, test: :range(Range { encoding, low, high }) }
+}
+
+// A stream matches a format if it satisfies all of the rules. The highest priority wins, then the
+// format that ends first, and then the one that was declared first. If a kind has several
+// signatures, declare a format for each, with the same priority.
+pub data Format<Kind: Owned> { kind: Kind, rules: List<Rule>, priority: Int = 0 }
+
+// What's wrong with a rule.
+pub type Flaw = rule.Flaw
+
+pub type Problem =
+  // The rule at this position is malformed.
+  | bad_rule(Size, Flaw)
+  // The format at this earlier position gives the same kind another priority.
+  | two_priorities(Size)
+
+// Says which format was refused, by its position, and why.
+pub data BadFormat { index: Size, problem: Problem }
+
+BadFormat is Shown {
+  fn text(self) -> Text {
+    match @problem {
+      :bad_rule(at, flaw) => "rule {at} of format {@index} {flaw.description}"
+      :two_priorities(other) => "formats {other} and {@index} give one kind two priorities"
+    }
+  }
+}
+
+// A set of formats that has been checked. It never changes, and its copies share their memory.
+pub type Catalog<Kind: Owned> { kinds: Frozen<List<Kind>>, signatures: Frozen<List<Signature>> }
+
+pub fn Catalog.new<Kind: Owned + Copy + Equal>(formats: [Format<Kind>]) -> Catalog<Kind>
+    fails BadFormat {
+  var signatures = List<Signature>()
+  for index, format in formats {
+    // Otherwise a kind could be kept waiting for itself.
+    clash = formats[..index].find_where(
+      other => other.kind == format.kind and other.priority != format.priority
+    )
+    if clash is some(other) { fail BadFormat { index, problem: :two_priorities(other) } }
+
+    signature = Signature.new(format.rules, format.priority) catch fault {
+      match fault {
+        :bad_rule(at, flaw) => fail BadFormat { index, problem: :bad_rule(at, flaw) }
+      }
+    }
+
+    signatures.push(signature)
+  }
+
+  Catalog {
+    kinds: Frozen.of(formats.map(format => format.kind)),
+    signatures: Frozen.of(signatures),
+  }
+}
+
+// The kind of a whole input, or none if no format matches it.
+pub fn Catalog.identify<Kind: Owned + Copy>(self, input: [u8]) -> Kind? {
+  @kinds.value[try decision.winner(@signatures.value, input)]
+}

@@ -1,0 +1,58 @@
+// The rules that a user declares a format by.
+
+// The most bytes that a list can hold, and so the furthest that a rule can look.
+pub const max_size = 1 << 48
+
+// How an unsigned number is stored: "be" is big-endian, and "le" is little-endian.
+pub table Encoding | size: Int | is_big_endian: Bool {
+  byte             | 1         | true
+  be16             | 2         | true
+  le16             | 2         | false
+  be24             | 3         | true
+  le24             | 3         | false
+  be32             | 4         | true
+  le32             | 4         | false
+}
+
+// A rule may come from a settings file, so it can hold anything. `flaw` says whether it's usable.
+pub type Rule { internal offset: Int, internal test: Test }
+
+internal type Test = masked(Masked) | range(Range)
+internal data Masked { pattern: List<u8>, mask: List<u8> }
+internal data Range { encoding: Encoding, low: Int, high: Int }
+
+pub table Flaw     | description: Str {
+  bad_offset       | "has an offset that's negative, or too large for any stream to reach"
+  wrong_mask_size  | "has a mask that isn't the size of its pattern"
+  empty_range      | "has a range that ends before it starts"
+  range_doesnt_fit | "has a range that doesn't fit its encoding"
+}
+
+// How many different numbers this many bytes can hold.
+pub table value_count(size: Int) -> Int {
+  1    => 0x100
+  2    => 0x1_0000
+  3    => 0x100_0000
+  4    => 0x1_0000_0000
+  else => 1
+}
+
+// How many bytes the rule covers.
+internal fn Rule.size(self) -> Size {
+  match @test {
+    :masked(masked) => masked.pattern.size
+    :range(range) => range.encoding.size
+  }
+}
+
+internal fn Rule.flaw(self) -> Flaw? {
+  if @offset < 0 or @offset > max_size - @size() { return :bad_offset }
+  match @test {
+    :masked(masked) if masked.mask.size != masked.pattern.size => :wrong_mask_size
+    :masked(_) => none
+    :range(range) if range.low > range.high => :empty_range
+    :range(range) if range.low < 0 or range.high >= value_count(range.encoding.size) =>
+      :range_doesnt_fit
+    :range(_) => none
+  }
+}
