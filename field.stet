@@ -25,3 +25,23 @@ pub fn Field.accepts(self, bytes: [u8]) -> Bool {
 
   @low <= number <= @high
 }
+
+// What a field's first byte leaves to be decided.
+pub type Outcome = refused | accepted | depends_on(Field)
+
+// Once a number's first byte is known, what the others have to make is again a range.
+pub fn Field.after(self, byte: u8) -> Outcome {
+  digit = Int(byte & @mask)
+  rest_count = value_count(@size - 1)
+  (least, most) = if @is_big_endian {
+    (@low - digit * rest_count, @high - digit * rest_count)
+  } else {
+    ((@low - digit).ceil_div(256), (@high - digit).floor_div(256))
+  }
+
+  low = max(least, 0)
+  high = min(most, rest_count - 1)
+  if low > high { return :refused }
+  if low == 0 and high == rest_count - 1 { return :accepted }
+  :depends_on(Field { ..self, offset: @offset + 1, size: @size - 1, low, high })
+}

@@ -1,6 +1,7 @@
 // A format's rules, checked and put in the form that's used to match them.
 import ./field { Field }
 import ./rule { Flaw, Rule }
+import ./search
 
 pub type Signature {
   pub readonly priority: Int,
@@ -12,7 +13,7 @@ pub type Signature {
   pub readonly fields: List<Field>,
 }
 
-pub type Fault = bad_rule(Size, Flaw)
+pub type Fault = bad_rule(Size, Flaw) | contradiction
 
 pub fn Signature.new(rules: [Rule], priority: Int) -> Signature fails Fault {
   var fields = List<Field>(), size: Size = 0
@@ -24,6 +25,7 @@ pub fn Signature.new(rules: [Rule], priority: Int) -> Signature fails Fault {
 
   fields.retain(field => not field.is_wildcard())
   fields.sort_by(field => field.offset)
+  if search.solve(fields) is none { fail :contradiction }
   Signature { priority, size, fields }
 }
 

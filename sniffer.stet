@@ -40,6 +40,8 @@ pub type Flaw = rule.Flaw
 pub type Problem =
   // The rule at this position is malformed.
   | bad_rule(Size, Flaw)
+  // No bytes satisfy all of the format's rules.
+  | contradiction
   // The format at this earlier position gives the same kind another priority.
   | two_priorities(Size)
 
@@ -50,6 +52,7 @@ BadFormat is Shown {
   fn text(self) -> Text {
     match @problem {
       :bad_rule(at, flaw) => "rule {at} of format {@index} {flaw.description}"
+      :contradiction => "the rules of format {@index} contradict each other"
       :two_priorities(other) => "formats {other} and {@index} give one kind two priorities"
     }
   }
@@ -71,6 +74,7 @@ pub fn Catalog.new<Kind: Owned + Copy + Equal>(formats: [Format<Kind>]) -> Catal
     signature = Signature.new(format.rules, format.priority) catch fault {
       match fault {
         :bad_rule(at, flaw) => fail BadFormat { index, problem: :bad_rule(at, flaw) }
+        :contradiction => fail BadFormat { index, problem: :contradiction }
       }
     }
 

@@ -65,6 +65,27 @@ test "a malformed rule is refused" {
     and found.name == flaw
 }
 
+test "rules that no bytes can satisfy are refused" {
+  rules: List<Rule> = each(
+    [bytes_at(0, "ab"), bytes_at(1, "c")],
+    [masked_at(0, [0x80], [0x80]), number_at(0, :byte, 0, 127)],
+    // Each byte has values that suit both rules, but no pair of bytes does.
+    [number_at(0, :be16, 0x01ff, 0x0200), number_at(0, :le16, 0x0100, 0xfeff)],
+  )
+
+  expect only(rules) fails BadFormat { index: 0, problem: :contradiction }
+}
+
+test "a long chain of overlapping numbers is settled quickly" {
+  chain = List.filled_by(40, i => number_at(i, :be32, 0x0101_0101, 0xfefe_fefe))
+  expect only(chain) succeeds
+  expect only(chain + [bytes_at(39, [0xfe, 0xff])]) fails BadFormat { problem: :contradiction, .. }
+}
+
+test "a distant offset takes no memory" {
+  expect only([bytes_at((1 << 48) - 1, "a")]).identify("a") is none
+}
+
 test "a kind has one priority" {
   formats = [
     Format { kind: 7, rules: [bytes_at(0, "a")] },
@@ -78,6 +99,8 @@ test "a kind has one priority" {
 test "a refusal says where the problem is" {
   expect "{BadFormat { index: 3, problem: :bad_rule(1, :empty_range) }}"
     == "rule 1 of format 3 has a range that ends before it starts"
+  expect "{BadFormat { index: 1, problem: :contradiction }}"
+    == "the rules of format 1 contradict each other"
   expect "{BadFormat { index: 2, problem: :two_priorities(0) }}"
     == "formats 0 and 2 give one kind two priorities"
 }
