@@ -23,3 +23,16 @@ pub fn winner(signatures: [Signature], bytes: [u8]) -> Size? {
 
   best
 }
+
+// Once `leader` is the winner so far, how long the stream has to get before anything that could
+// beat it can change. It's none if nothing could, which makes the leader final.
+pub fn next_size(signatures: [Signature], leader: Size?, prefix: [u8]) -> Size? {
+  var soonest: Size? = none
+  for index, signature in signatures {
+    if leader is some(best) and not outranks(signatures, index, best) { continue }
+    next = signature.next_size(prefix) else continue
+    soonest = min(next, soonest else next)
+  }
+
+  soonest
+}

@@ -45,3 +45,19 @@ pub fn Field.after(self, byte: u8) -> Outcome {
   if low == 0 and high == rest_count - 1 { return :accepted }
   :depends_on(Field { ..self, offset: @offset + 1, size: @size - 1, low, high })
 }
+
+// What the first bytes of a stream leave to be decided, once they've reached this field.
+pub fn Field.after_prefix(self, prefix: [u8]) -> Outcome {
+  require @offset <= prefix.size
+
+  var rest = copy self
+  while rest.offset < prefix.size {
+    match rest.after(prefix[rest.offset]) {
+      :refused => return :refused
+      :accepted => return :accepted
+      :depends_on(shorter) => rest = shorter
+    }
+  }
+
+  :depends_on(rest)
+}

@@ -54,3 +54,28 @@ fn fields_of(rule: Rule) -> List<Field> {
 pub fn Signature.matches(self, bytes: [u8]) -> Bool {
   @size <= bytes.size and @fields.all(field => field.accepts(bytes))
 }
+
+// If a stream that starts with `prefix` doesn't match yet but still could, this is how long it has
+// to get before that can change. Otherwise it's none.
+pub fn Signature.next_size(self, prefix: [u8]) -> Size? {
+  if @size <= prefix.size { return none }
+
+  var cut = List<Field>(), next = @size
+  for field in @fields {
+    if field.offset >= prefix.size {
+      next = min(next, field.offset + 1)
+      break
+    }
+
+    match field.after_prefix(prefix) {
+      :refused => return none
+      :accepted => {}
+      :depends_on(rest) => cut.push(rest)
+    }
+  }
+
+  // The fields that haven't started are known to agree with each other. But what's left of a number
+  // that the prefix ends inside may disagree with them.
+  if cut.is_empty() { return next }
+  if search.solve_run(@fields, cut, prefix.size) is none { none } else { prefix.size + 1 }
+}

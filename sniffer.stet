@@ -91,3 +91,20 @@ pub fn Catalog.new<Kind: Owned + Copy + Equal>(formats: [Format<Kind>]) -> Catal
 pub fn Catalog.identify<Kind: Owned + Copy>(self, input: [u8]) -> Kind? {
   @kinds.value[try decision.winner(@signatures.value, input)]
 }
+
+pub type Answer<Kind: Owned> =
+  // These two are verdicts, which no later bytes could change.
+  | matched(Kind)
+  | no_match
+  // There can't be a verdict before this many more bytes have come, or the stream has ended.
+  | need(Size)
+
+// Answers for a stream that starts with these bytes, for a caller who keeps its own buffer.
+pub fn Catalog.peek<Kind: Owned + Copy>(self, prefix: [u8]) -> Answer<Kind> {
+  leader = decision.winner(@signatures.value, prefix)
+  if decision.next_size(@signatures.value, leader, prefix) is some(size) {
+    return :need(size - prefix.size)
+  }
+
+  if leader is some(index) { :matched(@kinds.value[index]) } else { :no_match }
+}
