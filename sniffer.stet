@@ -108,3 +108,41 @@ pub fn Catalog.peek<Kind: Owned + Copy>(self, prefix: [u8]) -> Answer<Kind> {
 
   if leader is some(index) { :matched(@kinds.value[index]) } else { :no_match }
 }
+
+// Follows one stream, and holds all that it's given until you finish or abandon it. It's unique so
+// that it can't be given more bytes after it's been told that the stream has ended.
+pub unique type Sniffer<Kind: Owned> {
+  catalog: Catalog<Kind>,
+  pub readonly held: List<u8>,
+
+  // The latest answer. There's one before any bytes have come.
+  pub readonly answer: Answer<Kind>,
+}
+
+// A stream's kind, or none if no format matches, and every byte that was pushed.
+pub data Sniffed<Kind: Owned> { kind: Kind?, bytes: List<u8> }
+
+pub fn Catalog.start<Kind: Owned + Copy>(self) -> Sniffer<Kind> {
+  Sniffer { catalog: self, held: [], answer: @peek([]) }
+}
+
+// Adds the stream's next bytes. A chunk may be of any size, whatever was asked for, and it's kept
+// even if there's a verdict already.
+pub fn Sniffer.push<Kind: Owned + Copy>(edit self, chunk: [u8]) -> Answer<Kind> {
+  @held.extend(chunk)
+  if @answer is :need(count) {
+    @answer = if chunk.size < count { :need(count - chunk.size) } else { @catalog.peek(@held) }
+  }
+
+  @answer
+}
+
+// Call this once there's a verdict or the stream has ended. A format that still needed bytes is
+// then out, so a match that was waiting for it wins.
+pub fn Sniffer.finish<Kind: Owned + Copy>(take self) -> Sniffed<Kind> {
+  kind = @catalog.identify(@held)
+  Sniffed { kind, bytes: take @held }
+}
+
+// Hands back the bytes without a verdict, for when you stop waiting on a stream that hasn't ended.
+pub fn Sniffer.abandon(take self) -> List<u8> { take @held }
