@@ -66,3 +66,15 @@ fn advance(fields: [Field], byte: u8) -> List<Field>? {
 
   open
 }
+
+// `size` bytes that have these patches, with zeros between them.
+pub fn lay_out(patches: [Patch], size: Size) -> List<u8> {
+  var bytes = List<u8>()
+  for patch in patches {
+    bytes.grow_to(patch.offset, 0)
+    bytes.extend(patch.bytes)
+  }
+
+  bytes.grow_to(size, 0)
+  bytes
+}

@@ -79,3 +79,9 @@ pub fn Signature.next_size(self, prefix: [u8]) -> Size? {
   if cut.is_empty() { return next }
   if search.solve_run(@fields, cut, prefix.size) is none { none } else { prefix.size + 1 }
 }
+
+// The shortest bytes that match both signatures, or none if nothing does.
+pub fn Signature.common_example(self, other: Signature) -> List<u8>? {
+  fields = (@fields + other.fields).sorted_by(field => field.offset)
+  search.lay_out(try search.solve(fields), max(@size, other.size))
+}

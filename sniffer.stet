@@ -146,3 +146,46 @@ pub fn Sniffer.finish<Kind: Owned + Copy>(take self) -> Sniffed<Kind> {
 
 // Hands back the bytes without a verdict, for when you stop waiting on a stream that hasn't ended.
 pub fn Sniffer.abandon(take self) -> List<u8> { take @held }
+
+// Two formats of different kinds that one stream can match.
+pub data Overlap<Kind: Owned> {
+  // Of the two, such a stream goes to the winner, unless a third format beats them both.
+  winner: Declared<Kind>,
+  loser: Declared<Kind>,
+
+  // Their priorities are equal, so it's likely that nobody chose the winner.
+  is_tie: Bool,
+
+  // Bytes that match both. There are just as many as the longer of the two needs.
+  example: List<u8>,
+}
+
+// A format's position in the list that the catalog was made from, and its kind.
+pub data Declared<Kind: Owned> { index: Size, kind: Kind }
+
+// Finds every pair of formats that could be confused.
+pub fn Catalog.audit<Kind: Owned + Copy + Equal>(self) -> List<Overlap<Kind>> {
+  var overlaps = List<Overlap<Kind>>()
+  for second in 0..@signatures.value.size {
+    for first in 0..second {
+      if @overlap(first, second) is some(overlap) { overlaps.push(overlap) }
+    }
+  }
+
+  overlaps
+}
+
+fn Catalog.overlap<Kind: Owned + Copy + Equal>(self, a: Size, b: Size) -> Overlap<Kind>? {
+  kinds = @kinds.value
+  signatures = @signatures.value
+  if kinds[a] == kinds[b] { return none }
+
+  example = try signatures[a].common_example(signatures[b])
+  (winner, loser) = if decision.outranks(signatures, a, b) { (a, b) } else { (b, a) }
+  Overlap {
+    winner: Declared { index: winner, kind: kinds[winner] },
+    loser: Declared { index: loser, kind: kinds[loser] },
+    is_tie: signatures[a].priority == signatures[b].priority,
+    example,
+  }
+}

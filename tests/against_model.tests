@@ -43,3 +43,26 @@ test "a verdict comes exactly when it's final, and no byte is asked for in vain"
     }
   }
 }
+
+test "the audit reports just the pairs that some stream matches, with examples" (drawn: Plans) {
+  plans = drawn.filter(plan => plan.is_possible())
+  overlaps = catalog_of(plans).audit()
+  var expected_count = 0
+  for b in 0..plans.size {
+    for a in 0..b {
+      pair = [plans[a], plans[b]]
+      shortest = streams.first_where(bytes => pair.all(plan => plan.matches(bytes))) else continue
+      (winner, loser) = if model_winner(pair, shortest) == 0 { (a, b) } else { (b, a) }
+      expected_count += 1
+
+      overlap = overlaps.first_where(
+        found => found.winner.kind == winner and found.loser.kind == loser
+      ) else panic("formats {a} and {b} weren't reported")
+      expect pair.all(plan => plan.matches(overlap.example))
+      expect overlap.example.size == shortest.size
+      expect overlap.is_tie == (plans[a].priority == plans[b].priority)
+    }
+  }
+
+  expect overlaps.size == expected_count
+}

@@ -1,0 +1,54 @@
+import sniffer { Catalog, Declared, Format, Overlap, Rule, bytes_at, masked_at, number_at }
+import ./samples { Kind, epub_header, real_formats }
+
+fn common_example(first: Rule, second: Rule) -> List<u8>? {
+  formats = [Format { kind: 0, rules: [first] }, Format { kind: 1, rules: [second] }]
+  Catalog<Int>.new(formats).audit().first()?.example
+}
+
+test "an EPUB is also a ZIP, and a tar can start like anything" {
+  overlaps = real_formats().audit()
+  expect overlaps[0] == Overlap {
+    winner: Declared { index: 5, kind: Kind.epub },
+    loser: Declared { index: 4, kind: Kind.zip },
+    is_tie: false,
+    example: epub_header(),
+  }
+
+  expect overlaps[1..].map(overlap => overlap.winner.index) == [0, 1, 2, 3, 4, 5, 7]
+  expect overlaps[1..].all(overlap => overlap.loser.kind == :tar and overlap.example.size == 262)
+}
+
+test "a tie is marked, and two signatures of one kind aren't an overlap" {
+  catalog = Catalog<Text>.new([
+    Format { kind: "one", rules: [bytes_at(0, "ab")] },
+    Format { kind: "one", rules: [bytes_at(1, "b")] },
+    Format { kind: "other", rules: [bytes_at(0, "c")] },
+  ])
+
+  expect catalog.audit() == [
+    Overlap<Text> {
+      winner: Declared { index: 2, kind: "other" },
+      loser: Declared { index: 1, kind: "one" },
+      is_tie: true,
+      example: "cb".bytes,
+    },
+  ]
+}
+
+test "masks overlap unless they disagree on a bit" {
+  expect common_example(masked_at(0, [0xa0], [0xf0]), masked_at(0, [0x05], [0x0f])) == [0xa5]
+  expect common_example(masked_at(0, [0xa0], [0xf0]), masked_at(0, [0x15], [0x1f])) is none
+}
+
+test "ranges that only touch have one example" {
+  expect common_example(number_at(0, :le16, 0, 300), number_at(0, :le16, 300, 999)) == [44, 1]
+  expect common_example(number_at(0, :le16, 0, 299), number_at(0, :le16, 300, 999)) is none
+}
+
+test "one example is found among four billion, across byte orders" {
+  big = number_at(0, :be32, 0x1234_5600, 0x1234_56ff)
+  expect common_example(big, number_at(0, :le32, 0x7800_0000, 0x78ff_ffff))
+    == [0x12, 0x34, 0x56, 0x78]
+  expect common_example(big, number_at(0, :le32, 0x7856_3413, 0x7956_3411)) is none
+}
