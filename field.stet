@@ -11,11 +11,14 @@ pub fn Field.end(self) -> Size { @offset + @size }
 
 // Whether any bytes at all would pass.
 pub fn Field.is_wildcard(self) -> Bool {
+  claim every stream: List<u8> { not result or @fits(stream) }
+
   @low == 0 and (@mask == 0 or @high == value_count(@size) - 1)
 }
 
 pub fn Field.accepts(self, bytes: [u8]) -> Bool {
   require @end() <= bytes.size
+  claim result == @fits(bytes)
 
   var number = 0
   for i in 0..@size {
@@ -31,6 +34,11 @@ pub type Outcome = refused | accepted | depends_on(Field)
 
 // Once a number's first byte is known, what the others have to make is again a range.
 pub fn Field.after(self, byte: u8) -> Outcome {
+  claim if result is :depends_on(rest) { rest.offset == @offset + 1 and rest.end() == @end() }
+  claim every stream: List<u8> {
+    if byte_at(stream, @offset) == byte { @fits(stream) == result.allows(stream) }
+  }
+
   digit = Int(byte & @mask)
   rest_count = value_count(@size - 1)
   (least, most) = if @is_big_endian {
@@ -49,9 +57,20 @@ pub fn Field.after(self, byte: u8) -> Outcome {
 // What the first bytes of a stream leave to be decided, once they've reached this field.
 pub fn Field.after_prefix(self, prefix: [u8]) -> Outcome {
   require @offset <= prefix.size
+  claim if result is :depends_on(rest) { rest.offset == prefix.size and rest.end() == @end() }
+  claim every stream: List<u8> {
+    if appears_at(stream, prefix, 0) { @fits(stream) == result.allows(stream) }
+  }
 
   var rest = copy self
   while rest.offset < prefix.size {
+    invariant rest.offset <= prefix.size and rest.end() == @end()
+    invariant every stream: List<u8> {
+      if appears_at(stream, prefix, 0) { @fits(stream) == rest.fits(stream) }
+    }
+
+    decreases rest.size
+
     match rest.after(prefix[rest.offset]) {
       :refused => return :refused
       :accepted => return :accepted
@@ -60,4 +79,37 @@ pub fn Field.after_prefix(self, prefix: [u8]) -> Outcome {
   }
 
   :depends_on(rest)
+}
+
+// The claims are written in terms of these definitions.
+
+// A field reads zeros past the end of a stream. It's a signature that asks for a size.
+pub spec fn byte_at(stream: [u8], at: Int) -> u8 { stream.get(at) else 0 }
+
+// The number's byte that's worth 256 to the power of `place`.
+spec fn Field.digit(self, stream: [u8], place: Int) -> Int {
+  at = if @is_big_endian { @offset + @size - 1 - place } else { @offset + place }
+  if place < @size { Int(byte_at(stream, at) & @mask) } else { 0 }
+}
+
+pub spec fn Field.fits(self, stream: [u8]) -> Bool {
+  opaque
+
+  number = @digit(stream, 0)
+    + 0x100 * @digit(stream, 1)
+    + 0x1_0000 * @digit(stream, 2)
+    + 0x100_0000 * @digit(stream, 3)
+  @low <= number <= @high
+}
+
+pub spec fn all_fit(fields: [Field], stream: [u8]) -> Bool {
+  every field in fields { field.fits(stream) }
+}
+
+pub spec fn Outcome.allows(self, stream: [u8]) -> Bool {
+  match self {
+    :refused => false
+    :accepted => true
+    :depends_on(rest) => rest.fits(stream)
+  }
 }
