@@ -1,6 +1,6 @@
 // A format's rules, checked and put in the form that's used to match them.
 import ./field { Field }
-import ./rule { Flaw, Rule }
+import ./rule { Flaw, Rule, max_size }
 import ./search
 
 pub type Signature {
@@ -12,6 +12,7 @@ pub type Signature {
   // In order of offset, and without wildcards.
   pub readonly fields: List<Field>,
 }
+  claim search.is_in_order(@fields) and @size <= max_size
 
 pub type Fault = bad_rule(Size, Flaw) | contradiction
 
@@ -62,6 +63,8 @@ pub fn Signature.next_size(self, prefix: [u8]) -> Size? {
 
   var cut = List<Field>(), next = @size
   for field in @fields {
+    invariant search.all_start_at(cut, prefix.size)
+
     if field.offset >= prefix.size {
       next = min(next, field.offset + 1)
       break
