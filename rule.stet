@@ -56,3 +56,24 @@ internal fn Rule.flaw(self) -> Flaw? {
     :range(_) => none
   }
 }
+
+// What a rule means. The package's claims all come down to this.
+pub spec fn Rule.holds(self, stream: [u8]) -> Bool {
+  match @test {
+    :masked(Masked { pattern, mask }) => 0 <= @offset
+      and @offset + pattern.size <= stream.size
+      and mask.size == pattern.size
+      and every i in 0..pattern.size { (stream[@offset + i] & mask[i]) == (pattern[i] & mask[i]) }
+    :range(Range { encoding, low, high }) => 0 <= @offset
+      and @offset + encoding.size <= stream.size
+      and low <= number_in(stream[@offset..@offset + encoding.size], encoding) <= high
+  }
+}
+
+internal spec fn number_in(bytes: [u8], encoding: Encoding) -> Int {
+  if encoding.is_big_endian { big_endian(bytes) } else { little_endian(bytes) }
+}
+
+pub spec fn all_hold(rules: [Rule], stream: [u8]) -> Bool {
+  every rule in rules { rule.holds(stream) }
+}

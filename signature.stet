@@ -1,6 +1,6 @@
 // A format's rules, checked and put in the form that's used to match them.
-import ./field { Field }
-import ./rule { Flaw, Rule, max_size }
+import ./field { Field, all_fit }
+import ./rule { Flaw, Rule, all_hold, max_size }
 import ./search
 
 pub type Signature {
@@ -13,25 +13,49 @@ pub type Signature {
   pub readonly fields: List<Field>,
 }
   claim search.is_in_order(@fields) and @size <= max_size
+  claim every field in @fields { field.end() <= @size }
 
 pub type Fault = bad_rule(Size, Flaw) | contradiction
 
 pub fn Signature.new(rules: [Rule], priority: Int) -> Signature fails Fault {
+  claim if succeeds {
+    result.priority == priority
+      and every stream: List<u8> { result.accepts(stream) == all_hold(rules, stream) }
+  }
+
+  // Only rules that are malformed, or that nothing satisfies, are refused.
+  claim if fails :bad_rule(index, flaw) { rules.get(index)?.flaw() == flaw }
+  claim if fails :contradiction {
+    every stream: List<u8> { not all_hold(rules, stream) }
+  }
+
   var fields = List<Field>(), size: Size = 0
   for index, rule in rules {
+    invariant size <= max_size and every field in fields { field.end() <= size }
+    invariant every stream: List<u8> {
+      all_hold(rules[..index], stream) == (size <= stream.size and all_fit(fields, stream))
+    }
+
     if rule.flaw() is some(flaw) { fail :bad_rule(index, flaw) }
     fields.append(fields_of(rule))
     size = max(size, rule.offset + rule.size())
   }
 
+  spec declared = fields
   fields.retain(field => not field.is_wildcard())
+  prove every stream: List<u8> { all_fit(fields, stream) == all_fit(declared, stream) }
   fields.sort_by(field => field.offset)
+  prove every stream: List<u8> { all_fit(fields, stream) == all_fit(declared, stream) }
   if search.solve(fields) is none { fail :contradiction }
   Signature { priority, size, fields }
 }
 
 fn fields_of(rule: Rule) -> List<Field> {
   require rule.flaw() is none
+  claim every field in result { field.end() <= rule.offset + rule.size() }
+  claim every stream: List<u8> {
+    rule.holds(stream) == (rule.offset + rule.size() <= stream.size and all_fit(result, stream))
+  }
 
   match rule.test {
     :masked(masked) => List.filled_by(masked.pattern.size, i => {
@@ -53,6 +77,8 @@ fn fields_of(rule: Rule) -> List<Field> {
 }
 
 pub fn Signature.matches(self, bytes: [u8]) -> Bool {
+  claim result == @accepts(bytes)
+
   @size <= bytes.size and @fields.all(field => field.accepts(bytes))
 }
 
@@ -85,6 +111,19 @@ pub fn Signature.next_size(self, prefix: [u8]) -> Size? {
 
 // The shortest bytes that match both signatures, or none if nothing does.
 pub fn Signature.common_example(self, other: Signature) -> List<u8>? {
+  claim if result is some(example) { @accepts(example) and other.accepts(example) }
+  claim if result is none {
+    every stream: List<u8> { not (@accepts(stream) and other.accepts(stream)) }
+  }
+
   fields = (@fields + other.fields).sorted_by(field => field.offset)
+  prove every stream: List<u8> {
+    all_fit(fields, stream) == (all_fit(@fields, stream) and all_fit(other.fields, stream))
+  }
+
   search.lay_out(try search.solve(fields), max(@size, other.size))
+}
+
+pub spec fn Signature.accepts(self, stream: [u8]) -> Bool {
+  @size <= stream.size and all_fit(@fields, stream)
 }
