@@ -1,5 +1,7 @@
 // A format's rules, checked and put in the form that's used to match them.
-import ./field { Field, all_fit }
+part proofs/signature
+
+import ./field { Field, all_fit, byte_at }
 import ./rule { Flaw, Rule, all_hold, max_size }
 import ./search
 
@@ -14,6 +16,7 @@ pub type Signature {
 }
   claim search.is_in_order(@fields) and @size <= max_size
   claim every field in @fields { field.end() <= @size }
+  claim any stream: List<u8> { all_fit(@fields, stream) }
 
 pub type Fault = bad_rule(Size, Flaw) | contradiction
 
@@ -46,7 +49,8 @@ pub fn Signature.new(rules: [Rule], priority: Int) -> Signature fails Fault {
   prove every stream: List<u8> { all_fit(fields, stream) == all_fit(declared, stream) }
   fields.sort_by(field => field.offset)
   prove every stream: List<u8> { all_fit(fields, stream) == all_fit(declared, stream) }
-  if search.solve(fields) is none { fail :contradiction }
+  patches = search.solve(fields) else fail :contradiction
+  proof some_stream_has(patches)
   Signature { priority, size, fields }
 }
 
@@ -85,11 +89,20 @@ pub fn Signature.matches(self, bytes: [u8]) -> Bool {
 // If a stream that starts with `prefix` doesn't match yet but still could, this is how long it has
 // to get before that can change. Otherwise it's none.
 pub fn Signature.next_size(self, prefix: [u8]) -> Size? {
+  claim (result is not none) == (prefix.size < @size and @can_match(prefix))
+  claim if result is some(size) {
+    prefix.size < size <= @size and @survives_until(prefix, size)
+  }
+
   if @size <= prefix.size { return none }
 
   var cut = List<Field>(), next = @size
-  for field in @fields {
-    invariant search.all_start_at(cut, prefix.size)
+  for index, field in @fields {
+    invariant search.all_start_at(cut, prefix.size) and next == @size
+    invariant every earlier in @fields[..index] { earlier.offset < prefix.size }
+    invariant every stream: List<u8> {
+      if appears_at(stream, prefix, 0) { all_fit(@fields[..index], stream) == all_fit(cut, stream) }
+    }
 
     if field.offset >= prefix.size {
       next = min(next, field.offset + 1)
@@ -103,10 +116,22 @@ pub fn Signature.next_size(self, prefix: [u8]) -> Size? {
     }
   }
 
+  prove every stream: List<u8> {
+    if appears_at(stream, prefix, 0) {
+      search.fit_between(@fields, 0, prefix.size, stream) == all_fit(cut, stream)
+    }
+  }
+
   // The fields that haven't started are known to agree with each other. But what's left of a number
   // that the prefix ends inside may disagree with them.
-  if cut.is_empty() { return next }
-  if search.solve_run(@fields, cut, prefix.size) is none { none } else { prefix.size + 1 }
+  if cut.is_empty() {
+    proof survives_a_gap(self, prefix, next)
+    return next
+  }
+
+  run = try search.solve_run(@fields, cut, prefix.size)
+  proof survives_by_run(self, prefix, cut, run)
+  prefix.size + 1
 }
 
 // The shortest bytes that match both signatures, or none if nothing does.
@@ -126,4 +151,15 @@ pub fn Signature.common_example(self, other: Signature) -> List<u8>? {
 
 pub spec fn Signature.accepts(self, stream: [u8]) -> Bool {
   @size <= stream.size and all_fit(@fields, stream)
+}
+
+pub spec fn Signature.can_match(self, prefix: [u8]) -> Bool {
+  any stream: List<u8> { appears_at(stream, prefix, 0) and @accepts(stream) }
+}
+
+// Whatever follows the prefix, the signature can still match while the stream is under this size.
+pub spec fn Signature.survives_until(self, prefix: [u8], size: Int) -> Bool {
+  every longer: List<u8> {
+    if appears_at(longer, prefix, 0) and longer.size < size { @can_match(longer) }
+  }
 }

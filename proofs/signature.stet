@@ -1,0 +1,94 @@
+// Lemmas that build a stream, to show that a signature really can match.
+part of signature
+
+proof fn some_stream_has(patches: [search.Patch]) {
+  require search.are_apart(patches)
+  claim any stream: List<u8> { search.has_patches(stream, patches) }
+
+  prove search.has_patches(laid_out(patches), patches)
+}
+
+spec fn laid_out(patches: [search.Patch]) -> [u8] {
+  require search.are_apart(patches)
+  claim result.size == if patches.last() is some(last) { last.offset + last.bytes.size } else { 0 }
+  claim search.has_patches(result, patches)
+
+  last = patches.last() else return []
+  before = laid_out(patches[..patches.size - 1])
+  before + repeated_byte(0, last.offset - before.size) + last.bytes
+}
+
+// Whatever follows `head`, the fields that start inside it fit.
+spec fn is_good_start(fields: [Field], head: [u8]) -> Bool {
+  every stream: List<u8> {
+    if appears_at(stream, head, 0) { search.fit_between(fields, 0, head.size, stream) }
+  }
+}
+
+// `head`, and then the bytes of `tail` from there up to `size`.
+spec fn spliced(head: [u8], tail: [u8], size: Int) -> [u8] {
+  opaque
+
+  claim result.size == max(head.size, size) and appears_at(result, head, 0)
+  claim every at in head.size..size { byte_at(result, at) == byte_at(tail, at) }
+
+  head + range_list(head.size, max(head.size, size)).map(at => byte_at(tail, at))
+}
+
+proof fn splice_keeps_field(field: Field, head: [u8], tail: [u8], size: Int) {
+  require head.size <= field.offset and field.end() <= size and field.fits(tail)
+  claim field.fits(spliced(head, tail, size))
+}
+
+// A good start can be completed with the rest of any stream that fits.
+proof fn good_start_can_match(signature: Signature, head: [u8]) {
+  require head.size <= max_size and is_good_start(signature.fields, head)
+  claim signature.can_match(head)
+
+  prove every tail: List<u8> {
+    if all_fit(signature.fields, tail) { signature.can_match(head) }
+  } by {
+    spec whole = spliced(head, tail, signature.size)
+    prove search.fit_between(signature.fields, 0, head.size, whole)
+    prove every field in signature.fields {
+      if field.offset >= head.size { field.fits(whole) }
+    } by {
+      splice_keeps_field(field, head, tail, signature.size)
+    }
+
+    prove signature.accepts(whole)
+  }
+}
+
+proof fn survives_a_gap(signature: Signature, prefix: [u8], next: Int) {
+  require prefix.size < next <= max_size and is_good_start(signature.fields, prefix)
+  require every field in signature.fields { field.offset < prefix.size or field.offset >= next - 1 }
+  claim signature.can_match(prefix) and signature.survives_until(prefix, next)
+
+  good_start_can_match(signature, prefix)
+  prove every longer: List<u8> {
+    if appears_at(longer, prefix, 0) and longer.size < next { signature.can_match(longer) }
+  } by {
+    good_start_can_match(signature, longer)
+  }
+}
+
+proof fn survives_by_run(signature: Signature, prefix: [u8], cut: [Field], run: [u8]) {
+  require prefix.size + run.size <= max_size
+  require search.leads_to(signature.fields, cut, prefix.size, run, [])
+  require every stream: List<u8> {
+    if appears_at(stream, prefix, 0) and all_fit(cut, stream) {
+      search.fit_between(signature.fields, 0, prefix.size, stream)
+    }
+  }
+
+  claim signature.can_match(prefix) and signature.survives_until(prefix, prefix.size + 1)
+
+  prove every stream: List<u8> {
+    if appears_at(stream, prefix + run, 0) {
+      appears_at(stream, prefix, 0) and appears_at(stream, run, prefix.size)
+    }
+  }
+
+  good_start_can_match(signature, prefix + run)
+}
