@@ -15,8 +15,15 @@ pub fn outranks(signatures: [Signature], a: Size, b: Size) -> Bool {
 
 // The signature that wins if the stream ends after these bytes.
 pub fn winner(signatures: [Signature], bytes: [u8]) -> Size? {
+  claim is_winner(signatures, result, bytes)
+
   var best: Size? = none
   for index, signature in signatures {
+    invariant if best is some(leader) { leader < index and signatures[leader].accepts(bytes) }
+    invariant every earlier in 0..index {
+      if signatures[earlier].accepts(bytes) { not would_beat(signatures, earlier, best) }
+    }
+
     if best is some(leader) and outranks(signatures, leader, index) { continue }
     if signature.matches(bytes) { best = index }
   }
@@ -27,12 +34,72 @@ pub fn winner(signatures: [Signature], bytes: [u8]) -> Size? {
 // Once `leader` is the winner so far, how long the stream has to get before anything that could
 // beat it can change. It's none if nothing could, which makes the leader final.
 pub fn next_size(signatures: [Signature], leader: Size?, prefix: [u8]) -> Size? {
+  proved require is_winner(signatures, leader, prefix)
+  claim if result is none {
+    every stream: List<u8> {
+      if appears_at(stream, prefix, 0) { is_winner(signatures, leader, stream) }
+    }
+  }
+
+  claim if result is some(size) {
+    prefix.size < size and every longer: List<u8> {
+      if appears_at(longer, prefix, 0) and longer.size < size {
+        is_winner(signatures, leader, longer) and has_threat(signatures, leader, longer)
+      }
+    }
+  }
+
   var soonest: Size? = none
   for index, signature in signatures {
+    invariant every rival in 0..index {
+      if is_threat(signatures, rival, leader, prefix) {
+        soonest is some(size) and size <= signatures[rival].size
+      }
+    }
+
+    invariant if soonest is some(size) {
+      prefix.size < size and any rival in 0..index {
+        would_beat(signatures, rival, leader) and signatures[rival].survives_until(prefix, size)
+      }
+    }
+
     if leader is some(best) and not outranks(signatures, index, best) { continue }
     next = signature.next_size(prefix) else continue
     soonest = min(next, soonest else next)
   }
 
   soonest
+}
+
+// The claims are written in terms of these definitions.
+
+// Whether the signature at `rival` comes before `leader` in the order of priority, size and
+// position. Anything comes before no leader.
+pub spec fn would_beat(signatures: [Signature], rival: Int, leader: Size?) -> Bool {
+  best = leader else return true
+  a = signatures.get(rival) else return false
+  b = signatures.get(best) else return false
+  a.priority > b.priority
+    or (a.priority == b.priority and (a.size < b.size or (a.size == b.size and rival < best)))
+}
+
+// The choice matches the stream, and nothing that would beat it does.
+pub spec fn is_winner(signatures: [Signature], choice: Size?, stream: [u8]) -> Bool {
+  (if choice is some(index) {
+    index < signatures.size and signatures[index].accepts(stream)
+  })
+    and every rival, signature in signatures {
+      not (would_beat(signatures, rival, choice) and signature.accepts(stream))
+    }
+}
+
+spec fn is_threat(signatures: [Signature], rival: Int, leader: Size?, prefix: [u8]) -> Bool {
+  signatures.get(rival) is some(signature)
+    and would_beat(signatures, rival, leader)
+    and signature.can_match(prefix)
+}
+
+// Something that would beat the leader can still match.
+pub spec fn has_threat(signatures: [Signature], leader: Size?, prefix: [u8]) -> Bool {
+  any rival in 0..signatures.size { is_threat(signatures, rival, leader, prefix) }
 }
