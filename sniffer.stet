@@ -3,7 +3,7 @@
 pub module
 
 import ./decision
-import ./rule { Masked, Range }
+import ./rule { Masked, Range, all_hold }
 import ./signature { Signature }
 
 // One thing that a format's bytes have to satisfy. Make one with `bytes_at`, `masked_at` or
@@ -60,11 +60,24 @@ BadFormat is Shown {
 
 // A set of formats that has been checked. It never changes, and its copies share their memory.
 pub type Catalog<Kind: Owned> { kinds: Frozen<List<Kind>>, signatures: Frozen<List<Signature>> }
+  claim @kinds.value.size == @signatures.value.size
+  claim has_one_priority_per_kind(@kinds.value, @signatures.value)
 
 pub fn Catalog.new<Kind: Owned + Copy + Equal>(formats: [Format<Kind>]) -> Catalog<Kind>
     fails BadFormat {
+  claim if succeeds { result.is_made_from(formats) }
+  claim if fails BadFormat { index, problem } { has_problem(formats, index, problem) }
+
   var signatures = List<Signature>()
   for index, format in formats {
+    invariant signatures.size == index
+    invariant every i, made in signatures { stands_for(made, formats[i]) }
+    invariant every j in 0..index {
+      every i in 0..j {
+        formats[i].kind != formats[j].kind or formats[i].priority == formats[j].priority
+      }
+    }
+
     // Otherwise a kind could be kept waiting for itself.
     clash = formats[..index].find_where(
       other => other.kind == format.kind and other.priority != format.priority
@@ -89,6 +102,8 @@ pub fn Catalog.new<Kind: Owned + Copy + Equal>(formats: [Format<Kind>]) -> Catal
 
 // The kind of a whole input, or none if no format matches it.
 pub fn Catalog.identify<Kind: Owned + Copy>(self, input: [u8]) -> Kind? {
+  claim @gives(input, result)
+
   @kinds.value[try decision.winner(@signatures.value, input)]
 }
 
@@ -101,6 +116,8 @@ pub type Answer<Kind: Owned> =
 
 // Answers for a stream that starts with these bytes, for a caller who keeps its own buffer.
 pub fn Catalog.peek<Kind: Owned + Copy>(self, prefix: [u8]) -> Answer<Kind> {
+  claim @is_right(result, prefix)
+
   leader = decision.winner(@signatures.value, prefix)
   if decision.next_size(@signatures.value, leader, prefix) is some(size) {
     return :need(size - prefix.size)
@@ -112,23 +129,30 @@ pub fn Catalog.peek<Kind: Owned + Copy>(self, prefix: [u8]) -> Answer<Kind> {
 // Follows one stream, and holds all that it's given until you finish or abandon it. It's unique so
 // that it can't be given more bytes after it's been told that the stream has ended.
 pub unique type Sniffer<Kind: Owned> {
-  catalog: Catalog<Kind>,
+  pub readonly catalog: Catalog<Kind>,
   pub readonly held: List<u8>,
 
   // The latest answer. There's one before any bytes have come.
   pub readonly answer: Answer<Kind>,
 }
+  claim @catalog.is_right(@answer, @held)
 
 // A stream's kind, or none if no format matches, and every byte that was pushed.
 pub data Sniffed<Kind: Owned> { kind: Kind?, bytes: List<u8> }
 
 pub fn Catalog.start<Kind: Owned + Copy>(self) -> Sniffer<Kind> {
+  claim identical(result.catalog, self) and result.held.is_empty()
+
   Sniffer { catalog: self, held: [], answer: @peek([]) }
 }
 
 // Adds the stream's next bytes. A chunk may be of any size, whatever was asked for, and it's kept
 // even if there's a verdict already.
 pub fn Sniffer.push<Kind: Owned + Copy>(edit self, chunk: [u8]) -> Answer<Kind> {
+  claim @held == old @held + chunk
+  claim identical(result, @answer) and identical(@catalog, old @catalog)
+  claim if old @answer is not :need(_) { identical(result, old @answer) }
+
   @held.extend(chunk)
   if @answer is :need(count) {
     @answer = if chunk.size < count { :need(count - chunk.size) } else { @catalog.peek(@held) }
@@ -140,12 +164,18 @@ pub fn Sniffer.push<Kind: Owned + Copy>(edit self, chunk: [u8]) -> Answer<Kind> 
 // Call this once there's a verdict or the stream has ended. A format that still needed bytes is
 // then out, so a match that was waiting for it wins.
 pub fn Sniffer.finish<Kind: Owned + Copy>(take self) -> Sniffed<Kind> {
+  claim result.bytes == old @held and (old @catalog).gives(result.bytes, result.kind)
+
   kind = @catalog.identify(@held)
   Sniffed { kind, bytes: take @held }
 }
 
 // Hands back the bytes without a verdict, for when you stop waiting on a stream that hasn't ended.
-pub fn Sniffer.abandon(take self) -> List<u8> { take @held }
+pub fn Sniffer.abandon(take self) -> List<u8> {
+  claim result == old @held
+
+  take @held
+}
 
 // Two formats of different kinds that one stream can match.
 pub data Overlap<Kind: Owned> {
@@ -187,5 +217,75 @@ fn Catalog.overlap<Kind: Owned + Copy + Equal>(self, a: Size, b: Size) -> Overla
     loser: Declared { index: loser, kind: kinds[loser] },
     is_tie: signatures[a].priority == signatures[b].priority,
     example,
+  }
+}
+
+// The claims are written in terms of these definitions, which are never compiled.
+
+// The catalog has these formats' kinds and priorities, and matches just what their rules say.
+pub spec fn Catalog.is_made_from(self, formats: [Format<Kind>]) -> Bool {
+  @kinds.value.size == formats.size
+    and @signatures.value.size == formats.size
+    and every index, format in formats {
+      identical(@kinds.value[index], format.kind) and stands_for(@signatures.value[index], format)
+    }
+}
+
+// If the stream ends here, this is its kind.
+pub spec fn Catalog.gives(self, stream: [u8], kind: Kind?) -> Bool {
+  if kind is none { return decision.is_winner(@signatures.value, none, stream) }
+  any index, declared in @kinds.value {
+    identical(some(declared), kind) and decision.is_winner(@signatures.value, index, stream)
+  }
+}
+
+// Every stream that starts with the prefix has this kind.
+pub spec fn Catalog.is_final(self, prefix: [u8], kind: Kind?) -> Bool {
+  every stream: List<u8> {
+    if appears_at(stream, prefix, 0) { @gives(stream, kind) }
+  }
+}
+
+// A verdict is final, and a need is for bytes that no verdict could do without.
+pub spec fn Catalog.is_right(self, answer: Answer<Kind>, prefix: [u8]) -> Bool {
+  match answer {
+    :matched(kind) => @is_final(prefix, some(kind))
+    :no_match => @is_final(prefix, none)
+    :need(count) => count > 0 and every longer: List<u8> {
+      if appears_at(longer, prefix, 0) and longer.size < prefix.size + count { @is_open(longer) }
+    }
+  }
+}
+
+// No verdict would be right for every stream that starts with the prefix.
+pub spec fn Catalog.is_open(self, prefix: [u8]) -> Bool {
+  not @is_final(prefix, none) and every kind in @kinds.value { not @is_final(prefix, some(kind)) }
+}
+
+spec fn stands_for<Kind: Owned>(signature: Signature, format: Format<Kind>) -> Bool {
+  signature.priority == format.priority
+    and every stream: List<u8> { signature.accepts(stream) == all_hold(format.rules, stream) }
+}
+
+spec fn has_one_priority_per_kind<Kind: Owned>(kinds: [Kind], signatures: [Signature]) -> Bool {
+  every i, a in signatures {
+    every j, b in signatures {
+      a.priority == b.priority or not identical(kinds.get(i), kinds.get(j))
+    }
+  }
+}
+
+spec fn has_problem<Kind: Owned + Equal>(
+  formats: [Format<Kind>],
+  index: Size,
+  problem: Problem,
+) -> Bool {
+  format = formats.get(index) else return false
+  match problem {
+    :bad_rule(at, flaw) => format.rules.get(at)?.flaw() == flaw
+    :contradiction => every stream: List<u8> { not all_hold(format.rules, stream) }
+    :two_priorities(at) => formats.get(at) is some(other)
+      and other.kind == format.kind
+      and other.priority != format.priority
   }
 }
