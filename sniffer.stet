@@ -195,9 +195,26 @@ pub data Declared<Kind: Owned> { index: Size, kind: Kind }
 
 // Finds every pair of formats that could be confused.
 pub fn Catalog.audit<Kind: Owned + Copy + Equal>(self) -> List<Overlap<Kind>> {
+  claim every overlap in result { @is_real(overlap) }
+  claim every b in 0..@kinds.value.size {
+    every a in 0..b { @is_accounted_for(a, b, result) }
+  }
+
   var overlaps = List<Overlap<Kind>>()
   for second in 0..@signatures.value.size {
+    invariant every overlap in overlaps { @is_real(overlap) }
+    invariant every b in 0..second {
+      every a in 0..b { @is_accounted_for(a, b, overlaps) }
+    }
+
     for first in 0..second {
+      invariant every overlap in overlaps { @is_real(overlap) }
+      invariant every b in 0..second {
+        every a in 0..b { @is_accounted_for(a, b, overlaps) }
+      }
+
+      invariant every a in 0..first { @is_accounted_for(a, second, overlaps) }
+
       if @overlap(first, second) is some(overlap) { overlaps.push(overlap) }
     }
   }
@@ -206,6 +223,13 @@ pub fn Catalog.audit<Kind: Owned + Copy + Equal>(self) -> List<Overlap<Kind>> {
 }
 
 fn Catalog.overlap<Kind: Owned + Copy + Equal>(self, a: Size, b: Size) -> Overlap<Kind>? {
+  require a < b < @signatures.value.size
+  claim if result is some(found) {
+    @is_real(found) and found.is_between(a, b)
+  } else {
+    not @can_confuse(a, b)
+  }
+
   kinds = @kinds.value
   signatures = @signatures.value
   if kinds[a] == kinds[b] { return none }
@@ -260,6 +284,35 @@ pub spec fn Catalog.is_right(self, answer: Answer<Kind>, prefix: [u8]) -> Bool {
 // No verdict would be right for every stream that starts with the prefix.
 pub spec fn Catalog.is_open(self, prefix: [u8]) -> Bool {
   not @is_final(prefix, none) and every kind in @kinds.value { not @is_final(prefix, some(kind)) }
+}
+
+// The format at this position matches the stream.
+pub spec fn Catalog.matches(self, index: Int, stream: [u8]) -> Bool {
+  @signatures.value.get(index) is some(signature) and signature.accepts(stream)
+}
+
+// The overlap names two kinds truly and in the right order, and its example matches both.
+pub spec fn Catalog.is_real(self, overlap: Overlap<Kind>) -> Bool {
+  (winner, loser) = (overlap.winner, overlap.loser)
+  @matches(winner.index, overlap.example)
+    and @matches(loser.index, overlap.example)
+    and identical(@kinds.value.get(winner.index), some(winner.kind))
+    and identical(@kinds.value.get(loser.index), some(loser.kind))
+    and not identical(winner.kind, loser.kind)
+    and decision.would_beat(@signatures.value, winner.index, loser.index)
+}
+
+pub spec fn Catalog.can_confuse(self, a: Int, b: Int) -> Bool {
+  not identical(@kinds.value.get(a), @kinds.value.get(b))
+    and any stream: List<u8> { @matches(a, stream) and @matches(b, stream) }
+}
+
+pub spec fn Catalog.is_accounted_for(self, a: Int, b: Int, overlaps: [Overlap<Kind>]) -> Bool {
+  not @can_confuse(a, b) or any overlap in overlaps { overlap.is_between(a, b) }
+}
+
+pub spec fn Overlap.is_between(self, a: Int, b: Int) -> Bool {
+  (@winner.index == a and @loser.index == b) or (@winner.index == b and @loser.index == a)
 }
 
 spec fn stands_for<Kind: Owned>(signature: Signature, format: Format<Kind>) -> Bool {
