@@ -16,6 +16,8 @@ pub type Encoding = rule.Encoding
 
 // The stream has exactly these bytes at this offset.
 pub fn bytes_at(offset: Int, pattern: [u8]) -> Rule {
+  claim every stream: List<u8> { result.holds(stream) == appears_at(stream, pattern, offset) }
+
   masked_at(offset, pattern, List.filled(pattern.size, u8(0xff)))
 }
 

@@ -1,0 +1,97 @@
+// The package's promises, in terms of the formats that a user declares and the calls that they
+// make. This file has no "pub module" line, so the package's users can't import it.
+import ./rule { all_hold }
+import ./sniffer { Answer, Catalog, Format, Overlap }
+
+// Once there's a verdict, it's the kind of the whole stream, whatever comes later.
+pub fn verdict_is_final(catalog: Catalog<Int>, stream: List<u8>, seen: Size) -> Bool {
+  require seen <= stream.size
+  claim result
+
+  prove appears_at(stream, stream[..seen], 0)
+  match catalog.peek(stream[..seen]) {
+    :matched(kind) => catalog.identify(stream) == kind
+    :no_match => catalog.identify(stream) is none
+    :need(_) => true
+  }
+}
+
+// A match is for a format whose rules hold, and that nothing of a higher priority can still beat.
+// "No match" means that no format ever could.
+pub fn verdict_follows_the_rules(
+  formats: [Format<Int>],
+  catalog: Catalog<Int>,
+  prefix: List<u8>,
+  stream: List<u8>,
+) -> Answer<Int> {
+  proved require catalog.is_made_from(formats) and appears_at(stream, prefix, 0)
+  claim if result is :matched(kind) {
+    any chosen in formats { chosen.kind == kind and is_unbeaten(formats, chosen, stream) }
+  }
+
+  claim if result is :no_match {
+    every format in formats { not all_hold(format.rules, stream) }
+  }
+
+  answer = catalog.peek(prefix)
+  prove every index, format in formats {
+    catalog.matches(index, stream) == all_hold(format.rules, stream)
+  }
+
+  prove if answer is :matched(kind) { catalog.gives(stream, kind) }
+  answer
+}
+
+spec fn is_unbeaten(formats: [Format<Int>], chosen: Format<Int>, stream: [u8]) -> Bool {
+  all_hold(chosen.rules, stream) and every other in formats {
+    other.priority <= chosen.priority or not all_hold(other.rules, stream)
+  }
+}
+
+// However the input is cut up, all of it comes back, and with the kind that it has as a whole.
+pub fn no_input_is_lost(catalog: Catalog<Int>, chunks: [List<u8>]) -> Bool {
+  claim result
+
+  var stream = catalog.start(), sent = List<u8>()
+  for chunk in chunks {
+    invariant stream.held == sent and identical(stream.catalog, catalog)
+
+    _ = stream.push(chunk)
+    sent.extend(chunk)
+  }
+
+  sniffed = stream.finish()
+  sniffed.bytes == sent and sniffed.kind == catalog.identify(sent)
+}
+
+// An example satisfies every rule of both formats.
+pub fn examples_are_real(formats: [Format<Int>], catalog: Catalog<Int>) -> List<Overlap<Int>> {
+  proved require catalog.is_made_from(formats)
+  claim every overlap in result {
+    all_hold(formats[overlap.winner.index].rules, overlap.example)
+      and all_hold(formats[overlap.loser.index].rules, overlap.example)
+  }
+
+  catalog.audit()
+}
+
+// If any stream satisfies the rules of two kinds, the audit names that pair.
+pub fn no_overlap_is_missed(
+  formats: [Format<Int>],
+  catalog: Catalog<Int>,
+  a: Size,
+  b: Size,
+  stream: List<u8>,
+) -> Bool {
+  proved require catalog.is_made_from(formats) and a < b < formats.size
+  proved require formats[a].kind != formats[b].kind
+  proved require all_hold(formats[a].rules, stream) and all_hold(formats[b].rules, stream)
+  claim result
+
+  prove catalog.matches(a, stream) and catalog.matches(b, stream)
+  prove catalog.can_confuse(a, b)
+  catalog.audit().any(overlap => {
+    pair = (overlap.winner.index, overlap.loser.index)
+    pair == (a, b) or pair == (b, a)
+  })
+}
