@@ -2,6 +2,9 @@
 
 pub module
 
+// The bytes come from strangers, so a release has to prove that nothing here can panic.
+must not panic
+
 import ./decision
 import ./rule { Masked, Range, all_hold }
 import ./signature { Signature }
@@ -67,6 +70,7 @@ pub type Catalog<Kind: Owned> { kinds: Frozen<List<Kind>>, signatures: Frozen<Li
 
 pub fn Catalog.new<Kind: Owned + Copy + Equal>(formats: [Format<Kind>]) -> Catalog<Kind>
     fails BadFormat {
+  claim terminates
   claim if succeeds { result.is_made_from(formats) }
   claim if fails BadFormat { index, problem } { has_problem(formats, index, problem) }
 
@@ -119,6 +123,7 @@ pub type Answer<Kind: Owned> =
 // Answers for a stream that starts with these bytes, for a caller who keeps its own buffer.
 pub fn Catalog.peek<Kind: Owned + Copy>(self, prefix: [u8]) -> Answer<Kind> {
   claim @is_right(result, prefix)
+  claim terminates
 
   leader = decision.winner(@signatures.value, prefix)
   if decision.next_size(@signatures.value, leader, prefix) is some(size) {
@@ -197,6 +202,7 @@ pub data Declared<Kind: Owned> { index: Size, kind: Kind }
 
 // Finds every pair of formats that could be confused.
 pub fn Catalog.audit<Kind: Owned + Copy + Equal>(self) -> List<Overlap<Kind>> {
+  claim terminates
   claim every overlap in result { @is_real(overlap) }
   claim every b in 0..@kinds.value.size {
     every a in 0..b { @is_accounted_for(a, b, result) }
