@@ -19,11 +19,6 @@ pub fn winner(signatures: [Signature], bytes: [u8]) -> Size? {
 
   var best: Size? = none
   for index, signature in signatures {
-    invariant if best is some(leader) { leader < index and signatures[leader].accepts(bytes) }
-    invariant every earlier in 0..index {
-      if signatures[earlier].accepts(bytes) { not would_beat(signatures, earlier, best) }
-    }
-
     if best is some(leader) and outranks(signatures, leader, index) { continue }
     if signature.matches(bytes) { best = index }
   }

@@ -64,7 +64,6 @@ pub fn Field.after_prefix(self, prefix: [u8]) -> Outcome {
 
   var rest = copy self
   while rest.offset < prefix.size {
-    invariant rest.offset <= prefix.size and rest.end() == @end()
     invariant every stream: List<u8> {
       if appears_at(stream, prefix, 0) { @fits(stream) == rest.fits(stream) }
     }

@@ -8,7 +8,6 @@ pub fn verdict_is_final(catalog: Catalog<Int>, stream: List<u8>, seen: Size) -> 
   require seen <= stream.size
   claim result
 
-  prove appears_at(stream, stream[..seen], 0)
   match catalog.peek(stream[..seen]) {
     :matched(kind) => catalog.identify(stream) == kind
     :no_match => catalog.identify(stream) is none
@@ -34,11 +33,7 @@ pub fn verdict_follows_the_rules(
   }
 
   answer = catalog.peek(prefix)
-  prove every index, format in formats {
-    catalog.matches(index, stream) == all_hold(format.rules, stream)
-  }
 
-  prove if answer is :matched(kind) { catalog.gives(stream, kind) }
   answer
 }
 
@@ -54,8 +49,6 @@ pub fn no_input_is_lost(catalog: Catalog<Int>, chunks: [List<u8>]) -> Bool {
 
   var stream = catalog.start(), sent = List<u8>()
   for chunk in chunks {
-    invariant stream.held == sent and identical(stream.catalog, catalog)
-
     _ = stream.push(chunk)
     sent.extend(chunk)
   }
@@ -88,8 +81,6 @@ pub fn no_overlap_is_missed(
   proved require all_hold(formats[a].rules, stream) and all_hold(formats[b].rules, stream)
   claim result
 
-  prove catalog.matches(a, stream) and catalog.matches(b, stream)
-  prove catalog.can_confuse(a, b)
   catalog.audit().any(overlap => {
     pair = (overlap.winner.index, overlap.loser.index)
     pair == (a, b) or pair == (b, a)

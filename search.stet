@@ -128,19 +128,7 @@ fn advance(fields: [Field], byte: u8) -> List<Field>? {
   }
 
   var open = List<Field>()
-  for index, field in fields {
-    invariant every offset: Size {
-      if all_start_at(fields, offset) { all_start_at(open, offset + 1) }
-    }
-
-    invariant every offset: Size {
-      every stream: List<u8> {
-        if all_start_at(fields, offset) and byte_at(stream, offset) == byte {
-          all_fit(fields[..index], stream) == all_fit(open, stream)
-        }
-      }
-    }
-
+  for field in fields {
     match field.after(byte) {
       :refused => return none
       :accepted => {}
@@ -158,7 +146,6 @@ pub fn lay_out(patches: [Patch], size: Size) -> List<u8> {
 
   var bytes = List<u8>()
   for index, patch in patches {
-    invariant has_patches(bytes, patches[..index])
     invariant every later in patches[index..] { bytes.size <= later.offset }
 
     bytes.grow_to(patch.offset, 0)

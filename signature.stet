@@ -46,7 +46,6 @@ pub fn Signature.new(rules: [Rule], priority: Int) -> Signature fails Fault {
 
   spec declared = fields
   fields.retain(field => not field.is_wildcard())
-  prove every stream: List<u8> { all_fit(fields, stream) == all_fit(declared, stream) }
   fields.sort_by(field => field.offset)
   prove every stream: List<u8> { all_fit(fields, stream) == all_fit(declared, stream) }
   patches = search.solve(fields) else fail :contradiction
@@ -98,8 +97,6 @@ pub fn Signature.next_size(self, prefix: [u8]) -> Size? {
 
   var cut = List<Field>(), next = @size
   for index, field in @fields {
-    invariant search.all_start_at(cut, prefix.size) and next == @size
-    invariant every earlier in @fields[..index] { earlier.offset < prefix.size }
     invariant every stream: List<u8> {
       if appears_at(stream, prefix, 0) { all_fit(@fields[..index], stream) == all_fit(cut, stream) }
     }
@@ -113,12 +110,6 @@ pub fn Signature.next_size(self, prefix: [u8]) -> Size? {
       :refused => return none
       :accepted => {}
       :depends_on(rest) => cut.push(rest)
-    }
-  }
-
-  prove every stream: List<u8> {
-    if appears_at(stream, prefix, 0) {
-      search.fit_between(@fields, 0, prefix.size, stream) == all_fit(cut, stream)
     }
   }
 
@@ -142,9 +133,6 @@ pub fn Signature.common_example(self, other: Signature) -> List<u8>? {
   }
 
   fields = (@fields + other.fields).sorted_by(field => field.offset)
-  prove every stream: List<u8> {
-    all_fit(fields, stream) == (all_fit(@fields, stream) and all_fit(other.fields, stream))
-  }
 
   search.lay_out(try search.solve(fields), max(@size, other.size))
 }

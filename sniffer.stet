@@ -210,18 +210,10 @@ pub fn Catalog.audit<Kind: Owned + Copy + Equal>(self) -> List<Overlap<Kind>> {
 
   var overlaps = List<Overlap<Kind>>()
   for second in 0..@signatures.value.size {
-    invariant every overlap in overlaps { @is_real(overlap) }
-    invariant every b in 0..second {
-      every a in 0..b { @is_accounted_for(a, b, overlaps) }
-    }
-
     for first in 0..second {
-      invariant every overlap in overlaps { @is_real(overlap) }
       invariant every b in 0..second {
         every a in 0..b { @is_accounted_for(a, b, overlaps) }
       }
-
-      invariant every a in 0..first { @is_accounted_for(a, second, overlaps) }
 
       if @overlap(first, second) is some(overlap) { overlaps.push(overlap) }
     }

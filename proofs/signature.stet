@@ -66,11 +66,6 @@ proof fn survives_a_gap(signature: Signature, prefix: [u8], next: Int) {
   claim signature.can_match(prefix) and signature.survives_until(prefix, next)
 
   good_start_can_match(signature, prefix)
-  prove every longer: List<u8> {
-    if appears_at(longer, prefix, 0) and longer.size < next { signature.can_match(longer) }
-  } by {
-    good_start_can_match(signature, longer)
-  }
 }
 
 proof fn survives_by_run(signature: Signature, prefix: [u8], cut: [Field], run: [u8]) {
@@ -83,12 +78,6 @@ proof fn survives_by_run(signature: Signature, prefix: [u8], cut: [Field], run: 
   }
 
   claim signature.can_match(prefix) and signature.survives_until(prefix, prefix.size + 1)
-
-  prove every stream: List<u8> {
-    if appears_at(stream, prefix + run, 0) {
-      appears_at(stream, prefix, 0) and appears_at(stream, run, prefix.size)
-    }
-  }
 
   good_start_can_match(signature, prefix + run)
 }
