@@ -17,3 +17,15 @@
 4. I get back every byte that I put in, in order.
 5. Every overlap that's reported comes with bytes that really match both signatures.
 6. If some bytes match the signatures of two kinds, the audit tells me.
+
+## Other rules
+- A pattern's bits outside its mask are ignored.
+- A byte under a mask of 0 can be anything, but it has to be there. An empty pattern asks only that
+  the stream reaches its offset.
+- A format with no rules matches every stream, even an empty one. With the lowest priority, it's a
+  fallback.
+- A rule is malformed if its offset is negative, it reaches past 2^48 bytes (the most that a list can
+  hold), its mask isn't its pattern's size, or its range is empty or doesn't fit its encoding.
+- A `BadFormat` names the first format that's refused. Formats and rules are counted from 0.
+- The audit lists pairs in the order of the later format, and then of the earlier one. It reports a
+  pair even if their priorities differ, or a third format would win the example.

@@ -1,2 +1,82 @@
 # sniffer
-Decides which of your binary formats a stream holds, from as few leading bytes as it can, and reports signatures that could be confused.
+Decides which of your binary formats a stream holds, from as few leading bytes as it can, and reports signatures that could be confused. It does no input or output: you read the chunks, and it gives them all back.
+
+Add it to a program with `stet add PATH/TO/THIS/FOLDER local/sniffer`.
+
+```stet
+import io
+import local/sniffer { Catalog, Format, bytes_at, masked_at, number_at }
+
+type Kind = zip | epub | tls | mp3
+
+fn main() {
+  zip_magic = bytes_at(0, ['P', 'K', 3, 4])
+  catalog = Catalog<Kind>.new([
+    Format { kind: :zip, rules: [zip_magic] },
+    Format { kind: :epub, priority: 1, rules: [zip_magic, bytes_at(30, "mimetype")] },
+    Format { kind: :tls, rules: [bytes_at(0, [22, 3]), number_at(3, :be16, 1, 16_384)] },
+    Format { kind: :mp3, rules: [masked_at(0, [0xff, 0xe0], [0xff, 0xe0])] },
+  ])
+
+  // Prints "epub wins over zip". `overlap.example` has 38 bytes that match both.
+  for overlap in catalog.audit() {
+    Console.print("{overlap.winner.kind} wins over {overlap.loser.kind}")
+  }
+
+  var stream = catalog.start()
+  while stream.answer is :need(_) {
+    chunk = io.read_stdin_chunk() else break
+    _ = stream.push(chunk)
+  }
+
+  // Give these bytes to the kind's parser, and then the rest of the stream.
+  sniffed = stream.finish()
+  Console.print("{sniffed.kind?.name else "unknown"}, after {sniffed.bytes.size} bytes")
+}
+```
+
+demo/main.stet is a program like this one:
+
+    stet build demo/main.stet -o tmp/demo
+    printf GIF89a | tmp/demo      # gif, with 6 bytes handed back
+    tmp/demo --audit              # epub wins over zip on 504b0304…
+
+## Declaring formats
+A stream matches a format if it satisfies all of the format's rules, and has every byte that they cover. Rules may overlap. A kind can be any value with `==`. For a kind with several signatures, declare a format for each, with the same priority.
+
+| Rule | What it asks for |
+|-|-|
+| `bytes_at(offset, pattern)` | Exactly these bytes. |
+| `masked_at(offset, pattern, mask)` | The pattern, in each bit that's set in the mask. |
+| `number_at(offset, encoding, low, high)` | An unsigned number from `low` to `high`, inclusive. The encoding is `:byte`, `:be16`, `:le16`, `:be24`, `:le24`, `:be32` or `:le32`. |
+
+The highest priority wins, and the default is 0. Between equal priorities the format that ends first wins, and then the one that was declared first. So if one format is a special case of another, give it a higher priority.
+
+## Calls
+| Call | What it does |
+|-|-|
+| `Catalog.new(formats)` | Checks the formats. It fails with a `BadFormat` for a malformed rule, rules that contradict each other, or a kind with two priorities. |
+| `catalog.start()` | Returns a `Sniffer` for one stream. Any number of them can share a catalog. |
+| `stream.push(chunk)` | Keeps the chunk, and answers `:matched(kind)`, `:no_match` or `:need(count)`. `stream.answer` is the latest answer. |
+| `stream.finish()` | Returns the kind, if any, and every byte that was pushed. Call it once there's a verdict, or the stream has ended. |
+| `stream.abandon()` | Returns the bytes with no verdict, as after a timeout. |
+| `catalog.peek(prefix)` | Answers as `push` does, for bytes in a buffer of your own. |
+| `catalog.identify(input)` | Returns the kind of a whole input, if any. |
+| `catalog.audit()` | Lists each pair of formats of different kinds that one stream can match, with the winner, whether their priorities tie, and example bytes. |
+
+`:need(count)` means that there can't be a verdict before that many more bytes, unless the stream ends. You may push more or fewer. If you read exactly that many each time, you never read past the verdict.
+
+If you stop at the verdict, a sniffer holds at most your longest signature and one chunk. An audit's example is as long as the longer signature, offsets included. An answer looks at every format, and takes some 10 µs with a thousand of them. Auditing those takes under a second. The slow case is a format with hundreds of numbers that overlap in a chain: a thousand of them, fed a byte at a time, took 11 s.
+
+## What's proved
+- A verdict is the kind of the whole stream, whatever bytes come later.
+- A match is for a format whose rules hold, and no format of a higher priority can still match. "No match" means that no format ever can.
+- `:need(count)` is only given if no verdict would be right before that many more bytes.
+- `finish` and `abandon` return exactly the bytes that were pushed, and how they were cut into chunks doesn't change the kind.
+- Each overlap's example satisfies every rule of both formats, and the audit misses no pair of different kinds that some stream matches.
+- A format is only refused as a contradiction if no bytes satisfy it.
+- No call panics, though memory can run out. `Catalog.new`, `peek` and `audit` always end.
+
+The proofs are checked for kinds that are Ints, and proved.stet states the main ones. `Rule.holds` in rule.stet says what a rule means.
+
+These are only tested: that `masked_at` and `number_at` make the rule that you asked for, each encoding's size and byte order, which rules count as malformed, where a format ends for the purpose of a tie, `is_tie`, an example's size, that the audit lists a pair only once, and that `:need` skips the bytes that nothing looks at. The tests also compare the answers and the audit with a plain model, on every stream of a small world.
