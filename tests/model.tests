@@ -2,7 +2,7 @@
 //
 // Its rules cover the first four bytes, and are made from three digits and three masks. They can't
 // tell any byte from one of the five in `alphabet`, so streams of those stand for all streams.
-import sniffer { Catalog, Encoding, Format, Rule, masked_at, number_at }
+import sniffer { Catalog, Encoding, Format, Rule, bytes_at, masked_at, number_at }
 
 pub const alphabet: List<u8> = [0, 1, 2, 3, 255]
 pub const longest = 4
@@ -19,16 +19,48 @@ table Mask | value: u8 {
   nothing  | 0
 }
 
-type Place = Int where 0 <= it < longest
+// A rule that would reach past the end of the world is moved back until it fits.
+type Place = Int where 0 <= it <= longest
 
-type Sketch = masked(Place, Digit, Mask) | number(Place, Encoding, [Digit; 4], [Digit; 4])
+data Cell { digit: Digit, mask: Mask }
+type Cells = List<Cell> where it.size <= longest
+type Digits = List<Digit> where it.size <= longest
+
+type Sketch =
+  | one_byte(Place, Cell)
+  | masked(Place, Cells)
+  | exact(Place, Digits)
+  | number(Place, Encoding, [Digit; 4], [Digit; 4])
+
 pub type Sketches = List<Sketch> where it.size <= 3
 
 type Priority = Int where -1 <= it <= 1
-pub data Plan { priority: Priority, sketches: Sketches }
+pub type Kind = red | green | blue | gray
+pub data Plan { kind: Kind, priority: Priority, sketches: Sketches }
 pub type Plans = List<Plan> where it.size <= 4
 
-data Number { offset: Int, size: Int, is_little: Bool, low: Int, high: Int }
+// What a sketch asks for, in plain numbers.
+type Demand = pattern(Pattern) | number(Number)
+data Pattern { offset: Int, bytes: List<u8>, mask: List<u8> }
+data Number { offset: Int, size: Int, encoding: Encoding, low: Int, high: Int }
+
+fn Sketch.demand(self) -> Demand {
+  match self {
+    :one_byte(place, cell) => :pattern(pattern_of(place, [cell]))
+    :masked(place, cells) => :pattern(pattern_of(place, cells))
+    :exact(place, digits) =>
+      :pattern(pattern_of(place, digits.map(digit => Cell { digit, mask: :whole })))
+    :number(place, encoding, a, b) => :number(number_of(place, encoding, a, b))
+  }
+}
+
+fn pattern_of(place: Int, cells: [Cell]) -> Pattern {
+  Pattern {
+    offset: min(place, longest - cells.size),
+    bytes: cells.map(cell => cell.digit.value),
+    mask: cells.map(cell => cell.mask.value),
+  }
+}
 
 fn number_of(place: Int, encoding: Encoding, a: [Digit; 4], b: [Digit; 4]) -> Number {
   size = if encoding == :byte { 1 } else { (encoding.name[2..].to_int() else panic("no bits")) / 8 }
@@ -36,7 +68,7 @@ fn number_of(place: Int, encoding: Encoding, a: [Digit; 4], b: [Digit; 4]) -> Nu
   Number {
     offset: min(place, longest - size),
     size,
-    is_little: encoding.name.starts_with("le"),
+    encoding,
     low: min(bounds[0], bounds[1]),
     high: max(bounds[0], bounds[1]),
   }
@@ -48,30 +80,42 @@ fn value_of(digits: [u8]) -> Int {
   value
 }
 
-fn Sketch.rule(self) -> Rule {
+fn Demand.rule(self) -> Rule {
   match self {
-    :masked(place, digit, mask) => masked_at(place, [digit.value], [mask.value])
-    :number(place, encoding, a, b) => {
-      number = number_of(place, encoding, a, b)
-      number_at(number.offset, encoding, number.low, number.high)
-    }
+    :pattern(Pattern { offset, bytes, mask }) if mask.all(bits => bits == 0xff) =>
+      bytes_at(offset, bytes)
+    :pattern(Pattern { offset, bytes, mask }) => masked_at(offset, bytes, mask)
+    :number(Number { offset, encoding, low, high, .. }) => number_at(offset, encoding, low, high)
   }
 }
 
-fn Sketch.holds(self, stream: [u8]) -> Bool {
+fn Demand.holds(self, stream: [u8]) -> Bool {
   match self {
-    :masked(place, digit, mask) =>
-      stream.get(place) is some(byte) and ((byte ^ digit.value) & mask.value) == 0
-    :number(place, encoding, a, b) => {
-      number = number_of(place, encoding, a, b)
+    :pattern(pattern) => {
+      bytes = stream.slice(pattern.offset, pattern.offset + pattern.bytes.size) else return false
+      for i, byte in bytes {
+        if ((byte ^ pattern.bytes[i]) & pattern.mask[i]) != 0 { return false }
+      }
+
+      true
+    }
+    :number(number) => {
       bytes = stream.slice(number.offset, number.offset + number.size) else return false
-      value = if number.is_little { value_of(bytes.reversed()) } else { value_of(bytes) }
+      is_little = number.encoding.name.starts_with("le")
+      value = if is_little { value_of(bytes.reversed()) } else { value_of(bytes) }
       number.low <= value <= number.high
     }
   }
 }
 
-pub fn Plan.matches(self, stream: [u8]) -> Bool { @sketches.all(sketch => sketch.holds(stream)) }
+// A format as the model sees it.
+pub data Shape { kind: Kind, priority: Int, demands: List<Demand> }
+
+pub fn Plan.shape(self) -> Shape {
+  Shape { kind: @kind, priority: @priority, demands: @sketches.map(sketch => sketch.demand()) }
+}
+
+pub fn Shape.matches(self, stream: [u8]) -> Bool { @demands.all(demand => demand.holds(stream)) }
 
 // Each stream comes before those that are longer.
 pub const streams: List<List<u8>> = all_streams()
@@ -86,24 +130,36 @@ fn all_streams() -> List<List<u8>> {
   found
 }
 
-pub fn Plan.is_possible(self) -> Bool { streams.any(stream => @matches(stream)) }
+pub fn Shape.is_possible(self) -> Bool { streams.any(stream => @matches(stream)) }
 
-// Each format's kind is its position.
-pub fn catalog_of(plans: [Plan]) -> Catalog<Int> {
-  Catalog<Int>.new(List.filled_by(plans.size, kind => {
-    plan = plans[kind]
-    Format { kind, priority: plan.priority, rules: plan.sketches.map(sketch => sketch.rule()) }
+// The plans that some stream matches, each with the first priority that was drawn for its kind.
+pub fn usable(plans: [Plan]) -> List<Shape> {
+  var priorities = Map<Kind, Int>()
+  shapes = plans.map(plan => plan.shape()).filter(shape => shape.is_possible())
+  shapes.map(shape => {
+    Shape { ..shape, priority: priorities.get_or_insert(shape.kind, shape.priority) }
+  })
+}
+
+pub fn catalog_of(shapes: [Shape]) -> Catalog<Kind> {
+  Catalog<Kind>.new(shapes.map(shape => {
+    rules = shape.demands.map(demand => demand.rule())
+    Format { kind: shape.kind, priority: shape.priority, rules }
   }))
 }
 
 // Of those that match, the highest priority, then the one that matched soonest, then the first.
-pub fn model_winner(plans: [Plan], stream: [u8]) -> Int? {
+pub fn model_winner(shapes: [Shape], stream: [u8]) -> Int? {
   var ranks = List<(Int, Int, Int)>()
-  for index, plan in plans {
+  for index, shape in shapes {
     for size in 0..=stream.size {
-      if plan.matches(stream[..size]) { ranks.push((-plan.priority, size, index)) }
+      if shape.matches(stream[..size]) { ranks.push((-shape.priority, size, index)) }
     }
   }
 
   (try ranks.min()).2
+}
+
+pub fn model_kind(shapes: [Shape], stream: [u8]) -> Kind? {
+  shapes[try model_winner(shapes, stream)].kind
 }

@@ -1,5 +1,5 @@
 import sniffer { Catalog, Format, Sniffed, bytes_at }
-import ./model { Plans, alphabet, catalog_of, model_winner }
+import ./model { Plans, alphabet, catalog_of, model_kind, usable }
 import ./samples { epub_header, png_magic, real_formats, zip_magic }
 
 test "a verdict stands, and the bytes that come after it are kept too" {
@@ -56,8 +56,8 @@ type Letter = Int where 0 <= it < 5
 type Chunk = List<Letter> where it.size <= 3
 
 test "how a stream is cut into chunks makes no difference" (drawn: Plans, chunks: List<Chunk>) {
-  plans = drawn.filter(plan => plan.is_possible())
-  catalog = catalog_of(plans)
+  shapes = usable(drawn)
+  catalog = catalog_of(shapes)
   var stream = catalog.start(), sent = List<u8>()
   for letters in chunks {
     chunk = letters.map(letter => alphabet[letter])
@@ -65,5 +65,5 @@ test "how a stream is cut into chunks makes no difference" (drawn: Plans, chunks
     expect stream.push(chunk) == catalog.peek(sent)
   }
 
-  expect stream.finish() == Sniffed { kind: model_winner(plans, sent), bytes: sent }
+  expect stream.finish() == Sniffed { kind: model_kind(shapes, sent), bytes: sent }
 }
