@@ -1,6 +1,6 @@
 import sniffer { BadFormat }
 import ./model { Plan, Plans, Shape, alphabet, catalog_of, longest, streams, usable }
-import ./model { model_kind, model_winner }
+import ./model { model_answer, model_kind, model_winner }
 
 test "a format is refused exactly if no stream matches it" (plan: Plan) {
   shape = plan.shape()
@@ -44,6 +44,12 @@ test "a verdict comes exactly when it's final, and no byte is asked for in vain"
       :need(count) => expect 1 <= count <= distance
     }
   }
+}
+
+test "a need reaches just to the next byte that's looked at, or to a format's end" (drawn: Plans) {
+  shapes = usable(drawn)
+  catalog = catalog_of(shapes)
+  for stream in streams { expect catalog.peek(stream) == model_answer(shapes, stream) }
 }
 
 test "the audit reports just the pairs that some stream matches, with examples" (drawn: Plans) {

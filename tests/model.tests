@@ -2,7 +2,7 @@
 //
 // Its rules cover the first four bytes, and are made from three digits and three masks. They can't
 // tell any byte from one of the five in `alphabet`, so streams of those stand for all streams.
-import sniffer { Catalog, Encoding, Format, Rule, bytes_at, masked_at, number_at }
+import sniffer { Answer, Catalog, Encoding, Format, Rule, bytes_at, masked_at, number_at }
 
 pub const alphabet: List<u8> = [0, 1, 2, 3, 255]
 pub const longest = 4
@@ -162,4 +162,50 @@ pub fn model_winner(shapes: [Shape], stream: [u8]) -> Int? {
 
 pub fn model_kind(shapes: [Shape], stream: [u8]) -> Kind? {
   shapes[try model_winner(shapes, stream)].kind
+}
+
+// A verdict, unless a format can still match whose priority is above any that has matched. Then
+// it's a need for the bytes up to the nearest place where such a format has something to check.
+pub fn model_answer(shapes: [Shape], prefix: [u8]) -> Answer<Kind> {
+  endings = endings_of(prefix)
+  leader = model_winner(shapes, prefix)
+  var stops = List<Int>()
+  for shape in shapes {
+    if leader is some(best) and shape.priority <= shapes[best].priority { continue }
+    if endings.any(ending => shape.matches(ending)) { stops.push(shape.next_stop(prefix, endings)) }
+  }
+
+  if stops.min() is some(size) { return :need(size - prefix.size) }
+  if leader is some(best) { :matched(shapes[best].kind) } else { :no_match }
+}
+
+// The longest streams that start with the prefix.
+fn endings_of(prefix: [u8]) -> List<List<u8>> {
+  if prefix.size == longest { return [prefix] }
+  alphabet.flat_map(byte => endings_of(prefix + [byte]))
+}
+
+// The size at which the stream first has another byte that the shape looks at, or else its end.
+fn Shape.next_stop(self, prefix: [u8], endings: [List<u8>]) -> Int {
+  end = @demands.map(demand => demand.end()).max() else 0
+  for at in prefix.size..end {
+    if @demands.any(demand => demand.looks_at(at, endings)) { return at + 1 }
+  }
+
+  end
+}
+
+fn Demand.end(self) -> Int {
+  match self {
+    :pattern(pattern) => pattern.offset + pattern.bytes.size
+    :number(number) => number.offset + number.size
+  }
+}
+
+// A number's bytes are looked at for as long as it could still be out of range.
+fn Demand.looks_at(self, at: Int, endings: [List<u8>]) -> Bool {
+  match self {
+    :pattern(pattern) => pattern.mask.get(at - pattern.offset) is some(bits) and bits != 0
+    :number(number) => number.offset <= at < @end() and endings.any(ending => not @holds(ending))
+  }
 }

@@ -53,3 +53,15 @@ test "some verdicts need no bytes" {
   expect Catalog<Int>.new([]).peek("") == :no_match
   expect peek([], "") == :matched(0)
 }
+
+test "a number's bytes aren't looked at once it's sure to be in range" {
+  tail = bytes_at(6, "z")
+  expect peek([number_at(1, :be32, 0, 0xffff_ffff), tail], "") == :need(7)
+  expect peek([number_at(0, :be32, 0, 0x0200_0000), tail], [1]) == :need(6)
+  expect peek([number_at(0, :be32, 0, 0x0200_0000), tail], [2]) == :need(1)
+}
+
+test "an empty pattern asks only that the stream reaches its offset" {
+  expect peek([bytes_at(3, "")], "a") == :need(2)
+  expect peek([bytes_at(3, "")], "abc") == :matched(0)
+}
