@@ -20,7 +20,7 @@ table Mask | value: u8 {
 }
 
 // A rule that would reach past the end of the world is moved back until it fits.
-type Place = Int where 0 <= it <= longest
+pub type Place = Int where 0 <= it <= longest
 
 data Cell { digit: Digit, mask: Mask }
 type Cells = List<Cell> where it.size <= longest
@@ -40,9 +40,9 @@ pub data Plan { kind: Kind, priority: Priority, sketches: Sketches }
 pub type Plans = List<Plan> where it.size <= 4
 
 // What a sketch asks for, in plain numbers.
-type Demand = pattern(Pattern) | number(Number)
-data Pattern { offset: Int, bytes: List<u8>, mask: List<u8> }
-data Number { offset: Int, size: Int, encoding: Encoding, low: Int, high: Int }
+pub type Demand = pattern(Pattern) | number(Number)
+pub data Pattern { offset: Int, bytes: List<u8>, mask: List<u8> }
+pub data Number { offset: Int, size: Int, encoding: Encoding, low: Int, high: Int }
 
 fn Sketch.demand(self) -> Demand {
   match self {
@@ -195,7 +195,7 @@ fn Shape.next_stop(self, prefix: [u8], endings: [List<u8>]) -> Int {
   end
 }
 
-fn Demand.end(self) -> Int {
+pub fn Demand.end(self) -> Int {
   match self {
     :pattern(pattern) => pattern.offset + pattern.bytes.size
     :number(number) => number.offset + number.size
