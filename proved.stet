@@ -1,7 +1,21 @@
 // The package's promises, in terms of the formats that a user declares and the calls that they
 // make. This file has no "pub module" line, so the package's users can't import it.
 import ./rule { all_hold }
-import ./sniffer { Answer, Catalog, Format, Overlap }
+import ./sniffer { Answer, Catalog, Format, Overlap, number_at }
+
+// A number is read as the parser that gets the bytes next would read it, with std's functions.
+pub proof fn numbers_are_read_as_usual(stream: List<u8>, offset: Int, low: Int, high: Int) {
+  claim number_at(offset, :byte, low, high).holds(stream)
+    == (stream.get(offset) is some(number) and low <= number <= high)
+  claim number_at(offset, :be16, low, high).holds(stream)
+    == (stream.be16(offset) is some(number) and low <= number <= high)
+  claim number_at(offset, :le16, low, high).holds(stream)
+    == (stream.le16(offset) is some(number) and low <= number <= high)
+  claim number_at(offset, :be32, low, high).holds(stream)
+    == (stream.be32(offset) is some(number) and low <= number <= high)
+  claim number_at(offset, :le32, low, high).holds(stream)
+    == (stream.le32(offset) is some(number) and low <= number <= high)
+}
 
 // Once there's a verdict, it's the kind of the whole stream, whatever comes later.
 pub fn verdict_is_final(catalog: Catalog<Int>, stream: List<u8>, seen: Size) -> Bool {

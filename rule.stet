@@ -46,6 +46,9 @@ internal fn Rule.size(self) -> Size {
 }
 
 internal fn Rule.flaw(self) -> Flaw? {
+  claim (result is none) == @is_well_formed()
+  claim if result is some(flaw) { @has_flaw(flaw) }
+
   if @offset < 0 or @offset > max_size - @size() { return :bad_offset }
   match @test {
     :masked(masked) if masked.mask.size != masked.pattern.size => :wrong_mask_size
@@ -57,6 +60,9 @@ internal fn Rule.flaw(self) -> Flaw? {
   }
 }
 
+// The claims are written in terms of these definitions. They use none of the tables above, on
+// purpose, so that a slip in one of those fails a proof.
+
 // What a rule means. The package's claims all come down to this.
 pub spec fn Rule.holds(self, stream: [u8]) -> Bool {
   match @test {
@@ -64,14 +70,63 @@ pub spec fn Rule.holds(self, stream: [u8]) -> Bool {
       and @offset + pattern.size <= stream.size
       and mask.size == pattern.size
       and every i in 0..pattern.size { (stream[@offset + i] & mask[i]) == (pattern[i] & mask[i]) }
-    :range(Range { encoding, low, high }) => 0 <= @offset
-      and @offset + encoding.size <= stream.size
-      and low <= number_in(stream[@offset..@offset + encoding.size], encoding) <= high
+    :range(Range { encoding, low, high }) =>
+      number_in(stream, @offset, encoding) is some(number) and low <= number <= high
   }
 }
 
-internal spec fn number_in(bytes: [u8], encoding: Encoding) -> Int {
-  if encoding.is_big_endian { big_endian(bytes) } else { little_endian(bytes) }
+// The number at this offset, or none if the stream doesn't have all of its bytes.
+pub spec fn number_in(stream: [u8], offset: Int, encoding: Encoding) -> Int? {
+  if offset < 0 or offset + width(encoding) > stream.size { return none }
+  bytes = stream[offset..offset + width(encoding)]
+  match encoding {
+    :byte | :be16 | :be24 | :be32 => big_endian(bytes)
+    :le16 | :le24 | :le32 => little_endian(bytes)
+  }
+}
+
+pub spec fn width(encoding: Encoding) -> Int {
+  match encoding {
+    :byte => 1
+    :be16 | :le16 => 2
+    :be24 | :le24 => 3
+    :be32 | :le32 => 4
+  }
+}
+
+pub spec fn largest_number(encoding: Encoding) -> Int {
+  match encoding {
+    :byte => 0xff
+    :be16 | :le16 => 0xffff
+    :be24 | :le24 => 0xff_ffff
+    :be32 | :le32 => 0xffff_ffff
+  }
+}
+
+// How long a stream has to be for the rule to hold.
+pub spec fn Rule.end(self) -> Int {
+  match @test {
+    :masked(masked) => @offset + masked.pattern.size
+    :range(range) => @offset + width(range.encoding)
+  }
+}
+
+pub spec fn is_within_reach(offset: Int, size: Int) -> Bool {
+  0 <= offset and offset + size <= 1 << 48
+}
+
+pub spec fn Rule.has_flaw(self, flaw: Flaw) -> Bool {
+  match flaw {
+    :bad_offset => not is_within_reach(@offset, @end() - @offset)
+    :wrong_mask_size => @test is :masked(masked) and masked.mask.size != masked.pattern.size
+    :empty_range => @test is :range(range) and range.low > range.high
+    :range_doesnt_fit =>
+      @test is :range(range) and (range.low < 0 or range.high > largest_number(range.encoding))
+  }
+}
+
+pub spec fn Rule.is_well_formed(self) -> Bool {
+  every flaw in Flaw.all { not @has_flaw(flaw) }
 }
 
 pub spec fn all_hold(rules: [Rule], stream: [u8]) -> Bool {

@@ -6,7 +6,7 @@ pub module
 must not panic
 
 import ./decision
-import ./rule { Masked, Range, all_hold }
+import ./rule { Masked, Range, all_hold, is_within_reach, largest_number, number_in, width }
 import ./signature { Signature }
 
 // One thing that a format's bytes have to satisfy. Make one with `bytes_at`, `masked_at` or
@@ -20,17 +20,36 @@ pub type Encoding = rule.Encoding
 // The stream has exactly these bytes at this offset.
 pub fn bytes_at(offset: Int, pattern: [u8]) -> Rule {
   claim every stream: List<u8> { result.holds(stream) == appears_at(stream, pattern, offset) }
+  claim result.is_well_formed() == is_within_reach(offset, pattern.size)
+  claim result.end() == offset + pattern.size
 
   masked_at(offset, pattern, List.filled(pattern.size, u8(0xff)))
 }
 
 // The stream agrees with the pattern in every bit that's set in the mask.
 pub fn masked_at(offset: Int, pattern: [u8], mask: [u8]) -> Rule {
+  claim every stream: List<u8> {
+    result.holds(stream) == agrees_at(stream, offset, pattern, mask)
+  }
+
+  claim result.is_well_formed()
+    == (is_within_reach(offset, pattern.size) and mask.size == pattern.size)
+  claim result.end() == offset + pattern.size
+
   Rule { offset, test: :masked(Masked { pattern, mask }) }
 }
 
 // The number at this offset is from `low` to `high`, inclusive.
 pub fn number_at(offset: Int, encoding: Encoding, low: Int, high: Int) -> Rule {
+  claim every stream: List<u8> {
+    result.holds(stream)
+      == (number_in(stream, offset, encoding) is some(number) and low <= number <= high)
+  }
+
+  claim result.is_well_formed()
+    == (is_within_reach(offset, width(encoding)) and 0 <= low <= high <= largest_number(encoding))
+  claim result.end() == offset + width(encoding)
+
   Rule { offset, test: :range(Range { encoding, low, high }) }
 }
 
@@ -245,6 +264,13 @@ fn Catalog.overlap<Kind: Owned + Copy + Equal>(self, a: Size, b: Size) -> Overla
 }
 
 // The claims are written in terms of these definitions, which are never compiled.
+
+// The stream has bytes for all of the pattern, and differs from it in no bit of the mask.
+pub spec fn agrees_at(stream: [u8], offset: Int, pattern: [u8], mask: [u8]) -> Bool {
+  0 <= offset <= stream.size - pattern.size
+    and mask.size == pattern.size
+    and every i, byte in pattern { ((stream[offset + i] ^ byte) & mask[i]) == 0 }
+}
 
 // The catalog has these formats' kinds and priorities, and matches just what their rules say.
 pub spec fn Catalog.is_made_from(self, formats: [Format<Kind>]) -> Bool {
