@@ -132,3 +132,9 @@ pub spec fn Rule.is_well_formed(self) -> Bool {
 pub spec fn all_hold(rules: [Rule], stream: [u8]) -> Bool {
   every rule in rules { rule.holds(stream) }
 }
+
+// None of the rules is malformed, and some stream satisfies them all.
+pub spec fn are_usable(rules: [Rule]) -> Bool {
+  (every rule in rules { rule.is_well_formed() })
+    and any stream: List<u8> { all_hold(rules, stream) }
+}

@@ -2,7 +2,7 @@
 part proofs/signature
 
 import ./field { Field, all_fit, byte_at }
-import ./rule { Flaw, Rule, all_hold, max_size }
+import ./rule { Flaw, Rule, all_hold, are_usable, max_size }
 import ./search
 
 pub type Signature {
@@ -26,7 +26,8 @@ pub fn Signature.new(rules: [Rule], priority: Int) -> Signature fails Fault {
       and every stream: List<u8> { result.accepts(stream) == all_hold(rules, stream) }
   }
 
-  // Only rules that are malformed, or that nothing satisfies, are refused.
+  // Just the rules that are malformed, or that nothing satisfies, are refused.
+  claim succeeds == are_usable(rules)
   claim if fails :bad_rule(index, flaw) { rules.get(index)?.flaw() == flaw }
   claim if fails :contradiction {
     every stream: List<u8> { not all_hold(rules, stream) }
@@ -34,6 +35,7 @@ pub fn Signature.new(rules: [Rule], priority: Int) -> Signature fails Fault {
 
   var fields = List<Field>(), size: Size = 0
   for index, rule in rules {
+    invariant every earlier in rules[..index] { earlier.is_well_formed() }
     invariant size <= max_size and every field in fields { field.end() <= size }
     invariant every stream: List<u8> {
       all_hold(rules[..index], stream) == (size <= stream.size and all_fit(fields, stream))
@@ -50,7 +52,9 @@ pub fn Signature.new(rules: [Rule], priority: Int) -> Signature fails Fault {
   prove every stream: List<u8> { all_fit(fields, stream) == all_fit(declared, stream) }
   patches = search.solve(fields) else fail :contradiction
   proof some_stream_has(patches)
-  Signature { priority, size, fields }
+  signature = Signature { priority, size, fields }
+  proof good_start_can_match(signature, [])
+  signature
 }
 
 fn fields_of(rule: Rule) -> List<Field> {

@@ -6,7 +6,9 @@ pub module
 must not panic
 
 import ./decision
-import ./rule { Masked, Range, all_hold, is_within_reach, largest_number, number_in, width }
+import ./rule {
+  Masked, Range, all_hold, are_usable, is_within_reach, largest_number, number_in, width,
+}
 import ./signature { Signature }
 
 // One thing that a format's bytes have to satisfy. Make one with `bytes_at`, `masked_at` or
@@ -91,12 +93,17 @@ pub fn Catalog.new<Kind: Owned + Copy + Equal>(formats: [Format<Kind>]) -> Catal
     fails BadFormat {
   claim terminates
   claim if succeeds { result.is_made_from(formats) }
-  claim if fails BadFormat { index, problem } { has_problem(formats, index, problem) }
+  claim succeeds == every index in 0..formats.size { is_acceptable(formats, index) }
+  claim if fails BadFormat { index, problem } {
+    has_problem(formats, index, problem)
+      and every earlier in 0..index { is_acceptable(formats, earlier) }
+  }
 
   var signatures = List<Signature>()
   for index, format in formats {
     invariant signatures.size == index
     invariant every i, made in signatures { stands_for(made, formats[i]) }
+    invariant every earlier in 0..index { is_acceptable(formats, earlier) }
     invariant every j in 0..index {
       every i in 0..j {
         formats[i].kind != formats[j].kind or formats[i].priority == formats[j].priority
@@ -354,6 +361,14 @@ spec fn has_one_priority_per_kind<Kind: Owned>(kinds: [Kind], signatures: [Signa
   }
 }
 
+// The format's rules can be used, and no earlier format gives its kind another priority.
+spec fn is_acceptable<Kind: Owned + Equal>(formats: [Format<Kind>], index: Int) -> Bool {
+  format = formats.get(index) else return false
+  are_usable(format.rules) and every other in formats[..index] {
+    other.kind != format.kind or other.priority == format.priority
+  }
+}
+
 spec fn has_problem<Kind: Owned + Equal>(
   formats: [Format<Kind>],
   index: Size,
@@ -363,7 +378,8 @@ spec fn has_problem<Kind: Owned + Equal>(
   match problem {
     :bad_rule(at, flaw) => format.rules.get(at)?.flaw() == flaw
     :contradiction => every stream: List<u8> { not all_hold(format.rules, stream) }
-    :two_priorities(at) => formats.get(at) is some(other)
+    :two_priorities(at) => at < index
+      and formats.get(at) is some(other)
       and other.kind == format.kind
       and other.priority != format.priority
   }

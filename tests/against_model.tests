@@ -1,4 +1,4 @@
-import sniffer { BadFormat }
+import sniffer { BadFormat, Problem }
 import ./model { Plan, Plans, Shape, alphabet, catalog_of, longest, streams, usable }
 import ./model { model_answer, model_kind, model_winner }
 
@@ -9,6 +9,21 @@ test "a format is refused exactly if no stream matches it" (plan: Plan) {
   } else {
     expect catalog_of([shape]) fails BadFormat { index: 0, problem: :contradiction }
   }
+}
+
+test "a refusal names the first format that can't be used" (drawn: Plans) {
+  shapes = drawn.map(plan => plan.shape())
+  for index, shape in shapes {
+    clash = shapes[..index].find_where(
+      other => other.kind == shape.kind and other.priority != shape.priority
+    )
+    if clash is none and shape.is_possible() { continue }
+    expected: Problem = if clash is some(other) { :two_priorities(other) } else { :contradiction }
+    expect catalog_of(shapes) fails refusal and refusal == BadFormat { index, problem: expected }
+    return
+  }
+
+  expect catalog_of(shapes) succeeds
 }
 
 test "every stream is identified as the model says" (drawn: Plans) {
