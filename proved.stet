@@ -1,6 +1,6 @@
 // The package's promises, in terms of the formats that a user declares and the calls that they
 // make. This file has no "pub module" line, so the package's users can't import it.
-import ./rule { all_hold }
+import ./rule { all_hold, end_of }
 import ./sniffer { Answer, Catalog, Format, Overlap, number_at }
 
 // A number is read as the parser that gets the bytes next would read it, with std's functions.
@@ -55,6 +55,75 @@ spec fn is_unbeaten(formats: [Format<Int>], chosen: Format<Int>, stream: [u8]) -
   all_hold(chosen.rules, stream) and every other in formats {
     other.priority <= chosen.priority or not all_hold(other.rules, stream)
   }
+}
+
+// The highest priority wins, then the format that ends first, and then the one declared first.
+pub proof fn the_first_in_rank_wins(
+  formats: [Format<Int>],
+  catalog: Catalog<Int>,
+  stream: List<u8>,
+) {
+  require catalog.is_made_from(formats)
+  claim has_kind(formats, stream, catalog.identify(stream))
+}
+
+spec fn ranks_above(formats: [Format<Int>], a: Int, b: Int) -> Bool {
+  first = formats.get(a) else return false
+  second = formats.get(b) else return false
+  if first.priority != second.priority { return first.priority > second.priority }
+  if end_of(first.rules) != end_of(second.rules) {
+    return end_of(first.rules) < end_of(second.rules)
+  }
+
+  a < b
+}
+
+// The format at this position ranks above every format that the stream matches, but for itself.
+spec fn is_ahead(formats: [Format<Int>], index: Int, stream: [u8]) -> Bool {
+  every other, format in formats {
+    if other != index and all_hold(format.rules, stream) { ranks_above(formats, index, other) }
+  }
+}
+
+// If the stream ends here, this is its kind.
+spec fn has_kind(formats: [Format<Int>], stream: [u8], kind: Int?) -> Bool {
+  if kind is none {
+    return every format in formats { not all_hold(format.rules, stream) }
+  }
+
+  any index, format in formats {
+    format.kind == kind and all_hold(format.rules, stream) and is_ahead(formats, index, stream)
+  }
+}
+
+// Until all of the bytes that were asked for have come, any verdict could turn out to be wrong.
+pub fn no_byte_is_asked_for_in_vain(
+  formats: [Format<Int>],
+  catalog: Catalog<Int>,
+  prefix: List<u8>,
+  longer: List<u8>,
+  verdict: Int?,
+) -> Answer<Int> {
+  proved require catalog.is_made_from(formats) and appears_at(longer, prefix, 0)
+  claim if result is :need(count) and longer.size < prefix.size + count {
+    any stream: List<u8> {
+      appears_at(stream, longer, 0) and not has_kind(formats, stream, verdict)
+    }
+  }
+
+  answer = catalog.peek(prefix)
+  prove every stream: List<u8> {
+    has_kind(formats, stream, verdict) == catalog.gives(stream, verdict)
+  }
+
+  prove if answer is :need(count) and longer.size < prefix.size + count {
+    not catalog.is_final(longer, verdict)
+  } by {
+    prove catalog.is_open(longer)
+    prove appears_at(longer, longer, 0)
+  }
+
+  answer
 }
 
 // However the input is cut up, all of it comes back, and with the kind that it has as a whole.

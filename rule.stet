@@ -138,3 +138,9 @@ pub spec fn are_usable(rules: [Rule]) -> Bool {
   (every rule in rules { rule.is_well_formed() })
     and any stream: List<u8> { all_hold(rules, stream) }
 }
+
+// Where a format ends: the furthest that any of its rules reaches, or 0 if it has none.
+pub spec fn end_of(rules: [Rule]) -> Int {
+  last = rules.last() else return 0
+  max(end_of(rules[..rules.size - 1]), last.end())
+}

@@ -2,7 +2,7 @@
 part proofs/signature
 
 import ./field { Field, all_fit, byte_at }
-import ./rule { Flaw, Rule, all_hold, are_usable, max_size }
+import ./rule { Flaw, Rule, all_hold, are_usable, end_of, max_size }
 import ./search
 
 pub type Signature {
@@ -23,6 +23,7 @@ pub type Fault = bad_rule(Size, Flaw) | contradiction
 pub fn Signature.new(rules: [Rule], priority: Int) -> Signature fails Fault {
   claim if succeeds {
     result.priority == priority
+      and result.size == end_of(rules)
       and every stream: List<u8> { result.accepts(stream) == all_hold(rules, stream) }
   }
 
@@ -36,6 +37,7 @@ pub fn Signature.new(rules: [Rule], priority: Int) -> Signature fails Fault {
   var fields = List<Field>(), size: Size = 0
   for index, rule in rules {
     invariant every earlier in rules[..index] { earlier.is_well_formed() }
+    invariant size == end_of(rules[..index])
     invariant size <= max_size and every field in fields { field.end() <= size }
     invariant every stream: List<u8> {
       all_hold(rules[..index], stream) == (size <= stream.size and all_fit(fields, stream))

@@ -7,7 +7,7 @@ must not panic
 
 import ./decision
 import ./rule {
-  Masked, Range, all_hold, are_usable, is_within_reach, largest_number, number_in, width,
+  Masked, Range, all_hold, are_usable, end_of, is_within_reach, largest_number, number_in, width,
 }
 import ./signature { Signature }
 
@@ -279,7 +279,7 @@ pub spec fn agrees_at(stream: [u8], offset: Int, pattern: [u8], mask: [u8]) -> B
     and every i, byte in pattern { ((stream[offset + i] ^ byte) & mask[i]) == 0 }
 }
 
-// The catalog has these formats' kinds and priorities, and matches just what their rules say.
+// The catalog has these formats' kinds, priorities and ends, and matches just what their rules say.
 pub spec fn Catalog.is_made_from(self, formats: [Format<Kind>]) -> Bool {
   @kinds.value.size == formats.size
     and @signatures.value.size == formats.size
@@ -350,6 +350,7 @@ pub spec fn Overlap.is_between(self, a: Int, b: Int) -> Bool {
 
 spec fn stands_for<Kind: Owned>(signature: Signature, format: Format<Kind>) -> Bool {
   signature.priority == format.priority
+    and signature.size == end_of(format.rules)
     and every stream: List<u8> { signature.accepts(stream) == all_hold(format.rules, stream) }
 }
 
