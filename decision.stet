@@ -44,6 +44,14 @@ pub fn next_size(signatures: [Signature], leader: Size?, prefix: [u8]) -> Size? 
     }
   }
 
+  claim if result is some(size) {
+    every longer: List<u8> {
+      if appears_at(longer, prefix, 0) and longer.size < size {
+        waits_for(signatures, longer, size)
+      }
+    }
+  }
+
   var soonest: Size? = none
   for index, signature in signatures {
     invariant every rival in 0..index {
@@ -54,7 +62,10 @@ pub fn next_size(signatures: [Signature], leader: Size?, prefix: [u8]) -> Size? 
 
     invariant if soonest is some(size) {
       prefix.size < size and any rival in 0..index {
-        would_beat(signatures, rival, leader) and signatures[rival].survives_until(prefix, size)
+        would_beat(signatures, rival, leader)
+          and signatures[rival].survives_until(prefix, size)
+          and signatures[rival].stops_at(size)
+          and size <= signatures[rival].size
       }
     }
 
@@ -97,4 +108,14 @@ spec fn is_threat(signatures: [Signature], rival: Int, leader: Size?, prefix: [u
 // Something that would beat the leader can still match.
 pub spec fn has_threat(signatures: [Signature], leader: Size?, prefix: [u8]) -> Bool {
   any rival in 0..signatures.size { is_threat(signatures, rival, leader, prefix) }
+}
+
+// A signature that has something to check at this size can still match, and has a higher priority
+// than any that has matched.
+pub spec fn waits_for(signatures: [Signature], prefix: [u8], size: Int) -> Bool {
+  any rival in signatures {
+    rival.stops_at(size) and rival.can_match(prefix) and every matched in signatures {
+      if matched.accepts(prefix) { matched.priority < rival.priority }
+    }
+  }
 }

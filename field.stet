@@ -101,6 +101,8 @@ pub spec fn Field.fits(self, stream: [u8]) -> Bool {
   @low <= number <= @high
 }
 
+pub spec fn Field.covers(self, at: Int) -> Bool { @offset <= at < @offset + @size }
+
 pub spec fn all_fit(fields: [Field], stream: [u8]) -> Bool {
   every field in fields { field.fits(stream) }
 }

@@ -1,6 +1,6 @@
 // The package's promises, in terms of the formats that a user declares and the calls that they
 // make. This file has no "pub module" line, so the package's users can't import it.
-import ./rule { all_hold, end_of }
+import ./rule { all_hold, end_of, is_checked_at }
 import ./sniffer { Answer, Catalog, Format, Overlap, number_at }
 
 // A number is read as the parser that gets the bytes next would read it, with std's functions.
@@ -124,6 +124,37 @@ pub fn no_byte_is_asked_for_in_vain(
   }
 
   answer
+}
+
+// Bytes that nothing looks at are asked for at once: a need only stops at the end of a format that
+// could still win, or at a byte that such a format looks at.
+pub fn a_need_stops_for_a_reason(
+  formats: [Format<Int>],
+  catalog: Catalog<Int>,
+  prefix: List<u8>,
+) -> Answer<Int> {
+  proved require catalog.is_made_from(formats)
+  claim if result is :need(count) {
+    any format in formats {
+      is_in_the_running(formats, format, prefix)
+        and is_checked_at(format.rules, prefix.size + count)
+    }
+  }
+
+  answer = catalog.peek(prefix)
+  prove appears_at(prefix, prefix, 0)
+  answer
+}
+
+// The format can still match, and its priority is above that of every format that has matched. So a
+// match never waits for a tie.
+spec fn is_in_the_running(formats: [Format<Int>], format: Format<Int>, prefix: [u8]) -> Bool {
+  (any stream: List<u8> {
+    appears_at(stream, prefix, 0) and all_hold(format.rules, stream)
+  })
+    and every other in formats {
+      if all_hold(other.rules, prefix) { other.priority < format.priority }
+    }
 }
 
 // However the input is cut up, all of it comes back, and with the kind that it has as a whole.

@@ -144,3 +144,17 @@ pub spec fn end_of(rules: [Rule]) -> Int {
   last = rules.last() else return 0
   max(end_of(rules[..rules.size - 1]), last.end())
 }
+
+// The byte at this position is under a bit of the mask, or in a number that could be out of range.
+pub spec fn Rule.looks_at(self, at: Int) -> Bool {
+  match @test {
+    :masked(masked) => masked.mask.get(at - @offset) is some(bits) and bits != 0
+    :range(Range { encoding, low, high }) =>
+      @offset <= at < @end() and (low > 0 or high < largest_number(encoding))
+  }
+}
+
+// Once a stream has this size, the format has a new byte to look at, or has ended.
+pub spec fn is_checked_at(rules: [Rule], size: Int) -> Bool {
+  size == end_of(rules) or any rule in rules { rule.looks_at(size - 1) }
+}

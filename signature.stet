@@ -2,7 +2,7 @@
 part proofs/signature
 
 import ./field { Field, all_fit, byte_at }
-import ./rule { Flaw, Rule, all_hold, are_usable, end_of, max_size }
+import ./rule { Flaw, Rule, all_hold, are_usable, end_of, is_checked_at, max_size }
 import ./search
 
 pub type Signature {
@@ -27,6 +27,12 @@ pub fn Signature.new(rules: [Rule], priority: Int) -> Signature fails Fault {
       and every stream: List<u8> { result.accepts(stream) == all_hold(rules, stream) }
   }
 
+  claim if succeeds {
+    every size: Int {
+      if result.stops_at(size) { is_checked_at(rules, size) }
+    }
+  }
+
   // Just the rules that are malformed, or that nothing satisfies, are refused.
   claim succeeds == are_usable(rules)
   claim if fails :bad_rule(index, flaw) { rules.get(index)?.flaw() == flaw }
@@ -39,6 +45,14 @@ pub fn Signature.new(rules: [Rule], priority: Int) -> Signature fails Fault {
     invariant every earlier in rules[..index] { earlier.is_well_formed() }
     invariant size == end_of(rules[..index])
     invariant size <= max_size and every field in fields { field.end() <= size }
+    invariant every at: Int {
+      every field in fields {
+        if field.covers(at) and not field.is_wildcard() {
+          any earlier in rules { earlier.looks_at(at) }
+        }
+      }
+    }
+
     invariant every stream: List<u8> {
       all_hold(rules[..index], stream) == (size <= stream.size and all_fit(fields, stream))
     }
@@ -62,6 +76,12 @@ pub fn Signature.new(rules: [Rule], priority: Int) -> Signature fails Fault {
 fn fields_of(rule: Rule) -> List<Field> {
   require rule.flaw() is none
   claim every field in result { field.end() <= rule.offset + rule.size() }
+  claim every at: Int {
+    every field in result {
+      if field.covers(at) and not field.is_wildcard() { rule.looks_at(at) }
+    }
+  }
+
   claim every stream: List<u8> {
     rule.holds(stream) == (rule.offset + rule.size() <= stream.size and all_fit(result, stream))
   }
@@ -96,7 +116,7 @@ pub fn Signature.matches(self, bytes: [u8]) -> Bool {
 pub fn Signature.next_size(self, prefix: [u8]) -> Size? {
   claim (result is not none) == (prefix.size < @size and @can_match(prefix))
   claim if result is some(size) {
-    prefix.size < size <= @size and @survives_until(prefix, size)
+    prefix.size < size <= @size and @survives_until(prefix, size) and @stops_at(size)
   }
 
   if @size <= prefix.size { return none }
@@ -106,6 +126,8 @@ pub fn Signature.next_size(self, prefix: [u8]) -> Size? {
     invariant every stream: List<u8> {
       if appears_at(stream, prefix, 0) { all_fit(@fields[..index], stream) == all_fit(cut, stream) }
     }
+
+    invariant cut.is_empty() or @stops_at(prefix.size + 1)
 
     if field.offset >= prefix.size {
       next = min(next, field.offset + 1)
@@ -156,4 +178,9 @@ pub spec fn Signature.survives_until(self, prefix: [u8], size: Int) -> Bool {
   every longer: List<u8> {
     if appears_at(longer, prefix, 0) and longer.size < size { @can_match(longer) }
   }
+}
+
+// A stream of this size has just reached the signature's end, or a byte of one of its fields.
+pub spec fn Signature.stops_at(self, size: Int) -> Bool {
+  size == @size or any field in @fields { field.covers(size - 1) }
 }

@@ -7,7 +7,8 @@ must not panic
 
 import ./decision
 import ./rule {
-  Masked, Range, all_hold, are_usable, end_of, is_within_reach, largest_number, number_in, width,
+  Masked, Range, all_hold, are_usable, end_of, is_checked_at, is_within_reach, largest_number,
+  number_in, width,
 }
 import ./signature { Signature }
 
@@ -24,6 +25,9 @@ pub fn bytes_at(offset: Int, pattern: [u8]) -> Rule {
   claim every stream: List<u8> { result.holds(stream) == appears_at(stream, pattern, offset) }
   claim result.is_well_formed() == is_within_reach(offset, pattern.size)
   claim result.end() == offset + pattern.size
+  claim every at: Int {
+    result.looks_at(at) == (offset <= at < offset + pattern.size)
+  }
 
   masked_at(offset, pattern, List.filled(pattern.size, u8(0xff)))
 }
@@ -37,6 +41,9 @@ pub fn masked_at(offset: Int, pattern: [u8], mask: [u8]) -> Rule {
   claim result.is_well_formed()
     == (is_within_reach(offset, pattern.size) and mask.size == pattern.size)
   claim result.end() == offset + pattern.size
+  claim every at: Int {
+    result.looks_at(at) == (mask.get(at - offset) is some(bits) and bits != 0)
+  }
 
   Rule { offset, test: :masked(Masked { pattern, mask }) }
 }
@@ -51,6 +58,10 @@ pub fn number_at(offset: Int, encoding: Encoding, low: Int, high: Int) -> Rule {
   claim result.is_well_formed()
     == (is_within_reach(offset, width(encoding)) and 0 <= low <= high <= largest_number(encoding))
   claim result.end() == offset + width(encoding)
+  claim every at: Int {
+    result.looks_at(at)
+      == (offset <= at < result.end() and (low > 0 or high < largest_number(encoding)))
+  }
 
   Rule { offset, test: :range(Range { encoding, low, high }) }
 }
@@ -303,13 +314,16 @@ pub spec fn Catalog.is_final(self, prefix: [u8], kind: Kind?) -> Bool {
   }
 }
 
-// A verdict is final, and a need is for bytes that no verdict could do without.
+// A verdict is final. A need is for bytes that no verdict could do without, and it reaches all the
+// way to where some format that's still in the running has something to check.
 pub spec fn Catalog.is_right(self, answer: Answer<Kind>, prefix: [u8]) -> Bool {
   match answer {
     :matched(kind) => @is_final(prefix, some(kind))
     :no_match => @is_final(prefix, none)
     :need(count) => count > 0 and every longer: List<u8> {
-      if appears_at(longer, prefix, 0) and longer.size < prefix.size + count { @is_open(longer) }
+      if appears_at(longer, prefix, 0) and longer.size < prefix.size + count {
+        @is_open(longer) and decision.waits_for(@signatures.value, longer, prefix.size + count)
+      }
     }
   }
 }
@@ -351,7 +365,10 @@ pub spec fn Overlap.is_between(self, a: Int, b: Int) -> Bool {
 spec fn stands_for<Kind: Owned>(signature: Signature, format: Format<Kind>) -> Bool {
   signature.priority == format.priority
     and signature.size == end_of(format.rules)
-    and every stream: List<u8> { signature.accepts(stream) == all_hold(format.rules, stream) }
+    and (every stream: List<u8> { signature.accepts(stream) == all_hold(format.rules, stream) })
+    and every size: Int {
+      if signature.stops_at(size) { is_checked_at(format.rules, size) }
+    }
 }
 
 spec fn has_one_priority_per_kind<Kind: Owned>(kinds: [Kind], signatures: [Signature]) -> Bool {
