@@ -182,6 +182,38 @@ pub fn examples_are_real(formats: [Format<Int>], catalog: Catalog<Int>) -> List<
   catalog.audit()
 }
 
+// An overlap is between two kinds, and says truly which they are, which wins and whether they tie.
+pub fn overlaps_are_described_truly(
+  formats: [Format<Int>],
+  catalog: Catalog<Int>,
+) -> List<Overlap<Int>> {
+  proved require catalog.is_made_from(formats)
+  claim every overlap in result { describes(overlap, formats) }
+
+  catalog.audit()
+}
+
+spec fn describes(overlap: Overlap<Int>, formats: [Format<Int>]) -> Bool {
+  winner = formats.get(overlap.winner.index) else return false
+  loser = formats.get(overlap.loser.index) else return false
+  winner.kind != loser.kind
+    and overlap.winner.kind == winner.kind
+    and overlap.loser.kind == loser.kind
+    and ranks_above(formats, overlap.winner.index, overlap.loser.index)
+    and overlap.is_tie == (winner.priority == loser.priority)
+}
+
+// No two formats are reported twice, in either order.
+pub fn no_pair_is_listed_twice(catalog: Catalog<Int>) -> List<Overlap<Int>> {
+  claim every j, overlap in result {
+    every i in 0..j {
+      not result[i].is_between(overlap.winner.index, overlap.loser.index)
+    }
+  }
+
+  catalog.audit()
+}
+
 // If any stream satisfies the rules of two kinds, the audit names that pair.
 pub fn no_overlap_is_missed(
   formats: [Format<Int>],

@@ -245,9 +245,15 @@ pub fn Catalog.audit<Kind: Owned + Copy + Equal>(self) -> List<Overlap<Kind>> {
     every a in 0..b { @is_accounted_for(a, b, result) }
   }
 
+  claim are_in_order(result)
+
   var overlaps = List<Overlap<Kind>>()
   for second in 0..@signatures.value.size {
+    invariant are_in_order(overlaps) and every overlap in overlaps { overlap.later() < second }
+
     for first in 0..second {
+      invariant are_in_order(overlaps)
+        and every overlap in overlaps { overlap.is_before(first, second) }
       invariant every b in 0..second {
         every a in 0..b { @is_accounted_for(a, b, overlaps) }
       }
@@ -338,7 +344,8 @@ pub spec fn Catalog.matches(self, index: Int, stream: [u8]) -> Bool {
   @signatures.value.get(index) is some(signature) and signature.accepts(stream)
 }
 
-// The overlap names two kinds truly and in the right order, and its example matches both.
+// The overlap names two kinds truly and in the right order, says rightly whether they tie, and has
+// an example that matches both.
 pub spec fn Catalog.is_real(self, overlap: Overlap<Kind>) -> Bool {
   (winner, loser) = (overlap.winner, overlap.loser)
   @matches(winner.index, overlap.example)
@@ -347,6 +354,9 @@ pub spec fn Catalog.is_real(self, overlap: Overlap<Kind>) -> Bool {
     and identical(@kinds.value.get(loser.index), some(loser.kind))
     and not identical(winner.kind, loser.kind)
     and decision.would_beat(@signatures.value, winner.index, loser.index)
+    and @signatures.value.get(winner.index) is some(first)
+    and @signatures.value.get(loser.index) is some(second)
+    and overlap.is_tie == (first.priority == second.priority)
 }
 
 pub spec fn Catalog.can_confuse(self, a: Int, b: Int) -> Bool {
@@ -360,6 +370,21 @@ pub spec fn Catalog.is_accounted_for(self, a: Int, b: Int, overlaps: [Overlap<Ki
 
 pub spec fn Overlap.is_between(self, a: Int, b: Int) -> Bool {
   (@winner.index == a and @loser.index == b) or (@winner.index == b and @loser.index == a)
+}
+
+pub spec fn Overlap.earlier(self) -> Int { min(@winner.index, @loser.index) }
+
+pub spec fn Overlap.later(self) -> Int { max(@winner.index, @loser.index) }
+
+pub spec fn Overlap.is_before(self, earlier: Int, later: Int) -> Bool {
+  @later() < later or (@later() == later and @earlier() < earlier)
+}
+
+// In the order of the later format, and then of the earlier one, with no pair twice.
+pub spec fn are_in_order<Kind: Owned>(overlaps: [Overlap<Kind>]) -> Bool {
+  every j, next in overlaps {
+    every i in 0..j { overlaps[i].is_before(next.earlier(), next.later()) }
+  }
 }
 
 spec fn stands_for<Kind: Owned>(signature: Signature, format: Format<Kind>) -> Bool {

@@ -67,7 +67,7 @@ test "a need reaches just to the next byte that's looked at, or to a format's en
   for stream in streams { expect catalog.peek(stream) == model_answer(shapes, stream) }
 }
 
-test "the audit reports just the pairs that some stream matches, with examples" (drawn: Plans) {
+test "the audit reports just the pairs that some stream matches, in order" (drawn: Plans) {
   shapes = usable(drawn)
   overlaps = catalog_of(shapes).audit()
   var expected_count = 0
@@ -77,11 +77,10 @@ test "the audit reports just the pairs that some stream matches, with examples" 
       pair = [shapes[a], shapes[b]]
       shortest = streams.first_where(bytes => pair.all(shape => shape.matches(bytes))) else continue
       (winner, loser) = if model_winner(pair, shortest) == 0 { (a, b) } else { (b, a) }
+      overlap = overlaps.get(expected_count) else panic("formats {a} and {b} weren't reported")
       expected_count += 1
 
-      overlap = overlaps.first_where(
-        found => found.winner.index == winner and found.loser.index == loser
-      ) else panic("formats {a} and {b} weren't reported")
+      expect (overlap.winner.index, overlap.loser.index) == (winner, loser)
       expect (overlap.winner.kind, overlap.loser.kind) == (shapes[winner].kind, shapes[loser].kind)
       expect pair.all(shape => shape.matches(overlap.example))
       expect overlap.example.size == shortest.size
