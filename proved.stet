@@ -182,6 +182,23 @@ pub fn examples_are_real(formats: [Format<Int>], catalog: Catalog<Int>) -> List<
   catalog.audit()
 }
 
+// No stream that satisfies both formats is shorter than their example.
+pub fn examples_are_shortest(
+  formats: [Format<Int>],
+  catalog: Catalog<Int>,
+  stream: List<u8>,
+) -> List<Overlap<Int>> {
+  proved require catalog.is_made_from(formats)
+  claim every overlap in result {
+    if all_hold(formats[overlap.winner.index].rules, stream)
+        and all_hold(formats[overlap.loser.index].rules, stream) {
+      overlap.example.size <= stream.size
+    }
+  }
+
+  catalog.audit()
+}
+
 // An overlap is between two kinds, and says truly which they are, which wins and whether they tie.
 pub fn overlaps_are_described_truly(
   formats: [Format<Int>],

@@ -23,9 +23,20 @@ pub fn solve(fields: [Field]) -> List<Patch>? {
     }
   }
 
+  // No patch reaches further than the fields do.
+  claim every limit: Size {
+    if all_end_by(fields, limit) and result is some(found) {
+      every patch in found { patch.end() <= limit }
+    }
+  }
+
   var patches = List<Patch>(), done: Size = 0
   for index, field in fields {
     invariant are_apart(patches) and every patch in patches { patch.end() <= done }
+    invariant every limit: Size {
+      if all_end_by(fields, limit) { done <= limit }
+    }
+
     invariant every earlier in fields[..index] { earlier.offset < done }
     invariant every stream: List<u8> {
       if has_patches(stream, patches) { fit_between(fields, 0, done, stream) }
@@ -53,11 +64,18 @@ pub fn solve_run(fields: [Field], open: [Field], start: Size) -> List<u8>? {
     found.size > 0 and start + found.size <= max_size and leads_to(fields, open, start, found, [])
   }
 
+  claim every limit: Size {
+    if is_limit(limit, fields, open, start) and result is some(found) {
+      start + found.size <= limit
+    }
+  }
+
   var routes = Map<List<Field>, List<u8>>(), offset = start
   routes[open] = []
   while not routes.is_empty() {
     invariant offset <= max_size and (routes.is_empty() or offset < max_size)
     invariant are_sound(routes, fields, open, start, offset)
+    invariant stay_within_limits(routes, fields, open, start, offset)
     invariant every stream: List<u8> {
       if all_fit(open, stream) and all_fit(fields, stream) { covers(routes, stream) }
     }
@@ -69,6 +87,7 @@ pub fn solve_run(fields: [Field], open: [Field], start: Size) -> List<u8>? {
     for left_open, bytes in routes {
       invariant longer.is_empty() or offset + 1 < max_size
       invariant are_sound(longer, fields, open, start, offset + 1)
+      invariant stay_within_limits(longer, fields, open, start, offset + 1)
       invariant every stream: List<u8> {
         every done, _ in routes {
           if not _rest.has(done) and all_fit(done, stream) and all_fit(starting, stream) {
@@ -82,6 +101,7 @@ pub fn solve_run(fields: [Field], open: [Field], start: Size) -> List<u8>? {
       for value in 0..256 {
         invariant longer.is_empty() or offset + 1 < max_size
         invariant are_sound(longer, fields, open, start, offset + 1)
+        invariant stay_within_limits(longer, fields, open, start, offset + 1)
         invariant every stream: List<u8> {
           if covers(before, stream) or (all_fit(due, stream) and byte_at(stream, offset) < value) {
             covers(longer, stream)
@@ -105,6 +125,10 @@ pub fn solve_run(fields: [Field], open: [Field], start: Size) -> List<u8>? {
 fn starting_at(fields: [Field], offset: Int) -> [Field] {
   proved require is_in_order(fields)
   claim all_start_at(result, offset)
+  claim every limit: Size {
+    if all_end_by(fields, limit) { all_end_by(result, limit) }
+  }
+
   claim every stream: List<u8> {
     all_fit(result, stream) == fit_between(fields, offset, offset + 1, stream)
   }
@@ -117,6 +141,10 @@ fn starting_at(fields: [Field], offset: Int) -> [Field] {
 fn advance(fields: [Field], byte: u8) -> List<Field>? {
   claim every offset: Size {
     if all_start_at(fields, offset) and result is some(left) { all_start_at(left, offset + 1) }
+  }
+
+  claim every limit: Size {
+    if all_end_by(fields, limit) and result is some(left) { all_end_by(left, limit) }
   }
 
   claim every offset: Size {
@@ -143,6 +171,7 @@ fn advance(fields: [Field], byte: u8) -> List<Field>? {
 pub fn lay_out(patches: [Patch], size: Size) -> List<u8> {
   proved require are_apart(patches)
   claim result.size >= size and has_patches(result, patches)
+  claim if every patch in patches { patch.end() <= size } { result.size == size }
 
   var bytes = List<u8>()
   for index, patch in patches {
@@ -166,6 +195,15 @@ pub spec fn is_in_order(fields: [Field]) -> Bool {
 
 pub spec fn all_start_at(fields: [Field], offset: Int) -> Bool {
   every field in fields { field.offset == offset }
+}
+
+pub spec fn all_end_by(fields: [Field], limit: Int) -> Bool {
+  every field in fields { field.offset + field.size <= limit }
+}
+
+// Neither a run's first byte nor any of its fields is past this size.
+pub spec fn is_limit(limit: Int, fields: [Field], open: [Field], start: Int) -> Bool {
+  start < limit and all_end_by(fields, limit) and all_end_by(open, limit)
 }
 
 // Whether the stream satisfies the fields that start in `from..to`.
@@ -215,6 +253,21 @@ spec fn are_sound(
     start + bytes.size == offset
       and all_start_at(left, offset)
       and leads_to(fields, open, start, bytes, left)
+  }
+}
+
+// No route has passed the end of the fields, and nor has anything that it leaves open.
+spec fn stay_within_limits(
+  routes: Map<List<Field>, List<u8>>,
+  fields: [Field],
+  open: [Field],
+  start: Int,
+  offset: Int,
+) -> Bool {
+  every limit: Size {
+    every left, _ in routes {
+      if is_limit(limit, fields, open, start) { offset < limit and all_end_by(left, limit) }
+    }
   }
 }
 

@@ -156,12 +156,13 @@ pub fn Signature.next_size(self, prefix: [u8]) -> Size? {
 // The shortest bytes that match both signatures, or none if nothing does.
 pub fn Signature.common_example(self, other: Signature) -> List<u8>? {
   claim if result is some(example) { @accepts(example) and other.accepts(example) }
+  claim if result is some(example) { example.size == max(@size, other.size) }
   claim if result is none {
     every stream: List<u8> { not (@accepts(stream) and other.accepts(stream)) }
   }
 
   fields = (@fields + other.fields).sorted_by(field => field.offset)
-
+  prove search.all_end_by(fields, max(@size, other.size))
   search.lay_out(try search.solve(fields), max(@size, other.size))
 }
 

@@ -345,7 +345,7 @@ pub spec fn Catalog.matches(self, index: Int, stream: [u8]) -> Bool {
 }
 
 // The overlap names two kinds truly and in the right order, says rightly whether they tie, and has
-// an example that matches both.
+// an example that matches both and ends where the longer of them does.
 pub spec fn Catalog.is_real(self, overlap: Overlap<Kind>) -> Bool {
   (winner, loser) = (overlap.winner, overlap.loser)
   @matches(winner.index, overlap.example)
@@ -357,6 +357,7 @@ pub spec fn Catalog.is_real(self, overlap: Overlap<Kind>) -> Bool {
     and @signatures.value.get(winner.index) is some(first)
     and @signatures.value.get(loser.index) is some(second)
     and overlap.is_tie == (first.priority == second.priority)
+    and overlap.example.size == max(first.size, second.size)
 }
 
 pub spec fn Catalog.can_confuse(self, a: Int, b: Int) -> Bool {
