@@ -1,7 +1,7 @@
 // The package's promises, in terms of the formats that a user declares and the calls that they
 // make. This file has no "pub module" line, so the package's users can't import it.
 import ./rule { all_hold, end_of, is_checked_at }
-import ./sniffer { Answer, Catalog, Format, Overlap, number_at }
+import ./sniffer { Answer, BadFormat, Catalog, Format, Overlap, number_at }
 
 // A number is read as the parser that gets the bytes next would read it, with std's functions.
 pub proof fn numbers_are_read_as_usual(stream: List<u8>, offset: Int, low: Int, high: Int) {
@@ -249,3 +249,34 @@ pub fn no_overlap_is_missed(
     pair == (a, b) or pair == (b, a)
   })
 }
+
+// A generic function is only proved for the kinds that it's called with, and a user's release
+// proves it again for theirs. So these calls also find a claim that would stop such a release.
+pub fn every_call_ends(
+  numbers: [Format<Int>],
+  labels: [Format<Label>],
+  texts: [Format<Text>],
+  records: [Format<Named>],
+  optionals: [Format<Text?>],
+  input: [u8],
+) fails BadFormat {
+  claim terminates
+
+  make_every_call(numbers, input)
+  make_every_call(labels, input)
+  make_every_call(texts, input)
+  make_every_call(records, input)
+  make_every_call(optionals, input)
+}
+
+fn make_every_call<Kind: Owned + Copy + Equal>(formats: [Format<Kind>], input: [u8]) {
+  catalog = Catalog<Kind>.new(formats)
+  var stream = catalog.start()
+  _ = stream.push(input)
+  _ = stream.finish()
+  _ = catalog.start().abandon()
+  _ = catalog.audit()
+}
+
+pub type Label = plain | versioned(Int)
+pub data Named { name: Text, version: u8 }

@@ -336,7 +336,7 @@ pub spec fn Catalog.is_right(self, answer: Answer<Kind>, prefix: [u8]) -> Bool {
 
 // No verdict would be right for every stream that starts with the prefix.
 pub spec fn Catalog.is_open(self, prefix: [u8]) -> Bool {
-  not @is_final(prefix, none) and every kind in @kinds.value { not @is_final(prefix, some(kind)) }
+  every kind: Kind? { not @is_final(prefix, kind) }
 }
 
 // The format at this position matches the stream.

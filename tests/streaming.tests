@@ -67,3 +67,11 @@ test "how a stream is cut into chunks makes no difference" (drawn: Plans, chunks
 
   expect stream.finish() == Sniffed { kind: model_kind(shapes, sent), bytes: sent }
 }
+
+test "a kind that's none isn't mistaken for no match" {
+  catalog = Catalog<Text?>.new([Format { kind: none, rules: [bytes_at(0, "a")] }])
+  var stream = catalog.start()
+  expect stream.push("a") is :matched(none)
+  expect stream.finish().kind is some(none)
+  expect catalog.identify("b") is none
+}
