@@ -105,6 +105,7 @@ pub fn no_byte_is_asked_for_in_vain(
   verdict: Int?,
 ) -> Answer<Int> {
   proved require catalog.is_made_from(formats) and appears_at(longer, prefix, 0)
+  claim result == catalog.peek(prefix)
   claim if result is :need(count) and longer.size < prefix.size + count {
     any stream: List<u8> {
       appears_at(stream, longer, 0) and not has_kind(formats, stream, verdict)
@@ -134,11 +135,17 @@ pub fn a_need_stops_for_a_reason(
   prefix: List<u8>,
 ) -> Answer<Int> {
   proved require catalog.is_made_from(formats)
+  claim result == catalog.peek(prefix)
   claim if result is :need(count) {
     any format in formats {
       is_in_the_running(formats, format, prefix)
         and is_checked_at(format.rules, prefix.size + count)
     }
+  }
+
+  // A peer can't make a sniffer wait for, and so hold, more bytes than the longest format has.
+  claim if result is :need(count) {
+    any format in formats { prefix.size + count <= end_of(format.rules) }
   }
 
   answer = catalog.peek(prefix)
@@ -183,31 +190,24 @@ pub fn examples_are_real(formats: [Format<Int>], catalog: Catalog<Int>) -> List<
 }
 
 // No stream that satisfies both formats is shorter than their example.
-pub fn examples_are_shortest(
+pub proof fn examples_are_shortest(
   formats: [Format<Int>],
   catalog: Catalog<Int>,
   stream: List<u8>,
-) -> List<Overlap<Int>> {
-  proved require catalog.is_made_from(formats)
-  claim every overlap in result {
+) {
+  require catalog.is_made_from(formats)
+  claim every overlap in catalog.audit() {
     if all_hold(formats[overlap.winner.index].rules, stream)
         and all_hold(formats[overlap.loser.index].rules, stream) {
       overlap.example.size <= stream.size
     }
   }
-
-  catalog.audit()
 }
 
 // An overlap is between two kinds, and says truly which they are, which wins and whether they tie.
-pub fn overlaps_are_described_truly(
-  formats: [Format<Int>],
-  catalog: Catalog<Int>,
-) -> List<Overlap<Int>> {
-  proved require catalog.is_made_from(formats)
-  claim every overlap in result { describes(overlap, formats) }
-
-  catalog.audit()
+pub proof fn overlaps_are_described_truly(formats: [Format<Int>], catalog: Catalog<Int>) {
+  require catalog.is_made_from(formats)
+  claim every overlap in catalog.audit() { describes(overlap, formats) }
 }
 
 spec fn describes(overlap: Overlap<Int>, formats: [Format<Int>]) -> Bool {
@@ -221,14 +221,13 @@ spec fn describes(overlap: Overlap<Int>, formats: [Format<Int>]) -> Bool {
 }
 
 // No two formats are reported twice, in either order.
-pub fn no_pair_is_listed_twice(catalog: Catalog<Int>) -> List<Overlap<Int>> {
-  claim every j, overlap in result {
+pub proof fn no_pair_is_listed_twice(catalog: Catalog<Int>) {
+  spec overlaps = catalog.audit()
+  claim every j, overlap in overlaps {
     every i in 0..j {
-      not result[i].is_between(overlap.winner.index, overlap.loser.index)
+      not overlaps[i].is_between(overlap.winner.index, overlap.loser.index)
     }
   }
-
-  catalog.audit()
 }
 
 // If any stream satisfies the rules of two kinds, the audit names that pair.

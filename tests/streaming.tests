@@ -1,3 +1,4 @@
+import cores
 import sniffer { Catalog, Format, Sniffed, bytes_at }
 import ./model { Plans, alphabet, catalog_of, model_kind, usable }
 import ./samples { epub_header, png_magic, real_formats, zip_magic }
@@ -43,6 +44,19 @@ test "streams that share a catalog don't affect each other" {
   var first = catalog.start(), second = catalog.start()
   expect first.push("GIF") == :need(1) and second.push("RIFF") == :need(5)
   expect first.push("87a") == :matched(:gif) and second.push("1234WAVE") == :matched(:wave)
+}
+
+test "streams on several cores can share a catalog" {
+  catalog = real_formats()
+  inputs: List<List<u8>> = [png_magic, epub_header(), zip_magic, "GIF87a".bytes, "text".bytes]
+  results = cores.map(inputs, input => {
+    var stream = catalog.start()
+    for byte in input { _ = stream.push([byte]) }
+    stream.finish()
+  })
+
+  expect results.map(sniffed => sniffed.kind) == [:png, :epub, :zip, :gif, none]
+  expect results.map(sniffed => sniffed.bytes) == inputs
 }
 
 test "a signature far into the stream is found, a byte at a time" {
