@@ -117,13 +117,6 @@ pub fn no_byte_is_asked_for_in_vain(
     has_kind(formats, stream, verdict) == catalog.gives(stream, verdict)
   }
 
-  prove if answer is :need(count) and longer.size < prefix.size + count {
-    not catalog.is_final(longer, verdict)
-  } by {
-    prove catalog.is_open(longer)
-    prove appears_at(longer, longer, 0)
-  }
-
   answer
 }
 
@@ -148,9 +141,7 @@ pub fn a_need_stops_for_a_reason(
     any format in formats { prefix.size + count <= end_of(format.rules) }
   }
 
-  answer = catalog.peek(prefix)
-  prove appears_at(prefix, prefix, 0)
-  answer
+  catalog.peek(prefix)
 }
 
 // The format can still match, and its priority is above that of every format that has matched. So a

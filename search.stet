@@ -33,10 +33,6 @@ pub fn solve(fields: [Field]) -> List<Patch>? {
   var patches = List<Patch>(), done: Size = 0
   for index, field in fields {
     invariant are_apart(patches) and every patch in patches { patch.end() <= done }
-    invariant every limit: Size {
-      if all_end_by(fields, limit) { done <= limit }
-    }
-
     invariant every earlier in fields[..index] { earlier.offset < done }
     invariant every stream: List<u8> {
       if has_patches(stream, patches) { fit_between(fields, 0, done, stream) }

@@ -62,10 +62,8 @@ pub fn Signature.new(rules: [Rule], priority: Int) -> Signature fails Fault {
     size = max(size, rule.offset + rule.size())
   }
 
-  spec declared = fields
   fields.retain(field => not field.is_wildcard())
   fields.sort_by(field => field.offset)
-  prove every stream: List<u8> { all_fit(fields, stream) == all_fit(declared, stream) }
   patches = search.solve(fields) else fail :contradiction
   proof some_stream_has(patches)
   signature = Signature { priority, size, fields }
@@ -144,6 +142,7 @@ pub fn Signature.next_size(self, prefix: [u8]) -> Size? {
   // The fields that haven't started are known to agree with each other. But what's left of a number
   // that the prefix ends inside may disagree with them.
   if cut.is_empty() {
+    // Nothing looks at the bytes before the next field, so none of them can rule the signature out.
     proof survives_a_gap(self, prefix, next)
     return next
   }
@@ -162,7 +161,6 @@ pub fn Signature.common_example(self, other: Signature) -> List<u8>? {
   }
 
   fields = (@fields + other.fields).sorted_by(field => field.offset)
-  prove search.all_end_by(fields, max(@size, other.size))
   search.lay_out(try search.solve(fields), max(@size, other.size))
 }
 

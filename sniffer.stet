@@ -114,12 +114,9 @@ pub fn Catalog.new<Kind: Owned + Copy + Equal>(formats: [Format<Kind>]) -> Catal
   for index, format in formats {
     invariant signatures.size == index
     invariant every i, made in signatures { stands_for(made, formats[i]) }
+
+    // This is why a refusal names the first bad format.
     invariant every earlier in 0..index { is_acceptable(formats, earlier) }
-    invariant every j in 0..index {
-      every i in 0..j {
-        formats[i].kind != formats[j].kind or formats[i].priority == formats[j].priority
-      }
-    }
 
     // Otherwise a kind could be kept waiting for itself.
     clash = formats[..index].find_where(
@@ -249,8 +246,6 @@ pub fn Catalog.audit<Kind: Owned + Copy + Equal>(self) -> List<Overlap<Kind>> {
 
   var overlaps = List<Overlap<Kind>>()
   for second in 0..@signatures.value.size {
-    invariant are_in_order(overlaps) and every overlap in overlaps { overlap.later() < second }
-
     for first in 0..second {
       invariant are_in_order(overlaps)
         and every overlap in overlaps { overlap.is_before(first, second) }
