@@ -5,9 +5,9 @@
   bytes as possible. So between equal priorities the signature that ends first wins, and then the
   one that was declared first. The other choice, where the first declared always wins, would make
   some ties wait for more bytes.
-- **What is "the number of bytes it needs next"?** Here it's the distance to the next byte that
-  could matter, so a caller who waits for that many never waits too long. It isn't a promise that
-  they will be enough.
+- **What is "the number of bytes it needs next"?** Here it's the distance to the next byte that a
+  format which could still win looks at, or to that format's end, so a caller who waits for that
+  many never waits too long. It isn't a promise that they will be enough.
 - **How small is a "small integer"?** Here it's unsigned, of one to four bytes, in either byte order.
 
 ## Rules that must always hold
@@ -22,6 +22,9 @@
 - A pattern's bits outside its mask are ignored.
 - A byte under a mask of 0 can be anything, but it has to be there. An empty pattern asks only that
   the stream reaches its offset.
+- A format looks at each byte that's under a mask other than 0, and at each byte of a number that
+  could still be out of its range.
+- A format ends where its furthest rule does.
 - A format with no rules matches every stream, even an empty one. With the lowest priority, it's a
   fallback.
 - A rule is malformed if its offset is negative, it reaches past 2^48 bytes (the most that a list can

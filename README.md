@@ -42,7 +42,7 @@ demo/main.stet is a program like this one:
     tmp/demo --audit              # epub wins over zip on 504b0304…
 
 ## Declaring formats
-A stream matches a format if it satisfies all of the format's rules, and has every byte that they cover. Rules may overlap. A kind can be any value with `==`. For a kind with several signatures, declare a format for each, with the same priority.
+A stream matches a format if it satisfies all of the format's rules, and has every byte that they cover. Rules may overlap. A kind can be any value with `==`, except one that holds a float: NaN isn't equal to itself, so your release couldn't prove the package's claims. For a kind with several signatures, declare a format for each, with the same priority.
 
 | Rule | What it asks for |
 |-|-|
@@ -69,14 +69,30 @@ The highest priority wins, and the default is 0. Between equal priorities the fo
 If you stop at the verdict, a sniffer holds at most your longest signature and one chunk. An audit's example is as long as the longer signature, offsets included. An answer looks at every format, and takes some 10 µs with a thousand of them. Auditing those takes under a second. The slow case is a format with hundreds of numbers that overlap in a chain: a thousand of them, fed a byte at a time, took 11 s.
 
 ## What's proved
+Declaring:
+- `bytes_at`, `masked_at` and `number_at` make a rule that holds for just the streams that the table above says, with each encoding's size and byte order.
+- `Catalog.new` accepts a list exactly if no rule is malformed, some bytes satisfy each format, and no kind has two priorities. A refusal names the first bad format, and a problem that it really has.
+
+Answering:
+- A stream's kind is that of the matching format with the highest priority, then the earliest end, then the first position. It has none only if no format matches.
 - A verdict is the kind of the whole stream, whatever bytes come later.
 - A match is for a format whose rules hold, and no format of a higher priority can still match. "No match" means that no format ever can.
 - `:need(count)` is only given if no verdict would be right before that many more bytes.
+- A need is for a format that can still match, and whose priority is above any that has matched. It reaches to that format's end, or to a byte that the format looks at, so bytes that nothing looks at are asked for at once. It never reaches past the end of the longest format.
 - `finish` and `abandon` return exactly the bytes that were pushed, and how they were cut into chunks doesn't change the kind.
-- Each overlap's example satisfies every rule of both formats, and the audit misses no pair of different kinds that some stream matches.
-- A format is only refused as a contradiction if no bytes satisfy it.
-- No call panics, though memory can run out. `Catalog.new`, `peek` and `audit` always end.
 
-The proofs are checked for kinds that are Ints, and proved.stet states the main ones. `Rule.holds` in rule.stet says what a rule means.
+Auditing:
+- The audit misses no pair of different kinds that some stream matches. It lists each pair once, in order, with the right kinds, winner and `is_tie`.
+- Each example satisfies every rule of both formats, and no shorter bytes do.
 
-These are only tested: that `masked_at` and `number_at` make the rule that you asked for, each encoding's size and byte order, which rules count as malformed, where a format ends for the purpose of a tie, `is_tie`, an example's size, that the audit lists a pair only once, and that `:need` skips the bytes that nothing looks at. The tests also compare the answers and the audit with a plain model, on every stream of a small world.
+No call panics, though memory can run out, and every call ends.
+
+### Where the proofs stop
+They come down to the definitions at the end of rule.stet, which say what a rule means without using the code's tables. proved.stet states the promises in those terms, for kinds that are Ints. The claims on the calls themselves are also proved for a variant, a Text, a record and an optional. Nothing is proved about time or memory, or about the demo.
+
+These are only tested:
+- A need's exact count. The proofs would let it stop at a byte of a number that's already sure to be in range, or, where formats compete, at a later byte than the nearest that's looked at, so long as no verdict could come before it. That `push` gives the same count as `peek` is only tested too.
+- Which problem is named if a format has several, and the text of a refusal.
+- That streams on several cores can share a catalog.
+
+The tests compare the answers, the refusals and the audit with a plain model, on every stream of a world of four bytes. Its formats are drawn, with shared kinds and patterns of any size that fits. They also pull that world apart by up to 70,000 bytes, and check the first answer at the furthest offset that's allowed.
