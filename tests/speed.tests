@@ -1,5 +1,5 @@
 // A test counts CPU time in steps, so these limits mean the same on every machine.
-import sniffer { Catalog, Format, Rule, bytes_at, number_at }
+import sniffer { Catalog, Encoding, Format, Rule, bytes_at, masked_at, number_at }
 import tasks
 import ./samples { zip_magic }
 
@@ -37,4 +37,73 @@ test "formats that all overlap are audited quickly" {
 test "a stream that stops inside a number is answered quickly" {
   catalog = messages()
   expect in_at_most(1ms, () => catalog.peek([0])) == :need(1)
+}
+
+type Digits = [u8; 4]
+type Part = exact(Digits) | masked(u8, u8) | number(Encoding, Digits, Digits)
+type Parts = List<Part> where it.size <= 4
+
+fn Part.size(self) -> Int {
+  match self {
+    :exact(digits) => digits.size
+    :masked(_, _) => 1
+    :number(encoding, _, _) => encoding.size
+  }
+}
+
+fn Part.rule(self, offset: Int) -> Rule {
+  match self {
+    :exact(digits) => bytes_at(offset, digits)
+    :masked(byte, mask) => masked_at(offset, [byte], [mask])
+    :number(encoding, a, b) => {
+      bounds = [a, b].map(
+        digits => Int(digits.be32(0) else panic("four bytes")) >> (32 - 8 * encoding.size)
+      )
+      number_at(offset, encoding, min(bounds[0], bounds[1]), max(bounds[0], bounds[1]))
+    }
+  }
+}
+
+fn size_of(parts: [Part]) -> Int { parts.sum(part => part.size()) }
+
+// The parts, one after another.
+fn rules_for(parts: [Part]) -> List<Rule> {
+  List.filled_by(parts.size, i => parts[i].rule(size_of(parts[..i])))
+}
+
+test "formats that share any header are told apart by a tag at a glance" (
+  header: Parts,
+  encoding: Encoding,
+  is_number: Bool,
+) {
+  end = size_of(header)
+  catalog = family(id => {
+    tag = if is_number {
+      number_at(end, encoding, 2 * id, 2 * id + 1)
+    } else {
+      bytes_at(end, [u8(255 - id)])
+    }
+
+    rules_for(header) + [tag]
+  })
+
+  expect in_at_most(2ms * (end + 1), () => catalog.audit()).is_empty()
+}
+
+test "a byte costs little, whatever values the rules ask for" (first: Parts, second: Parts) {
+  size = max(size_of(first), size_of(second))
+
+  // A mask that disagrees with another rule may have to refuse each of a byte's values.
+  limit = 10us * (size + 1) + 30us * (first + second).count(part => part is :masked(_, _))
+
+  formats = [
+    Format { kind: 0, rules: rules_for(first) },
+    Format { kind: 1, rules: rules_for(second) },
+  ]
+  catalog = in_at_most(limit, () => Catalog<Int>.new(formats))
+  for overlap in in_at_most(limit, () => catalog.audit()) {
+    for seen in 0..size {
+      _ = in_at_most(limit, () => catalog.peek(overlap.example[..seen]))
+    }
+  }
 }
