@@ -54,6 +54,26 @@ pub fn Field.after(self, byte: u8) -> Outcome {
   :depends_on(Field { ..self, offset: @offset + 1, size: @size - 1, low, high })
 }
 
+// The next first byte that could let through something that this one doesn't, or 256 if none could.
+// A higher byte only helps by getting the number up to `low`.
+pub fn Field.next_to_try(self, byte: u8) -> Int {
+  claim byte < result <= 256
+  claim every stream: List<u8> {
+    if byte <= byte_at(stream, @offset) < result and @fits(stream) { @after(byte).allows(stream) }
+  }
+
+  if @after(byte) is :accepted { return 256 }
+
+  // Under a mask, a higher byte may make a lower number.
+  if @mask != 0xff {
+    return if @size == 1 { max(byte + 1, @low) } else { byte + 1 }
+  }
+
+  low_digit = if @is_big_endian { @low / value_count(@size - 1) } else { @low % 256 }
+  if byte < low_digit { return low_digit }
+  if byte == low_digit and @is_big_endian { low_digit + 1 } else { 256 }
+}
+
 // What the first bytes of a stream leave to be decided, once they've reached this field.
 pub fn Field.after_prefix(self, prefix: [u8]) -> Outcome {
   require @offset <= prefix.size

@@ -2,7 +2,8 @@
 //
 // The search goes forward a byte at a time. All that matters about the bytes so far is what they
 // leave open of the fields that have started, so it keeps one way of reaching each such state. It
-// never backtracks, and so a chain of overlapping fields doesn't take exponential time.
+// never backtracks, and so a chain of overlapping fields doesn't take exponential time. It skips
+// each value of a byte that can do no better than a lower one.
 import ./field { Field, all_fit, byte_at }
 import ./rule { max_size }
 
@@ -94,7 +95,8 @@ pub fn solve_run(fields: [Field], open: [Field], start: Size) -> List<u8>? {
 
       spec before = longer
       due = left_open + starting
-      for value in 0..256 {
+      var value = 0
+      while value < 256 {
         invariant longer.is_empty() or offset + 1 < max_size
         invariant are_sound(longer, fields, open, start, offset + 1)
         invariant stay_within_limits(longer, fields, open, start, offset + 1)
@@ -104,7 +106,10 @@ pub fn solve_run(fields: [Field], open: [Field], start: Size) -> List<u8>? {
           }
         }
 
+        decreases 256 - value
+
         byte = u8(value)
+        value = next_to_try(due, byte)
         rest = advance(due, byte) else continue
         if rest.is_empty() { return bytes + [byte] }
         if not longer.has(rest) { longer[rest] = bytes + [byte] }
@@ -151,6 +156,11 @@ fn advance(fields: [Field], byte: u8) -> List<Field>? {
     }
   }
 
+  claim every stream: List<u8> {
+    (result is some(left) and all_fit(left, stream))
+      == every field in fields { field.after(byte).allows(stream) }
+  }
+
   var open = List<Field>()
   for field in fields {
     match field.after(byte) {
@@ -161,6 +171,24 @@ fn advance(fields: [Field], byte: u8) -> List<Field>? {
   }
 
   open
+}
+
+// The next byte that could let through something that this one doesn't, or 256 if none could.
+fn next_to_try(fields: [Field], byte: u8) -> Int {
+  claim byte < result <= 256
+  claim every offset: Size {
+    every stream: List<u8> {
+      if all_start_at(fields, offset)
+          and byte <= byte_at(stream, offset) < result
+          and all_fit(fields, stream) {
+        advance(fields, byte) is some(left) and all_fit(left, stream)
+      }
+    }
+  }
+
+  var next = 256
+  for field in fields { next = min(next, field.next_to_try(byte)) }
+  next
 }
 
 // `size` bytes that have these patches, with zeros between them.
