@@ -29,6 +29,15 @@ pub fn Field.accepts(self, bytes: [u8]) -> Bool {
   @low <= number <= @high
 }
 
+// Whether the two read the same number, and their ranges don't meet.
+pub fn Field.excludes(self, other: Field) -> Bool {
+  claim every stream: List<u8> { not (result and @fits(stream) and other.fits(stream)) }
+
+  (@offset, @size, @is_big_endian, @mask)
+      == (other.offset, other.size, other.is_big_endian, other.mask)
+    and (@high < other.low or other.high < @low)
+}
+
 // What a field's first byte leaves to be decided.
 pub type Outcome = refused | accepted | depends_on(Field)
 

@@ -160,8 +160,31 @@ pub fn Signature.common_example(self, other: Signature) -> List<u8>? {
     every stream: List<u8> { not (@accepts(stream) and other.accepts(stream)) }
   }
 
+  if plainly_disagree(@fields, other.fields) { return none }
+
   fields = (@fields + other.fields).sorted_by(field => field.offset)
   search.lay_out(try search.solve(fields), max(@size, other.size))
+}
+
+// Most formats differ in a byte or a number that both have, and finding that takes no search. This
+// walks the two lists in step, and may miss a disagreement.
+fn plainly_disagree(first: [Field], second: [Field]) -> Bool {
+  claim every stream: List<u8> {
+    not (result and all_fit(first, stream) and all_fit(second, stream))
+  }
+
+  var i = 0, j = 0
+  while i < first.size and j < second.size {
+    decreases first.size - i + second.size - j
+
+    a = first[i]
+    b = second[j]
+    if a.excludes(b) { return true }
+    if a.offset <= b.offset { i += 1 }
+    if b.offset <= a.offset { j += 1 }
+  }
+
+  false
 }
 
 pub spec fn Signature.accepts(self, stream: [u8]) -> Bool {
