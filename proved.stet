@@ -248,6 +248,7 @@ pub fn every_call_ends(
   texts: [Format<Text>],
   records: [Format<Named>],
   optionals: [Format<Text?>],
+  sets: [Format<Set<Text>>],
   input: [u8],
 ) fails BadFormat {
   claim terminates
@@ -257,6 +258,7 @@ pub fn every_call_ends(
   make_every_call(texts, input)
   make_every_call(records, input)
   make_every_call(optionals, input)
+  make_every_call(sets, input)
 }
 
 fn make_every_call<Kind: Owned + Copy + Equal>(formats: [Format<Kind>], input: [u8]) {

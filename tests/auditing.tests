@@ -52,3 +52,12 @@ test "one example is found among four billion, across byte orders" {
     == [0x12, 0x34, 0x56, 0x78]
   expect common_example(big, number_at(0, :le32, 0x7856_3413, 0x7956_3411)) is none
 }
+
+test "kinds that are equal are one kind, even if they're stored differently" {
+  catalog = Catalog<Set<Text>>.new([
+    Format { kind: Set.of<Text>(["jpg", "jpeg"]), rules: [bytes_at(0, "a")] },
+    Format { kind: Set.of<Text>(["jpeg", "jpg"]), rules: [bytes_at(1, "b")] },
+  ])
+
+  expect catalog.audit().is_empty()
+}
