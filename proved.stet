@@ -249,6 +249,7 @@ pub fn every_call_ends(
   records: [Format<Named>],
   optionals: [Format<Text?>],
   sets: [Format<Set<Text>>],
+  aliases: [Format<Aliased>],
   input: [u8],
 ) fails BadFormat {
   claim terminates
@@ -259,6 +260,7 @@ pub fn every_call_ends(
   make_every_call(records, input)
   make_every_call(optionals, input)
   make_every_call(sets, input)
+  make_every_call(aliases, input)
 }
 
 fn make_every_call<Kind: Owned + Copy + Equal>(formats: [Format<Kind>], input: [u8]) {
@@ -272,3 +274,10 @@ fn make_every_call<Kind: Owned + Copy + Equal>(formats: [Format<Kind>], input: [
 
 pub type Label = plain | versioned(Int)
 pub data Named { name: Text, version: u8 }
+
+// A kind with its own `==`, which holds between values that aren't identical.
+pub type Aliased { id: Int, alias: Text }
+
+Aliased is Equal {
+  fn equals(self, other: Aliased) -> Bool { @id == other.id }
+}
