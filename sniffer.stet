@@ -341,13 +341,13 @@ pub spec fn Catalog.matches(self, index: Int, stream: [u8]) -> Bool {
 
 // The overlap names two kinds truly and in the right order, says rightly whether they tie, and has
 // an example that matches both and ends where the longer of them does.
-pub spec fn Catalog.is_real(self, overlap: Overlap<Kind>) -> Bool {
+pub spec fn Catalog.is_real<Kind: Owned + Equal>(self, overlap: Overlap<Kind>) -> Bool {
   (winner, loser) = (overlap.winner, overlap.loser)
   @matches(winner.index, overlap.example)
     and @matches(loser.index, overlap.example)
     and identical(@kinds.value.get(winner.index), some(winner.kind))
     and identical(@kinds.value.get(loser.index), some(loser.kind))
-    and not identical(winner.kind, loser.kind)
+    and winner.kind != loser.kind
     and decision.would_beat(@signatures.value, winner.index, loser.index)
     and @signatures.value.get(winner.index) is some(first)
     and @signatures.value.get(loser.index) is some(second)
@@ -355,12 +355,17 @@ pub spec fn Catalog.is_real(self, overlap: Overlap<Kind>) -> Bool {
     and overlap.example.size == max(first.size, second.size)
 }
 
-pub spec fn Catalog.can_confuse(self, a: Int, b: Int) -> Bool {
-  not identical(@kinds.value.get(a), @kinds.value.get(b))
+pub spec fn Catalog.can_confuse<Kind: Owned + Equal>(self, a: Int, b: Int) -> Bool {
+  @kinds.value.get(a) != @kinds.value.get(b)
     and any stream: List<u8> { @matches(a, stream) and @matches(b, stream) }
 }
 
-pub spec fn Catalog.is_accounted_for(self, a: Int, b: Int, overlaps: [Overlap<Kind>]) -> Bool {
+pub spec fn Catalog.is_accounted_for<Kind: Owned + Equal>(
+  self,
+  a: Int,
+  b: Int,
+  overlaps: [Overlap<Kind>],
+) -> Bool {
   not @can_confuse(a, b) or any overlap in overlaps { overlap.is_between(a, b) }
 }
 
