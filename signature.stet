@@ -125,6 +125,7 @@ pub fn Signature.next_size(self, prefix: [u8]) -> Size? {
       if appears_at(stream, prefix, 0) { all_fit(@fields[..index], stream) == all_fit(cut, stream) }
     }
 
+    // A number that the prefix ends inside looks at the very next byte.
     invariant cut.is_empty() or @stops_at(prefix.size + 1)
 
     if field.offset >= prefix.size {
