@@ -9,6 +9,16 @@
   format which could still win looks at, or to that format's end, so a caller who waits for that
   many never waits too long. It isn't a promise that they will be enough.
 - **How small is a "small integer"?** Here it's unsigned, of one to four bytes, in either byte order.
+- **Should an overlap at a distant offset come with all of its bytes?** The spec says so, and so an
+  audit runs out of memory on an offset such as 2^47, which `Catalog.new` accepts. The other choices
+  are to give just the bytes that matter, with their offsets, or to limit offsets.
+- **Should a kind be allowed to hold a float?** Here it runs, but its program can't be released.
+  Refusing a kind that isn't equal to itself should allow that, at the cost of a new `Problem`.
+- **May a kind have a strong signature and a weak one, with two priorities?** The spec gives each
+  kind "a priority", so here that's refused, and a user has to declare two kinds.
+- **How long may a signature be?** Here any size is accepted, but they're taken to be short. One of
+  tens of kilobytes takes seconds if its bytes come one at a time, unless a sniffer were to keep
+  each format's progress.
 
 ## Rules that must always hold
 1. Once I'm given a verdict, no later bytes could have changed it.
@@ -24,6 +34,7 @@
   the stream reaches its offset.
 - A format looks at each byte that's under a mask other than 0, and at each byte of a number that
   could still be out of its range.
+- Two kinds are the same kind if they're `==`.
 - A format ends where its furthest rule does.
 - A format with no rules matches every stream, even an empty one. With the lowest priority, it's a
   fallback.

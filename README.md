@@ -66,7 +66,15 @@ The highest priority wins, and the default is 0. Between equal priorities the fo
 
 `:need(count)` means that there can't be a verdict before that many more bytes, unless the stream ends. You may push more or fewer. If you read exactly that many each time, you never read past the verdict.
 
-If you stop at the verdict, a sniffer holds at most your longest signature and one chunk. An audit's example is as long as the longer signature, offsets included. An answer looks at every format, and takes some 10 µs with a thousand of them. Auditing those takes under a second. The slow case is a format with hundreds of numbers that overlap in a chain: a thousand of them, fed a byte at a time, took 11 s.
+## Time and memory
+If you stop at the verdict, a sniffer holds at most your longest signature and one chunk.
+
+With a thousand formats, an answer takes from 10 to 250 µs. Auditing them takes under 0.2 s if each pair differs in a byte or a number at the same place. If most pairs overlap it takes about a second, or a few for long signatures.
+
+These cost more:
+- **Distant offsets, in an audit.** Each example is as long as the longer signature, offsets included. Ten formats at 32 to 70 KB, beside a thousand short ones, took 500 MB. An offset that's larger than your memory stops the program if its format overlaps another.
+- **Very long patterns.** Each answer checks the held bytes from the start. A pattern of 4 KB, fed a byte at a time, took 25 ms, and one of 64 KB took 7 s.
+- **Hundreds of numbers on the same few bytes of one format.** With 500 on 19 bytes, a stream took 0.6 s, and with 2,000 it took 30 s.
 
 ## What's proved
 Declaring:
@@ -88,11 +96,12 @@ Auditing:
 No call panics, though memory can run out, and every call ends.
 
 ### Where the proofs stop
-They come down to the definitions at the end of rule.stet, which say what a rule means without using the code's tables. proved.stet states the promises in those terms, for kinds that are Ints. The claims on the calls themselves are also proved for a variant, a Text, a record and an optional. Nothing is proved about time or memory, or about the demo.
+They come down to the definitions at the end of rule.stet, which say what a rule means without using the code's tables. proved.stet states the promises in those terms, for kinds that are Ints. The claims on the calls themselves are also proved for a variant, a Text, a record, an optional, a Set and a type with its own `==`. Nothing is proved about time or memory, or about the demo.
 
 These are only tested:
 - A need's exact count. The proofs would let it stop at a byte of a number that's already sure to be in range, or, where formats compete, at a later byte than the nearest that's looked at, so long as no verdict could come before it. That `push` gives the same count as `peek` is only tested too.
 - Which problem is named if a format has several, and the text of a refusal.
 - That streams on several cores can share a catalog.
+- The work that a pair of formats and a byte cost, for drawn rules of any values.
 
 The tests compare the answers, the refusals and the audit with a plain model, on every stream of a world of four bytes. Its formats are drawn, with shared kinds and patterns of any size that fits. They also pull that world apart by up to 70,000 bytes, and check the first answer at the furthest offset that's allowed.
