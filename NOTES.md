@@ -1,24 +1,7 @@
 # Notes
 
 ## Open questions about the spec
-- **Who wins a tie?** The spec only makes a match wait for a *higher* priority, and asks for as few
-  bytes as possible. So between equal priorities the signature that ends first wins, and then the
-  one that was declared first. The other choice, where the first declared always wins, would make
-  some ties wait for more bytes.
-- **What is "the number of bytes it needs next"?** Here it's the distance to the next byte that a
-  format which could still win looks at, or to that format's end, so a caller who waits for that
-  many never waits too long. It isn't a promise that they will be enough.
-- **How small is a "small integer"?** Here it's unsigned, of one to four bytes, in either byte order.
-- **Should an overlap at a distant offset come with all of its bytes?** The spec says so, and so an
-  audit runs out of memory on an offset such as 2^47, which `Catalog.new` accepts. The other choices
-  are to give just the bytes that matter, with their offsets, or to limit offsets.
-- **Should a kind be allowed to hold a float?** Here it runs, but its program can't be released.
-  Refusing a kind that isn't equal to itself should allow that, at the cost of a new `Problem`.
-- **May a kind have a strong signature and a weak one, with two priorities?** The spec gives each
-  kind "a priority", so here that's refused, and a user has to declare two kinds.
-- **How long may a signature be?** Here any size is accepted, but they're taken to be short. One of
-  tens of kilobytes takes seconds if its bytes come one at a time, unless a sniffer were to keep
-  each format's progress.
+There are none.
 
 ## Rules that must always hold
 1. Once I'm given a verdict, no later bytes could have changed it.
@@ -26,20 +9,54 @@
 3. I'm never kept waiting for bytes that can't change the verdict.
 4. I get back every byte that I put in, in order.
 5. Every overlap that's reported comes with bytes that really match both signatures.
-6. If some bytes match the signatures of two kinds, the audit tells me.
+6. If some bytes match two kinds, at whatever places, the audit reports that pair of formats once.
+7. A roaming rule gives every stream the same verdict, at the same byte, as declaring a format for
+   each of its places.
 
 ## Other rules
+Declaring:
 - A pattern's bits outside its mask are ignored.
 - A byte under a mask of 0 can be anything, but it has to be there. An empty pattern asks only that
   the stream reaches its offset.
-- A format looks at each byte that's under a mask other than 0, and at each byte of a number that
-  could still be out of its range.
+- A number is unsigned, of one to four bytes, in either byte order.
 - Two kinds are the same kind if they're `==`.
-- A format ends where its furthest rule does.
+- A kind has one priority. For a strong signature and a weak one, I declare two kinds.
 - A format with no rules matches every stream, even an empty one. With the lowest priority, it's a
   fallback.
-- A rule is malformed if its offset is negative, it reaches past 2^48 bytes (the most that a list can
-  hold), its mask isn't its pattern's size, or its range is empty or doesn't fit its encoding.
+- A fixed rule is malformed if its offset is negative, it reaches past 2^48 bytes (the most that a
+  list can hold), its mask isn't its pattern's size, or its range is empty or doesn't fit its encoding.
+- A roaming rule's places are its first offset and each step after it, up to and including its last
+  offset. It holds if the whole pattern starts at one of them.
+- A roaming rule is malformed if its last offset is before its first, its step is below 1, it has more
+  than 4,096 places, or its pattern would be malformed as a fixed rule at one of them. The last offset
+  needn't be a place, and then it may be past 2^48.
+- A format's second roaming rule is refused.
+- A place that contradicts the format's fixed rules is never used. If no place is left, the format is
+  a contradiction.
 - A `BadFormat` names the first format that's refused. Formats and rules are counted from 0.
+
+Answering:
+- Between equal priorities the format that ends first wins, and then the one that was declared first,
+  so a tie never waits for more bytes.
+- A format ends where its furthest rule does. With a roaming rule, it ends where this stream first
+  matches it.
+- The count of bytes needed is the distance to the next byte that a format which could still win looks
+  at, or to that format's end. It isn't a promise that they will be enough. Each place of a roaming
+  rule counts as a format.
+- A format looks at each byte that's under a mask other than 0, and at each byte of a number that
+  could still be out of its range.
+
+Auditing:
 - The audit lists pairs in the order of the later format, and then of the earlier one. It reports a
   pair even if their priorities differ, or a third format would win the example.
+- No bytes shorter than the example match both formats. The winner is whichever of the two wins on
+  that example.
+
+Limits:
+- An example has all of its bytes, however distant its offsets. So an audit runs out of memory on an
+  overlap at an offset such as 2^47, which `Catalog.new` accepts.
+- A kind can't hold a float. Its program runs, but can't be released.
+- A pattern may be of any size, but a very long one is slow. One of tens of kilobytes takes seconds if
+  its bytes come one at a time.
+- With a hundred realistic formats, ten of them roaming over 1,024 places, making the catalog,
+  auditing it and following 2,000 bytes one at a time each take under a second.
