@@ -1,76 +1,64 @@
-// Chooses among signatures, which it names by their positions.
-import ./signature { Signature }
+// Chooses among formats, which it names by their positions.
+import ./matcher { Matcher }
+import ./rule { end_in }
 
-// Whether `a` wins if both match. Between equal priorities the one that ends first wins, so that a
-// tie never has to wait for more bytes.
-pub fn outranks(signatures: [Signature], a: Size, b: Size) -> Bool {
-  require a < signatures.size, b < signatures.size
+// A format that matches a stream, and how many of the stream's bytes that took.
+pub data Match { index: Size, priority: Int, end: Size }
 
-  first = signatures[a]
-  second = signatures[b]
-  if first.priority != second.priority { return first.priority > second.priority }
-  if first.size != second.size { return first.size < second.size }
-  a < b
+// Between equal priorities the match that ends first wins, so that a tie never has to wait for more
+// bytes.
+pub fn Match.outranks(self, other: Match) -> Bool {
+  if @priority != other.priority { return @priority > other.priority }
+  if @end != other.end { return @end < other.end }
+  @index < other.index
 }
 
-// The signature that wins if the stream ends after these bytes.
-pub fn winner(signatures: [Signature], bytes: [u8]) -> Size? {
-  claim is_winner(signatures, result, bytes)
+// The format that wins if the stream ends after these bytes.
+pub fn winner(matchers: [Matcher], bytes: [u8]) -> Size? {
+  claim is_winner(matchers, result, bytes)
 
-  var best: Size? = none
-  for index, signature in signatures {
-    if best is some(leader) and outranks(signatures, leader, index) { continue }
-    if signature.matches(bytes) { best = index }
+  var best: Match? = none
+  for index, matcher in matchers {
+    at_best = Match { index, priority: matcher.priority, end: matcher.fixed.size }
+    if best is some(leader) and leader.outranks(at_best) { continue }
+
+    found = Match { ..at_best, end: matcher.match_end(bytes) else continue }
+    if best is some(leader) and leader.outranks(found) { continue }
+    best = found
   }
 
-  best
+  best?.index
 }
 
 // Once `leader` is the winner so far, how long the stream has to get before anything that could
 // beat it can change. It's none if nothing could, which makes the leader final.
-pub fn next_size(signatures: [Signature], leader: Size?, prefix: [u8]) -> Size? {
-  proved require is_winner(signatures, leader, prefix)
+pub fn next_size(matchers: [Matcher], leader: Size?, prefix: [u8]) -> Size? {
+  proved require is_winner(matchers, leader, prefix)
   claim if result is none {
     every stream: List<u8> {
-      if appears_at(stream, prefix, 0) { is_winner(signatures, leader, stream) }
+      if appears_at(stream, prefix, 0) { is_winner(matchers, leader, stream) }
     }
   }
 
   claim if result is some(size) {
     prefix.size < size and every longer: List<u8> {
       if appears_at(longer, prefix, 0) and longer.size < size {
-        is_winner(signatures, leader, longer) and has_threat(signatures, leader, longer)
+        is_winner(matchers, leader, longer) and has_threat(matchers, leader, longer)
       }
     }
   }
 
   claim if result is some(size) {
     every longer: List<u8> {
-      if appears_at(longer, prefix, 0) and longer.size < size {
-        waits_for(signatures, longer, size)
-      }
+      if appears_at(longer, prefix, 0) and longer.size < size { waits_for(matchers, longer, size) }
     }
   }
 
   var soonest: Size? = none
-  for index, signature in signatures {
-    invariant every rival in 0..index {
-      if is_threat(signatures, rival, leader, prefix) {
-        soonest is some(size) and size <= signatures[rival].size
-      }
-    }
-
-    invariant if soonest is some(size) {
-      prefix.size < size and any rival in 0..index {
-        would_beat(signatures, rival, leader)
-          and signatures[rival].survives_until(prefix, size)
-          and signatures[rival].stops_at(size)
-          and size <= signatures[rival].size
-      }
-    }
-
-    if leader is some(best) and not outranks(signatures, index, best) { continue }
-    next = signature.next_size(prefix) else continue
+  for matcher in matchers {
+    // A format that hasn't matched yet would end after the leader, and so lose a tie.
+    if leader is some(best) and matcher.priority <= matchers[best].priority { continue }
+    next = matcher.next_size(prefix) else continue
     soonest = min(next, soonest else next)
   }
 
@@ -79,42 +67,43 @@ pub fn next_size(signatures: [Signature], leader: Size?, prefix: [u8]) -> Size? 
 
 // The claims are written in terms of these definitions.
 
-// Whether the signature at `rival` comes before `leader` in the order of priority, size and
-// position. Anything comes before no leader.
-pub spec fn would_beat(signatures: [Signature], rival: Int, leader: Size?) -> Bool {
+// Whether the format at `rival` comes before `leader` in the order of priority, where this stream
+// first matches them, and position. Anything comes before no leader.
+pub spec fn would_beat(matchers: [Matcher], rival: Int, leader: Size?, stream: [u8]) -> Bool {
   best = leader else return true
-  a = signatures.get(rival) else return false
-  b = signatures.get(best) else return false
+  a = matchers.get(rival) else return false
+  b = matchers.get(best) else return false
+  (a_end, b_end) = (end_in(a.rules, stream), end_in(b.rules, stream))
   a.priority > b.priority
-    or (a.priority == b.priority and (a.size < b.size or (a.size == b.size and rival < best)))
+    or (a.priority == b.priority and (a_end < b_end or (a_end == b_end and rival < best)))
 }
 
 // The choice matches the stream, and nothing that would beat it does.
-pub spec fn is_winner(signatures: [Signature], choice: Size?, stream: [u8]) -> Bool {
-  (if choice is some(index) {
-    index < signatures.size and signatures[index].accepts(stream)
-  })
-    and every rival, signature in signatures {
-      not (would_beat(signatures, rival, choice) and signature.accepts(stream))
+pub spec fn is_winner(matchers: [Matcher], choice: Size?, stream: [u8]) -> Bool {
+  (if choice is some(index) { index < matchers.size and matchers[index].accepts(stream) })
+    and every rival, matcher in matchers {
+      not (would_beat(matchers, rival, choice, stream) and matcher.accepts(stream))
     }
 }
 
-spec fn is_threat(signatures: [Signature], rival: Int, leader: Size?, prefix: [u8]) -> Bool {
-  signatures.get(rival) is some(signature)
-    and would_beat(signatures, rival, leader)
-    and signature.can_match(prefix)
+// Any priority is above that of no leader.
+spec fn is_above(matchers: [Matcher], rival: Matcher, leader: Size?) -> Bool {
+  best = leader else return true
+  matchers.get(best) is some(matcher) and matcher.priority < rival.priority
 }
 
 // Something that would beat the leader can still match.
-pub spec fn has_threat(signatures: [Signature], leader: Size?, prefix: [u8]) -> Bool {
-  any rival in 0..signatures.size { is_threat(signatures, rival, leader, prefix) }
+pub spec fn has_threat(matchers: [Matcher], leader: Size?, prefix: [u8]) -> Bool {
+  any rival in matchers {
+    is_above(matchers, rival, leader) and rival.can_match(prefix)
+  }
 }
 
-// A signature that has something to check at this size can still match, and has a higher priority
-// than any that has matched.
-pub spec fn waits_for(signatures: [Signature], prefix: [u8], size: Int) -> Bool {
-  any rival in signatures {
-    rival.stops_at(size) and rival.can_match(prefix) and every matched in signatures {
+// A format that has something to check at this size can still match, and has a higher priority than
+// any that has matched.
+pub spec fn waits_for(matchers: [Matcher], prefix: [u8], size: Int) -> Bool {
+  any rival in matchers {
+    rival.waits_for(prefix, size) and every matched in matchers {
       if matched.accepts(prefix) { matched.priority < rival.priority }
     }
   }

@@ -1,6 +1,6 @@
 // The package's promises, in terms of the formats that a user declares and the calls that they
 // make. This file has no "pub module" line, so the package's users can't import it.
-import ./rule { all_hold, end_of, is_checked_at }
+import ./rule { all_hold, end_in, end_of, is_checked_at }
 import ./sniffer { Answer, BadFormat, Catalog, Format, Overlap, number_at }
 
 // A number is read as the parser that gets the bytes next would read it, with std's functions.
@@ -67,12 +67,12 @@ pub proof fn the_first_in_rank_wins(
   claim has_kind(formats, stream, catalog.identify(stream))
 }
 
-spec fn ranks_above(formats: [Format<Int>], a: Int, b: Int) -> Bool {
+spec fn ranks_above(formats: [Format<Int>], a: Int, b: Int, stream: [u8]) -> Bool {
   first = formats.get(a) else return false
   second = formats.get(b) else return false
   if first.priority != second.priority { return first.priority > second.priority }
-  if end_of(first.rules) != end_of(second.rules) {
-    return end_of(first.rules) < end_of(second.rules)
+  if end_in(first.rules, stream) != end_in(second.rules, stream) {
+    return end_in(first.rules, stream) < end_in(second.rules, stream)
   }
 
   a < b
@@ -81,7 +81,9 @@ spec fn ranks_above(formats: [Format<Int>], a: Int, b: Int) -> Bool {
 // The format at this position ranks above every format that the stream matches, but for itself.
 spec fn is_ahead(formats: [Format<Int>], index: Int, stream: [u8]) -> Bool {
   every other, format in formats {
-    if other != index and all_hold(format.rules, stream) { ranks_above(formats, index, other) }
+    if other != index and all_hold(format.rules, stream) {
+      ranks_above(formats, index, other, stream)
+    }
   }
 }
 
@@ -207,7 +209,7 @@ spec fn describes(overlap: Overlap<Int>, formats: [Format<Int>]) -> Bool {
   winner.kind != loser.kind
     and overlap.winner.kind == winner.kind
     and overlap.loser.kind == loser.kind
-    and ranks_above(formats, overlap.winner.index, overlap.loser.index)
+    and ranks_above(formats, overlap.winner.index, overlap.loser.index, overlap.example)
     and overlap.is_tie == (winner.priority == loser.priority)
 }
 

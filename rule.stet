@@ -145,6 +145,11 @@ pub spec fn end_of(rules: [Rule]) -> Int {
   max(end_of(rules[..rules.size - 1]), last.end())
 }
 
+// Where a stream first matches a format: the fewest of its leading bytes that satisfy the rules.
+pub spec fn end_in(rules: [Rule], stream: [u8]) -> Int {
+  range_list(0, stream.size).find_where(size => all_hold(rules, stream[..size])) else stream.size
+}
+
 // The byte at this position is under a bit of the mask, or in a number that could be out of range.
 pub spec fn Rule.looks_at(self, at: Int) -> Bool {
   match @test {

@@ -1,13 +1,11 @@
-// A format's rules, checked and put in the form that's used to match them.
+// Well-formed rules, put in the form that's used to match them.
 part proofs/signature
 
 import ./field { Field, all_fit, byte_at }
-import ./rule { Flaw, Rule, all_hold, are_usable, end_of, is_checked_at, max_size }
+import ./rule { Rule, all_hold, end_of, is_checked_at, max_size }
 import ./search
 
 pub type Signature {
-  pub readonly priority: Int,
-
   // How long a stream has to be to match.
   pub readonly size: Size,
 
@@ -18,31 +16,14 @@ pub type Signature {
   claim every field in @fields { field.end() <= @size }
   claim any stream: List<u8> { all_fit(@fields, stream) }
 
-pub type Fault = bad_rule(Size, Flaw) | contradiction
-
-pub fn Signature.new(rules: [Rule], priority: Int) -> Signature fails Fault {
-  claim if succeeds {
-    result.priority == priority
-      and result.size == end_of(rules)
-      and every stream: List<u8> { result.accepts(stream) == all_hold(rules, stream) }
-  }
-
-  claim if succeeds {
-    every size: Int {
-      if result.stops_at(size) { is_checked_at(rules, size) }
-    }
-  }
-
-  // Just the rules that are malformed, or that nothing satisfies, are refused.
-  claim succeeds == are_usable(rules)
-  claim if fails :bad_rule(index, flaw) { rules.get(index)?.flaw() == flaw }
-  claim if fails :contradiction {
-    every stream: List<u8> { not all_hold(rules, stream) }
-  }
+// It's none if the rules contradict each other.
+pub fn Signature.new(rules: [Rule]) -> Signature? {
+  proved require every rule in rules { rule.is_well_formed() }
+  claim if result is some(signature) { signature.stands_for(rules) }
+  claim (result is not none) == any stream: List<u8> { all_hold(rules, stream) }
 
   var fields = List<Field>(), size: Size = 0
   for index, rule in rules {
-    invariant every earlier in rules[..index] { earlier.is_well_formed() }
     invariant size == end_of(rules[..index])
     invariant size <= max_size and every field in fields { field.end() <= size }
     invariant every at: Int {
@@ -57,22 +38,21 @@ pub fn Signature.new(rules: [Rule], priority: Int) -> Signature fails Fault {
       all_hold(rules[..index], stream) == (size <= stream.size and all_fit(fields, stream))
     }
 
-    if rule.flaw() is some(flaw) { fail :bad_rule(index, flaw) }
     fields.append(fields_of(rule))
     size = max(size, rule.offset + rule.size())
   }
 
   fields.retain(field => not field.is_wildcard())
   fields.sort_by(field => field.offset)
-  patches = search.solve(fields) else fail :contradiction
+  patches = try search.solve(fields)
   proof some_stream_has(patches)
-  signature = Signature { priority, size, fields }
+  signature = Signature { size, fields }
   proof good_start_can_match(signature, [])
   signature
 }
 
 fn fields_of(rule: Rule) -> List<Field> {
-  require rule.flaw() is none
+  proved require rule.is_well_formed()
   claim every field in result { field.end() <= rule.offset + rule.size() }
   claim every at: Int {
     every field in result {
@@ -186,6 +166,15 @@ fn plainly_disagree(first: [Field], second: [Field]) -> Bool {
   }
 
   false
+}
+
+// The signature ends where the rules do, matches just what they say, and looks at nothing else.
+pub spec fn Signature.stands_for(self, rules: [Rule]) -> Bool {
+  @size == end_of(rules)
+    and (every stream: List<u8> { @accepts(stream) == all_hold(rules, stream) })
+    and every size: Int {
+      if @stops_at(size) { is_checked_at(rules, size) }
+    }
 }
 
 pub spec fn Signature.accepts(self, stream: [u8]) -> Bool {

@@ -5,12 +5,11 @@ pub module
 // The bytes come from strangers, so a release has to prove that nothing here can panic.
 must not panic
 
-import ./decision
+import ./decision { Match }
+import ./matcher { Matcher }
 import ./rule {
-  Masked, Range, all_hold, are_usable, end_of, is_checked_at, is_within_reach, largest_number,
-  number_in, width,
+  Masked, Range, all_hold, are_usable, is_within_reach, largest_number, number_in, width,
 }
-import ./signature { Signature }
 
 // One thing that a format's bytes have to satisfy. Make one with `bytes_at`, `masked_at` or
 // `number_at`. Offsets count from the start of the stream, which has to be long enough to have
@@ -96,9 +95,9 @@ BadFormat is Shown {
 }
 
 // A set of formats that has been checked. It never changes, and its copies share their memory.
-pub type Catalog<Kind: Owned> { kinds: Frozen<List<Kind>>, signatures: Frozen<List<Signature>> }
-  claim @kinds.value.size == @signatures.value.size
-  claim has_one_priority_per_kind(@kinds.value, @signatures.value)
+pub type Catalog<Kind: Owned> { kinds: Frozen<List<Kind>>, matchers: Frozen<List<Matcher>> }
+  claim @kinds.value.size == @matchers.value.size
+  claim has_one_priority_per_kind(@kinds.value, @matchers.value)
 
 pub fn Catalog.new<Kind: Owned + Copy + Equal>(formats: [Format<Kind>]) -> Catalog<Kind>
     fails BadFormat {
@@ -110,10 +109,10 @@ pub fn Catalog.new<Kind: Owned + Copy + Equal>(formats: [Format<Kind>]) -> Catal
       and every earlier in 0..index { is_acceptable(formats, earlier) }
   }
 
-  var signatures = List<Signature>()
+  var matchers = List<Matcher>()
   for index, format in formats {
-    invariant signatures.size == index
-    invariant every i, made in signatures { stands_for(made, formats[i]) }
+    invariant matchers.size == index
+    invariant every i, made in matchers { stands_for(made, formats[i]) }
 
     // This is why a refusal names the first bad format.
     invariant every earlier in 0..index { is_acceptable(formats, earlier) }
@@ -124,27 +123,24 @@ pub fn Catalog.new<Kind: Owned + Copy + Equal>(formats: [Format<Kind>]) -> Catal
     )
     if clash is some(other) { fail BadFormat { index, problem: :two_priorities(other) } }
 
-    signature = Signature.new(format.rules, format.priority) catch fault {
+    matcher = Matcher.new(format.rules, format.priority) catch fault {
       match fault {
         :bad_rule(at, flaw) => fail BadFormat { index, problem: :bad_rule(at, flaw) }
         :contradiction => fail BadFormat { index, problem: :contradiction }
       }
     }
 
-    signatures.push(signature)
+    matchers.push(matcher)
   }
 
-  Catalog {
-    kinds: Frozen.of(formats.map(format => format.kind)),
-    signatures: Frozen.of(signatures),
-  }
+  Catalog { kinds: Frozen.of(formats.map(format => format.kind)), matchers: Frozen.of(matchers) }
 }
 
 // The kind of a whole input, or none if no format matches it.
 pub fn Catalog.identify<Kind: Owned + Copy>(self, input: [u8]) -> Kind? {
   claim @gives(input, result)
 
-  @kinds.value[try decision.winner(@signatures.value, input)]
+  @kinds.value[try decision.winner(@matchers.value, input)]
 }
 
 pub type Answer<Kind: Owned> =
@@ -159,8 +155,8 @@ pub fn Catalog.peek<Kind: Owned + Copy>(self, prefix: [u8]) -> Answer<Kind> {
   claim @is_right(result, prefix)
   claim terminates
 
-  leader = decision.winner(@signatures.value, prefix)
-  if decision.next_size(@signatures.value, leader, prefix) is some(size) {
+  leader = decision.winner(@matchers.value, prefix)
+  if decision.next_size(@matchers.value, leader, prefix) is some(size) {
     return :need(size - prefix.size)
   }
 
@@ -245,7 +241,7 @@ pub fn Catalog.audit<Kind: Owned + Copy + Equal>(self) -> List<Overlap<Kind>> {
   claim are_in_order(result)
 
   var overlaps = List<Overlap<Kind>>()
-  for second in 0..@signatures.value.size {
+  for second in 0..@matchers.value.size {
     for first in 0..second {
       invariant are_in_order(overlaps)
         and every overlap in overlaps { overlap.is_before(first, second) }
@@ -261,7 +257,7 @@ pub fn Catalog.audit<Kind: Owned + Copy + Equal>(self) -> List<Overlap<Kind>> {
 }
 
 fn Catalog.overlap<Kind: Owned + Copy + Equal>(self, a: Size, b: Size) -> Overlap<Kind>? {
-  require a < b < @signatures.value.size
+  require a < b < @matchers.value.size
   claim if result is some(found) {
     @is_real(found) and found.is_between(a, b)
   } else {
@@ -269,17 +265,26 @@ fn Catalog.overlap<Kind: Owned + Copy + Equal>(self, a: Size, b: Size) -> Overla
   }
 
   kinds = @kinds.value
-  signatures = @signatures.value
+  matchers = @matchers.value
   if kinds[a] == kinds[b] { return none }
 
-  example = try signatures[a].common_example(signatures[b])
-  (winner, loser) = if decision.outranks(signatures, a, b) { (a, b) } else { (b, a) }
+  example = try matchers[a].common_example(matchers[b])
+  (first, second) = (@match_in(a, example), @match_in(b, example))
+  (winner, loser) = if first.outranks(second) { (a, b) } else { (b, a) }
   Overlap {
     winner: Declared { index: winner, kind: kinds[winner] },
     loser: Declared { index: loser, kind: kinds[loser] },
-    is_tie: signatures[a].priority == signatures[b].priority,
+    is_tie: first.priority == second.priority,
     example,
   }
+}
+
+fn Catalog.match_in(self, index: Size, example: [u8]) -> Match {
+  proved require @matches(index, example)
+
+  matcher = @matchers.value[index]
+  end = matcher.match_end(example) else panic("an example matches both of its formats")
+  Match { index, priority: matcher.priority, end }
 }
 
 // The claims are written in terms of these definitions, which are never compiled.
@@ -291,20 +296,20 @@ pub spec fn agrees_at(stream: [u8], offset: Int, pattern: [u8], mask: [u8]) -> B
     and every i, byte in pattern { ((stream[offset + i] ^ byte) & mask[i]) == 0 }
 }
 
-// The catalog has these formats' kinds, priorities and ends, and matches just what their rules say.
+// The catalog has these formats' kinds, priorities and rules.
 pub spec fn Catalog.is_made_from(self, formats: [Format<Kind>]) -> Bool {
   @kinds.value.size == formats.size
-    and @signatures.value.size == formats.size
+    and @matchers.value.size == formats.size
     and every index, format in formats {
-      identical(@kinds.value[index], format.kind) and stands_for(@signatures.value[index], format)
+      identical(@kinds.value[index], format.kind) and stands_for(@matchers.value[index], format)
     }
 }
 
 // If the stream ends here, this is its kind.
 pub spec fn Catalog.gives(self, stream: [u8], kind: Kind?) -> Bool {
-  if kind is none { return decision.is_winner(@signatures.value, none, stream) }
+  if kind is none { return decision.is_winner(@matchers.value, none, stream) }
   any index, declared in @kinds.value {
-    identical(some(declared), kind) and decision.is_winner(@signatures.value, index, stream)
+    identical(some(declared), kind) and decision.is_winner(@matchers.value, index, stream)
   }
 }
 
@@ -323,7 +328,7 @@ pub spec fn Catalog.is_right(self, answer: Answer<Kind>, prefix: [u8]) -> Bool {
     :no_match => @is_final(prefix, none)
     :need(count) => count > 0 and every longer: List<u8> {
       if appears_at(longer, prefix, 0) and longer.size < prefix.size + count {
-        @is_open(longer) and decision.waits_for(@signatures.value, longer, prefix.size + count)
+        @is_open(longer) and decision.waits_for(@matchers.value, longer, prefix.size + count)
       }
     }
   }
@@ -336,11 +341,11 @@ pub spec fn Catalog.is_open(self, prefix: [u8]) -> Bool {
 
 // The format at this position matches the stream.
 pub spec fn Catalog.matches(self, index: Int, stream: [u8]) -> Bool {
-  @signatures.value.get(index) is some(signature) and signature.accepts(stream)
+  @matchers.value.get(index) is some(matcher) and matcher.accepts(stream)
 }
 
-// The overlap names two kinds truly and in the right order, says rightly whether they tie, and has
-// an example that matches both and ends where the longer of them does.
+// The overlap names two kinds truly and in the order that its example gives, says rightly whether
+// they tie, and has an example that matches both and is as short as any.
 pub spec fn Catalog.is_real<Kind: Owned + Equal>(self, overlap: Overlap<Kind>) -> Bool {
   (winner, loser) = (overlap.winner, overlap.loser)
   @matches(winner.index, overlap.example)
@@ -348,11 +353,13 @@ pub spec fn Catalog.is_real<Kind: Owned + Equal>(self, overlap: Overlap<Kind>) -
     and identical(@kinds.value.get(winner.index), some(winner.kind))
     and identical(@kinds.value.get(loser.index), some(loser.kind))
     and winner.kind != loser.kind
-    and decision.would_beat(@signatures.value, winner.index, loser.index)
-    and @signatures.value.get(winner.index) is some(first)
-    and @signatures.value.get(loser.index) is some(second)
+    and decision.would_beat(@matchers.value, winner.index, loser.index, overlap.example)
+    and @matchers.value.get(winner.index) is some(first)
+    and @matchers.value.get(loser.index) is some(second)
     and overlap.is_tie == (first.priority == second.priority)
-    and overlap.example.size == max(first.size, second.size)
+    and every stream: List<u8> {
+      if first.accepts(stream) and second.accepts(stream) { overlap.example.size <= stream.size }
+    }
 }
 
 pub spec fn Catalog.can_confuse<Kind: Owned + Equal>(self, a: Int, b: Int) -> Bool {
@@ -388,18 +395,13 @@ pub spec fn are_in_order<Kind: Owned>(overlaps: [Overlap<Kind>]) -> Bool {
   }
 }
 
-spec fn stands_for<Kind: Owned>(signature: Signature, format: Format<Kind>) -> Bool {
-  signature.priority == format.priority
-    and signature.size == end_of(format.rules)
-    and (every stream: List<u8> { signature.accepts(stream) == all_hold(format.rules, stream) })
-    and every size: Int {
-      if signature.stops_at(size) { is_checked_at(format.rules, size) }
-    }
+spec fn stands_for<Kind: Owned>(matcher: Matcher, format: Format<Kind>) -> Bool {
+  matcher.priority == format.priority and matcher.rules == format.rules
 }
 
-spec fn has_one_priority_per_kind<Kind: Owned>(kinds: [Kind], signatures: [Signature]) -> Bool {
-  every i, a in signatures {
-    every j, b in signatures {
+spec fn has_one_priority_per_kind<Kind: Owned>(kinds: [Kind], matchers: [Matcher]) -> Bool {
+  every i, a in matchers {
+    every j, b in matchers {
       a.priority == b.priority or not identical(kinds.get(i), kinds.get(j))
     }
   }
