@@ -3,6 +3,9 @@
 // The most bytes that a list can hold, and so the furthest that a rule can look.
 pub const max_size = 1 << 48
 
+// The most places that a roaming rule can have.
+const max_places = 4096
+
 // How an unsigned number is stored: "be" is big-endian, and "le" is little-endian.
 pub table Encoding | size: Int | is_big_endian: Bool {
   byte             | 1         | true
@@ -17,15 +20,21 @@ pub table Encoding | size: Int | is_big_endian: Bool {
 // A rule may come from a settings file, so it can hold anything. `flaw` says whether it's usable.
 pub type Rule { internal offset: Int, internal test: Test }
 
-internal type Test = masked(Masked) | range(Range)
+internal type Test = masked(Masked) | range(Range) | roaming(Roaming)
 internal data Masked { pattern: List<u8>, mask: List<u8> }
 internal data Range { encoding: Encoding, low: Int, high: Int }
 
-pub table Flaw     | description: Str {
-  bad_offset       | "has an offset that's negative, or too large for any stream to reach"
-  wrong_mask_size  | "has a mask that isn't the size of its pattern"
-  empty_range      | "has a range that ends before it starts"
-  range_doesnt_fit | "has a range that doesn't fit its encoding"
+// The pattern may start at the rule's offset, or at any step after it, up to and including `last`.
+internal data Roaming { masked: Masked, last: Int, step: Int }
+
+pub table Flaw      | description: Str {
+  bad_offset        | "has an offset that's negative, or too large for any stream to reach"
+  wrong_mask_size   | "has a mask that isn't the size of its pattern"
+  empty_range       | "has a range that ends before it starts"
+  range_doesnt_fit  | "has a range that doesn't fit its encoding"
+  last_before_first | "has a last offset that's before its first"
+  bad_step          | "has a step that's below 1"
+  too_many_places   | "has more than 4,096 places"
 }
 
 // How many different numbers this many bytes can hold.
@@ -40,7 +49,7 @@ pub table value_count(size: Int) -> Int {
 // How many bytes the rule covers.
 internal fn Rule.size(self) -> Size {
   match @test {
-    :masked(masked) => masked.pattern.size
+    :masked(masked) | :roaming(Roaming { masked, .. }) => masked.pattern.size
     :range(range) => range.encoding.size
   }
 }
@@ -49,15 +58,36 @@ internal fn Rule.flaw(self) -> Flaw? {
   claim (result is none) == @is_well_formed()
   claim if result is some(flaw) { @has_flaw(flaw) }
 
-  if @offset < 0 or @offset > max_size - @size() { return :bad_offset }
+  var furthest = @offset
+  if @test is :roaming(Roaming { last, step, .. }) {
+    if last < @offset { return :last_before_first }
+    if step < 1 { return :bad_step }
+    if @offset < 0 { return :bad_offset }
+    if (last - @offset) / step >= max_places { return :too_many_places }
+    furthest = last - (last - @offset) % step
+  }
+
+  if @offset < 0 or furthest > max_size - @size() { return :bad_offset }
   match @test {
-    :masked(masked) if masked.mask.size != masked.pattern.size => :wrong_mask_size
-    :masked(_) => none
+    :masked(masked) | :roaming(Roaming { masked, .. }) => if masked.mask.size
+        != masked.pattern.size {
+      :wrong_mask_size
+    } else {
+      none
+    }
     :range(range) if range.low > range.high => :empty_range
     :range(range) if range.low < 0 or range.high >= value_count(range.encoding.size) =>
       :range_doesnt_fit
     :range(_) => none
   }
+}
+
+// The offsets that the rule is tried at, in order. A fixed rule has just its own.
+internal fn Rule.places(self) -> List<Size> {
+  proved require @is_well_formed()
+
+  :roaming(Roaming { last, step, .. }) = @test else return [@offset]
+  List.filled_by((last - @offset) / step + 1, i => @offset + i * step)
 }
 
 // The claims are written in terms of these definitions. They use none of the tables above, on
@@ -66,12 +96,31 @@ internal fn Rule.flaw(self) -> Flaw? {
 // What a rule means. The package's claims all come down to this.
 pub spec fn Rule.holds(self, stream: [u8]) -> Bool {
   match @test {
-    :masked(Masked { pattern, mask }) => 0 <= @offset
-      and @offset + pattern.size <= stream.size
-      and mask.size == pattern.size
-      and every i in 0..pattern.size { (stream[@offset + i] & mask[i]) == (pattern[i] & mask[i]) }
+    :masked(masked) => masked.is_at(stream, @offset)
+    :roaming(roaming) => any place: Int { @allows(place) and roaming.masked.is_at(stream, place) }
     :range(Range { encoding, low, high }) =>
       number_in(stream, @offset, encoding) is some(number) and low <= number <= high
+  }
+}
+
+pub spec fn Masked.is_at(self, stream: [u8], offset: Int) -> Bool {
+  0 <= offset
+    and offset + @pattern.size <= stream.size
+    and @mask.size == @pattern.size
+    and every i in 0..@pattern.size { (stream[offset + i] & @mask[i]) == (@pattern[i] & @mask[i]) }
+}
+
+// The first offset, and each step after it, up to and including the last.
+pub spec fn is_place(place: Int, first: Int, last: Int, step: Int) -> Bool {
+  step >= 1 and first <= place <= last and (place - first) % step == 0
+}
+
+// A roaming rule allows its own places. A fixed rule doesn't care where another rule is put.
+pub spec fn Rule.allows(self, place: Int) -> Bool {
+  if @test is :roaming(roaming) {
+    is_place(place, @offset, roaming.last, roaming.step)
+  } else {
+    true
   }
 }
 
@@ -103,10 +152,10 @@ pub spec fn largest_number(encoding: Encoding) -> Int {
   }
 }
 
-// How long a stream has to be for the rule to hold.
+// How long a stream has to be for a fixed rule to hold.
 pub spec fn Rule.end(self) -> Int {
   match @test {
-    :masked(masked) => @offset + masked.pattern.size
+    :masked(masked) | :roaming(Roaming { masked, .. }) => @offset + masked.pattern.size
     :range(range) => @offset + width(range.encoding)
   }
 }
@@ -117,13 +166,28 @@ pub spec fn is_within_reach(offset: Int, size: Int) -> Bool {
 
 pub spec fn Rule.has_flaw(self, flaw: Flaw) -> Bool {
   match flaw {
-    :bad_offset => not is_within_reach(@offset, @end() - @offset)
-    :wrong_mask_size => @test is :masked(masked) and masked.mask.size != masked.pattern.size
+    :bad_offset => if @test is :roaming(roaming) {
+      any place: Int {
+        @allows(place) and not is_within_reach(place, roaming.masked.pattern.size)
+      }
+    } else {
+      not is_within_reach(@offset, @end() - @offset)
+    }
+    :wrong_mask_size => match @test {
+      :masked(masked) | :roaming(Roaming { masked, .. }) => masked.mask.size != masked.pattern.size
+      :range(_) => false
+    }
     :empty_range => @test is :range(range) and range.low > range.high
     :range_doesnt_fit =>
       @test is :range(range) and (range.low < 0 or range.high > largest_number(range.encoding))
+    :last_before_first => @test is :roaming(roaming) and roaming.last < @offset
+    :bad_step => @test is :roaming(roaming) and roaming.step < 1
+    // This would be its 4,097th place.
+    :too_many_places => @test is :roaming(roaming) and @allows(@offset + 4096 * roaming.step)
   }
 }
+
+pub spec fn Rule.is_fixed(self) -> Bool { @test is not :roaming(_) }
 
 pub spec fn Rule.is_well_formed(self) -> Bool {
   every flaw in Flaw.all { not @has_flaw(flaw) }
@@ -150,10 +214,11 @@ pub spec fn end_in(rules: [Rule], stream: [u8]) -> Int {
   range_list(0, stream.size).find_where(size => all_hold(rules, stream[..size])) else stream.size
 }
 
-// The byte at this position is under a bit of the mask, or in a number that could be out of range.
+// A fixed rule has this byte under a bit of its mask, or in a number that could be out of range.
 pub spec fn Rule.looks_at(self, at: Int) -> Bool {
   match @test {
-    :masked(masked) => masked.mask.get(at - @offset) is some(bits) and bits != 0
+    :masked(masked) | :roaming(Roaming { masked, .. }) =>
+      masked.mask.get(at - @offset) is some(bits) and bits != 0
     :range(Range { encoding, low, high }) =>
       @offset <= at < @end() and (low > 0 or high < largest_number(encoding))
   }

@@ -1,4 +1,4 @@
-// Well-formed rules, put in the form that's used to match them.
+// Well-formed rules at fixed offsets, put in the form that's used to match them.
 part proofs/signature
 
 import ./field { Field, all_fit, byte_at }
@@ -18,7 +18,7 @@ pub type Signature {
 
 // It's none if the rules contradict each other.
 pub fn Signature.new(rules: [Rule]) -> Signature? {
-  proved require every rule in rules { rule.is_well_formed() }
+  proved require every rule in rules { rule.is_fixed() and rule.is_well_formed() }
   claim if result is some(signature) { signature.stands_for(rules) }
   claim (result is not none) == any stream: List<u8> { all_hold(rules, stream) }
 
@@ -52,7 +52,7 @@ pub fn Signature.new(rules: [Rule]) -> Signature? {
 }
 
 fn fields_of(rule: Rule) -> List<Field> {
-  proved require rule.is_well_formed()
+  proved require rule.is_fixed() and rule.is_well_formed()
   claim every field in result { field.end() <= rule.offset + rule.size() }
   claim every at: Int {
     every field in result {
@@ -80,6 +80,7 @@ fn fields_of(rule: Rule) -> List<Field> {
         high: range.high,
       },
     ]
+    :roaming(_) => panic("a roaming rule has no fields until it's put at a place")
   }
 }
 
