@@ -1,32 +1,64 @@
-// A declared format, checked and ready to be matched.
-import ./rule { Flaw, Rule, all_hold, are_usable, end_in, end_of, is_checked_at }
+// A declared format, checked and ready to be matched. It answers as a signature for each of its
+// places would, but only makes those that it needs, so its size doesn't multiply by their number.
+import ./rule {
+  Flaw, Masked, Rule, all_allow, all_hold, are_usable, end_in, is_due, placed, roams_again,
+  rules_at,
+}
 import ./signature { Signature }
 
 pub type Matcher {
   pub readonly priority: Int,
   pub readonly rules: List<Rule>,
-  pub readonly fixed: Signature,
-}
-  claim @fixed.stands_for(@rules)
 
-pub type Fault = bad_rule(Size, Flaw) | contradiction
+  // The rules that don't roam, which every place shares.
+  pub readonly fixed: Signature,
+
+  // The roaming pattern, and the places that don't contradict the fixed rules, in order. A format
+  // that doesn't roam has an empty pattern at 0, which every stream has.
+  roams: Bool,
+  pattern: Masked,
+  places: List<Size>,
+}
+
+pub type Fault = bad_rule(Size, Flaw) | second_roaming_rule(Size) | contradiction
 
 pub fn Matcher.new(rules: [Rule], priority: Int) -> Matcher fails Fault {
   claim if succeeds { result.priority == priority and result.rules == rules }
 
-  // Just the rules that are malformed, or that nothing satisfies, are refused.
+  // Just the rules that are malformed, roam twice or can't be satisfied are refused.
   claim succeeds == are_usable(rules)
   claim if fails :bad_rule(index, flaw) { rules.get(index)?.flaw() == flaw }
+  claim if fails :second_roaming_rule(index) { roams_again(rules, index) }
   claim if fails :contradiction {
     every stream: List<u8> { not all_hold(rules, stream) }
   }
 
+  var roams = false, pattern = Masked { pattern: [], mask: [] }, places: List<Size> = [0]
   for index, rule in rules {
     if rule.flaw() is some(flaw) { fail :bad_rule(index, flaw) }
+    :roaming(roaming) = rule.test else continue
+    if roams { fail :second_roaming_rule(index) }
+    roams = true
+    pattern = roaming.masked
+    places = rule.places()
   }
 
-  fixed = Signature.new(rules) else fail :contradiction
-  Matcher { priority, rules, fixed }
+  fixed = Signature.new(rules.filter(rule => rule.test is not :roaming(_))) else fail :contradiction
+  if roams {
+    places.retain(place => Signature.new(rules_at(rules, place)) is not none)
+  }
+
+  if places.is_empty() { fail :contradiction }
+  Matcher { priority, rules, fixed, roams, pattern, places }
+}
+
+// Where the format ends if its pattern is at this place.
+fn Matcher.end_at(self, place: Size) -> Size { max(@fixed.size, place + @pattern.pattern.size) }
+
+fn Matcher.signature_at(self, place: Size) -> Signature {
+  proved require @places.has(place)
+
+  Signature.new(rules_at(@rules, place)) else panic("only usable places are kept")
 }
 
 // How many of the bytes it takes to match, or none if they don't.
@@ -34,7 +66,13 @@ pub fn Matcher.match_end(self, bytes: [u8]) -> Size? {
   claim (result is not none) == @accepts(bytes)
   claim if result is some(end) { end == end_in(@rules, bytes) and @fixed.size <= end }
 
-  if @fixed.matches(bytes) { @fixed.size } else { none }
+  if not @fixed.matches(bytes) { return none }
+  for place in @places {
+    if @end_at(place) > bytes.size { break }
+    if @pattern.agrees_so_far(bytes, place) { return @end_at(place) }
+  }
+
+  none
 }
 
 // For a prefix that doesn't match, how long the stream has to get before the format could match or
@@ -53,7 +91,16 @@ pub fn Matcher.next_size(self, prefix: [u8]) -> Size? {
     }
   }
 
-  @fixed.next_size(prefix)
+  if not @roams { return @fixed.next_size(prefix) }
+
+  var soonest: Size? = none
+  for place in @places {
+    if not @pattern.agrees_so_far(prefix, place) { continue }
+    next = @signature_at(place).next_size(prefix) else continue
+    soonest = min(next, soonest else next)
+  }
+
+  soonest
 }
 
 // The shortest bytes that match both formats, or none if nothing does.
@@ -65,7 +112,19 @@ pub fn Matcher.common_example(self, other: Matcher) -> List<u8>? {
     }
   }
 
-  @fixed.common_example(other.fixed)
+  if not @roams and not other.roams { return @fixed.common_example(other.fixed) }
+
+  var shortest: List<u8>? = none
+  for place in @places {
+    for other_place in other.places {
+      size = max(@end_at(place), other.end_at(other_place))
+      if shortest is some(best) and best.size <= size { break }
+      example = @signature_at(place).common_example(other.signature_at(other_place)) else continue
+      shortest = example
+    }
+  }
+
+  shortest
 }
 
 // The claims are written in terms of these definitions.
@@ -76,7 +135,10 @@ pub spec fn Matcher.can_match(self, prefix: [u8]) -> Bool {
   any stream: List<u8> { appears_at(stream, prefix, 0) and @accepts(stream) }
 }
 
-// The format can still match, and has something to check once the stream has this size.
+// At one of its places the format can still match, and has something to check once the stream has
+// this size.
 pub spec fn Matcher.waits_for(self, prefix: [u8], size: Int) -> Bool {
-  @can_match(prefix) and is_checked_at(@rules, size) and size <= end_of(@rules)
+  any place: Size {
+    all_allow(@rules, place) and is_due(placed(@rules, place), prefix, size)
+  }
 }

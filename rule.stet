@@ -90,6 +90,27 @@ internal fn Rule.places(self) -> List<Size> {
   List.filled_by((last - @offset) / step + 1, i => @offset + i * step)
 }
 
+// The fixed rules that these come to, if the roaming one is put at this place.
+internal fn rules_at(rules: [Rule], place: Size) -> List<Rule> {
+  claim result == placed(rules, place)
+
+  rules.map(rule => match rule.test {
+    :roaming(roaming) => Rule { offset: place, test: :masked(roaming.masked) }
+    :masked(_) | :range(_) => rule
+  })
+}
+
+// Whether the pattern, put at this place, agrees with as much of it as the bytes reach.
+internal fn Masked.agrees_so_far(self, bytes: [u8], place: Size) -> Bool {
+  proved require @mask.size == @pattern.size
+
+  for i in 0..min(@pattern.size, bytes.size - place) {
+    if (bytes[place + i] & @mask[i]) != (@pattern[i] & @mask[i]) { return false }
+  }
+
+  true
+}
+
 // The claims are written in terms of these definitions. They use none of the tables above, on
 // purpose, so that a slip in one of those fails a proof.
 
@@ -197,13 +218,35 @@ pub spec fn all_hold(rules: [Rule], stream: [u8]) -> Bool {
   every rule in rules { rule.holds(stream) }
 }
 
-// None of the rules is malformed, and some stream satisfies them all.
+pub spec fn all_allow(rules: [Rule], place: Int) -> Bool {
+  every rule in rules { rule.allows(place) }
+}
+
+// The rules with a fixed pattern at this place, instead of a roaming one.
+pub spec fn placed(rules: [Rule], place: Size) -> [Rule] { rules.map(rule => rule.at(place)) }
+
+pub spec fn Rule.at(self, place: Size) -> Rule {
+  if @test is :roaming(roaming) {
+    Rule { offset: place, test: :masked(roaming.masked) }
+  } else {
+    self
+  }
+}
+
+// The rule at this position roams, and so does an earlier one.
+pub spec fn roams_again(rules: [Rule], index: Int) -> Bool {
+  rules.get(index) is some(rule)
+    and not rule.is_fixed()
+    and any earlier in 0..index { not rules[earlier].is_fixed() }
+}
+
+// None of the rules is malformed, one at most roams, and some stream satisfies them all.
 pub spec fn are_usable(rules: [Rule]) -> Bool {
-  (every rule in rules { rule.is_well_formed() })
+  (every index, rule in rules { rule.is_well_formed() and not roams_again(rules, index) })
     and any stream: List<u8> { all_hold(rules, stream) }
 }
 
-// Where a format ends: the furthest that any of its rules reaches, or 0 if it has none.
+// Where fixed rules end: the furthest that any of them reaches, or 0 if there are none.
 pub spec fn end_of(rules: [Rule]) -> Int {
   last = rules.last() else return 0
   max(end_of(rules[..rules.size - 1]), last.end())
@@ -227,4 +270,12 @@ pub spec fn Rule.looks_at(self, at: Int) -> Bool {
 // Once a stream has this size, the format has a new byte to look at, or has ended.
 pub spec fn is_checked_at(rules: [Rule], size: Int) -> Bool {
   size == end_of(rules) or any rule in rules { rule.looks_at(size - 1) }
+}
+
+// The fixed rules can still hold, and have something to check at this size, which isn't past their
+// end.
+pub spec fn is_due(rules: [Rule], prefix: [u8], size: Int) -> Bool {
+  is_checked_at(rules, size)
+    and size <= end_of(rules)
+    and any stream: List<u8> { appears_at(stream, prefix, 0) and all_hold(rules, stream) }
 }

@@ -8,12 +8,14 @@ must not panic
 import ./decision { Match }
 import ./matcher { Matcher }
 import ./rule {
-  Masked, Range, all_hold, are_usable, is_within_reach, largest_number, number_in, width,
+  Masked, Range, Roaming, is_place, roams_again, all_hold, are_usable, is_within_reach,
+  largest_number, number_in, width,
 }
 
 // One thing that a format's bytes have to satisfy. Make one with `bytes_at`, `masked_at` or
-// `number_at`. Offsets count from the start of the stream, which has to be long enough to have
-// every byte that the rule covers.
+// `number_at`, or a roaming one with `bytes_between` or `masked_between`. Offsets count from the
+// start of the stream, which has to be long enough to have every byte that the rule covers. For a
+// roaming rule, that's at just one of its places.
 pub type Rule = rule.Rule
 
 // `:byte`, `:be16`, `:le16`, `:be24`, `:le24`, `:be32` or `:le32`. All of them are unsigned.
@@ -65,9 +67,38 @@ pub fn number_at(offset: Int, encoding: Encoding, low: Int, high: Int) -> Rule {
   Rule { offset, test: :range(Range { encoding, low, high }) }
 }
 
-// A stream matches a format if it satisfies all of the rules. The highest priority wins, then the
-// format that ends first, and then the one that was declared first. If a kind has several
-// signatures, declare a format for each, with the same priority.
+// These bytes start at one of the rule's places, which are `first` and each `step` after it, up to
+// and including `last`. There may be up to 4,096 of them.
+pub fn bytes_between(first: Int, last: Int, pattern: [u8], step: Int = 1) -> Rule {
+  claim every stream: List<u8> {
+    result.holds(stream) == any place: Int {
+      is_place(place, first, last, step) and appears_at(stream, pattern, place)
+    }
+  }
+
+  claim result.is_well_formed() == can_roam(first, last, step, pattern.size)
+
+  masked_between(first, last, pattern, List.filled(pattern.size, u8(0xff)), step)
+}
+
+// As `bytes_between`, but only the bits that are set in the mask have to agree.
+pub fn masked_between(first: Int, last: Int, pattern: [u8], mask: [u8], step: Int = 1) -> Rule {
+  claim every stream: List<u8> {
+    result.holds(stream) == any place: Int {
+      is_place(place, first, last, step) and agrees_at(stream, place, pattern, mask)
+    }
+  }
+
+  claim result.is_well_formed()
+    == (can_roam(first, last, step, pattern.size) and mask.size == pattern.size)
+
+  Rule { offset: first, test: :roaming(Roaming { masked: Masked { pattern, mask }, last, step }) }
+}
+
+// A stream matches a format if it satisfies all of the rules, of which one may roam. The highest
+// priority wins, then the format that the stream matches soonest, and then the one that was
+// declared first. If a kind has several signatures, declare a format for each, with the same
+// priority.
 pub data Format<Kind: Owned> { kind: Kind, rules: List<Rule>, priority: Int = 0 }
 
 // What's wrong with a rule.
@@ -80,6 +111,8 @@ pub type Problem =
   | contradiction
   // The format at this earlier position gives the same kind another priority.
   | two_priorities(Size)
+  // The rule at this position roams, and so does an earlier one.
+  | second_roaming_rule(Size)
 
 // Says which format was refused, by its position, and why.
 pub data BadFormat { index: Size, problem: Problem }
@@ -90,6 +123,7 @@ BadFormat is Shown {
       :bad_rule(at, flaw) => "rule {at} of format {@index} {flaw.description}"
       :contradiction => "the rules of format {@index} contradict each other"
       :two_priorities(other) => "formats {other} and {@index} give one kind two priorities"
+      :second_roaming_rule(at) => "rule {at} of format {@index} is a second roaming rule"
     }
   }
 }
@@ -126,6 +160,7 @@ pub fn Catalog.new<Kind: Owned + Copy + Equal>(formats: [Format<Kind>]) -> Catal
     matcher = Matcher.new(format.rules, format.priority) catch fault {
       match fault {
         :bad_rule(at, flaw) => fail BadFormat { index, problem: :bad_rule(at, flaw) }
+        :second_roaming_rule(at) => fail BadFormat { index, problem: :second_roaming_rule(at) }
         :contradiction => fail BadFormat { index, problem: :contradiction }
       }
     }
@@ -216,14 +251,15 @@ pub fn Sniffer.abandon(take self) -> List<u8> {
 
 // Two formats of different kinds that one stream can match.
 pub data Overlap<Kind: Owned> {
-  // Of the two, such a stream goes to the winner, unless a third format beats them both.
+  // Of the two, the example goes to the winner, unless a third format beats them both. If they tie
+  // and one of them roams, another stream may go to the loser.
   winner: Declared<Kind>,
   loser: Declared<Kind>,
 
   // Their priorities are equal, so it's likely that nobody chose the winner.
   is_tie: Bool,
 
-  // Bytes that match both. There are just as many as the longer of the two needs.
+  // Bytes that match both. No shorter bytes do.
   example: List<u8>,
 }
 
@@ -294,6 +330,13 @@ pub spec fn agrees_at(stream: [u8], offset: Int, pattern: [u8], mask: [u8]) -> B
   0 <= offset <= stream.size - pattern.size
     and mask.size == pattern.size
     and every i, byte in pattern { ((stream[offset + i] ^ byte) & mask[i]) == 0 }
+}
+
+// There are from 1 to 4,096 places, and a pattern of this size is within reach at each of them.
+pub spec fn can_roam(first: Int, last: Int, step: Int, size: Int) -> Bool {
+  step >= 1 and first <= last < first + 4096 * step and every place: Int {
+    if is_place(place, first, last, step) { is_within_reach(place, size) }
+  }
 }
 
 // The catalog has these formats' kinds, priorities and rules.
@@ -423,6 +466,7 @@ spec fn has_problem<Kind: Owned + Equal>(
   format = formats.get(index) else return false
   match problem {
     :bad_rule(at, flaw) => format.rules.get(at)?.flaw() == flaw
+    :second_roaming_rule(at) => roams_again(format.rules, at)
     :contradiction => every stream: List<u8> { not all_hold(format.rules, stream) }
     :two_priorities(at) => at < index
       and formats.get(at) is some(other)
