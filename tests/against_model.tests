@@ -1,14 +1,21 @@
 import sniffer { BadFormat, Problem }
 import ./model { Plan, Plans, Shape, alphabet, catalog_of, longest, streams, usable }
-import ./model { model_answer, model_kind, model_winner }
+import ./model { RoamingPlan, RoamingPlans, model_answer, model_kind, model_winner, usable_roaming }
 
-test "a format is refused exactly if no stream matches it" (plan: Plan) {
-  shape = plan.shape()
+fn check_refusal(shape: Shape) {
   if shape.is_possible() {
     expect catalog_of([shape]) succeeds
   } else {
     expect catalog_of([shape]) fails BadFormat { index: 0, problem: :contradiction }
   }
+}
+
+test "a format is refused exactly if no stream matches it" (plan: Plan) {
+  check_refusal(plan.shape())
+}
+
+test "a roaming format is refused exactly if no place is left" (plan: RoamingPlan) {
+  check_refusal(plan.shape())
 }
 
 test "a refusal names the first format that can't be used" (drawn: Plans) {
@@ -26,12 +33,17 @@ test "a refusal names the first format that can't be used" (drawn: Plans) {
   expect catalog_of(shapes) succeeds
 }
 
-test "every stream is identified as the model says" (drawn: Plans) {
-  shapes = usable(drawn)
+fn check_kinds(shapes: [Shape]) {
   catalog = catalog_of(shapes)
   for stream in streams {
     expect catalog.identify(stream) == model_kind(shapes, stream)
   }
+}
+
+test "every stream is identified as the model says" (drawn: Plans) { check_kinds(usable(drawn)) }
+
+test "every stream is identified as the model says, when rules roam" (drawn: RoamingPlans) {
+  check_kinds(usable_roaming(drawn))
 }
 
 // For each stream, how many more bytes it takes at the least until all that could follow agree on
@@ -49,8 +61,7 @@ fn distances_to_verdict(shapes: [Shape]) -> Map<List<u8>, Int> {
   distances
 }
 
-test "a verdict comes exactly when it's final, and no byte is asked for in vain" (drawn: Plans) {
-  shapes = usable(drawn)
+fn check_verdicts(shapes: [Shape]) {
   catalog = catalog_of(shapes)
   for stream, distance in distances_to_verdict(shapes) {
     match catalog.peek(stream) {
@@ -61,14 +72,28 @@ test "a verdict comes exactly when it's final, and no byte is asked for in vain"
   }
 }
 
-test "a need reaches just to the next byte that's looked at, or to a format's end" (drawn: Plans) {
-  shapes = usable(drawn)
+test "a verdict comes exactly when it's final, and no byte is asked for in vain" (drawn: Plans) {
+  check_verdicts(usable(drawn))
+}
+
+test "a verdict comes exactly when it's final, when rules roam" (drawn: RoamingPlans) {
+  check_verdicts(usable_roaming(drawn))
+}
+
+fn check_needs(shapes: [Shape]) {
   catalog = catalog_of(shapes)
   for stream in streams { expect catalog.peek(stream) == model_answer(shapes, stream) }
 }
 
-test "the audit reports just the pairs that some stream matches, in order" (drawn: Plans) {
-  shapes = usable(drawn)
+test "a need reaches just to the next byte that's looked at, or to a format's end" (drawn: Plans) {
+  check_needs(usable(drawn))
+}
+
+test "a roaming rule's need is that of its nearest place" (drawn: RoamingPlans) {
+  check_needs(usable_roaming(drawn))
+}
+
+fn check_audit(shapes: [Shape]) {
   overlaps = catalog_of(shapes).audit()
   var expected_count = 0
   for b in 0..shapes.size {
@@ -76,8 +101,8 @@ test "the audit reports just the pairs that some stream matches, in order" (draw
       if shapes[a].kind == shapes[b].kind { continue }
       pair = [shapes[a], shapes[b]]
       shortest = streams.first_where(bytes => pair.all(shape => shape.matches(bytes))) else continue
-      (winner, loser) = if model_winner(pair, shortest) == 0 { (a, b) } else { (b, a) }
       overlap = overlaps.get(expected_count) else panic("formats {a} and {b} weren't reported")
+      (winner, loser) = if model_winner(pair, overlap.example) == 0 { (a, b) } else { (b, a) }
       expected_count += 1
 
       expect (overlap.winner.index, overlap.loser.index) == (winner, loser)
@@ -89,4 +114,12 @@ test "the audit reports just the pairs that some stream matches, in order" (draw
   }
 
   expect overlaps.size == expected_count
+}
+
+test "the audit reports just the pairs that some stream matches, in order" (drawn: Plans) {
+  check_audit(usable(drawn))
+}
+
+test "the audit reports each pair once, at whatever places they match" (drawn: RoamingPlans) {
+  check_audit(usable_roaming(drawn))
 }

@@ -3,6 +3,7 @@
 // Its rules cover the first four bytes, and are made from three digits and three masks. They can't
 // tell any byte from one of the five in `alphabet`, so streams of those stand for all streams.
 import sniffer { Answer, Catalog, Encoding, Format, Rule, bytes_at, masked_at, number_at }
+import sniffer { bytes_between, masked_between }
 
 pub const alphabet: List<u8> = [0, 1, 2, 3, 255]
 pub const longest = 4
@@ -39,10 +40,32 @@ pub type Kind = red | green | blue | gray
 pub data Plan { kind: Kind, priority: Priority, sketches: Sketches }
 pub type Plans = List<Plan> where it.size <= 4
 
+// A roaming rule. Its last offset needn't be a place.
+type Step = Int where 1 <= it <= 3
+data Drift { first: Place, last: Place, step: Step, cells: ShortCells }
+type ShortCells = List<Cell> where it.size <= 3
+
+pub data RoamingPlan { plan: Plan, drift: Drift? }
+pub type RoamingPlans = List<RoamingPlan> where it.size <= 4
+
 // What a sketch asks for, in plain numbers.
 pub type Demand = pattern(Pattern) | number(Number)
 pub data Pattern { offset: Int, bytes: List<u8>, mask: List<u8> }
 pub data Number { offset: Int, size: Int, encoding: Encoding, low: Int, high: Int }
+
+// The pattern's offset is the first place.
+pub data Roaming { pattern: Pattern, last: Int, step: Int }
+
+fn Drift.roaming(self) -> Roaming {
+  last = pattern_of(max(@first, @last), @cells).offset
+  Roaming { pattern: pattern_of(min(@first, @last), @cells), last, step: @step }
+}
+
+fn Roaming.rule(self) -> Rule {
+  Pattern { offset, bytes, mask } = @pattern
+  if mask.all(bits => bits == 0xff) { return bytes_between(offset, @last, bytes, @step) }
+  masked_between(offset, @last, bytes, mask, @step)
+}
 
 fn Sketch.demand(self) -> Demand {
   match self {
@@ -109,13 +132,31 @@ fn Demand.holds(self, stream: [u8]) -> Bool {
 }
 
 // A format as the model sees it.
-pub data Shape { kind: Kind, priority: Int, demands: List<Demand> }
+pub data Shape { kind: Kind, priority: Int, demands: List<Demand>, roaming: Roaming? = none }
 
 pub fn Plan.shape(self) -> Shape {
   Shape { kind: @kind, priority: @priority, demands: @sketches.map(sketch => sketch.demand()) }
 }
 
-pub fn Shape.matches(self, stream: [u8]) -> Bool { @demands.all(demand => demand.holds(stream)) }
+pub fn RoamingPlan.shape(self) -> Shape { Shape { ..@plan.shape(), roaming: @drift?.roaming() } }
+
+// A shape that doesn't roam, for each place.
+pub fn Shape.at_each_place(self) -> List<Shape> {
+  roaming = @roaming else return [self]
+  var shapes = List<Shape>(), offset = roaming.pattern.offset
+  while offset <= roaming.last {
+    demands = @demands + [Demand.pattern(Pattern { ..roaming.pattern, offset })]
+    shapes.push(Shape { ..self, demands, roaming: none })
+    offset += roaming.step
+  }
+
+  shapes
+}
+
+pub fn Shape.matches(self, stream: [u8]) -> Bool {
+  if @roaming is not none { return @at_each_place().any(shape => shape.matches(stream)) }
+  @demands.all(demand => demand.holds(stream))
+}
 
 // Each stream comes before those that are longer.
 pub const streams: List<List<u8>> = all_streams()
@@ -133,9 +174,15 @@ fn all_streams() -> List<List<u8>> {
 pub fn Shape.is_possible(self) -> Bool { streams.any(stream => @matches(stream)) }
 
 // The plans that some stream matches, each with the first priority that was drawn for its kind.
-pub fn usable(plans: [Plan]) -> List<Shape> {
+pub fn usable(plans: [Plan]) -> List<Shape> { usable_shapes(plans.map(plan => plan.shape())) }
+
+pub fn usable_roaming(plans: [RoamingPlan]) -> List<Shape> {
+  usable_shapes(plans.map(plan => plan.shape()))
+}
+
+fn usable_shapes(drawn: [Shape]) -> List<Shape> {
   var priorities = Map<Kind, Int>()
-  shapes = plans.map(plan => plan.shape()).filter(shape => shape.is_possible())
+  shapes = drawn.filter(shape => shape.is_possible())
   shapes.map(shape => {
     Shape { ..shape, priority: priorities.get_or_insert(shape.kind, shape.priority) }
   })
@@ -143,7 +190,8 @@ pub fn usable(plans: [Plan]) -> List<Shape> {
 
 pub fn catalog_of(shapes: [Shape]) -> Catalog<Kind> {
   Catalog<Kind>.new(shapes.map(shape => {
-    rules = shape.demands.map(demand => demand.rule())
+    var rules = shape.demands.map(demand => demand.rule())
+    if shape.roaming is some(roaming) { rules.insert(rules.size / 2, roaming.rule()) }
     Format { kind: shape.kind, priority: shape.priority, rules }
   }))
 }
@@ -166,7 +214,8 @@ pub fn model_kind(shapes: [Shape], stream: [u8]) -> Kind? {
 
 // A verdict, unless a format can still match whose priority is above any that has matched. Then
 // it's a need for the bytes up to the nearest place where such a format has something to check.
-pub fn model_answer(shapes: [Shape], prefix: [u8]) -> Answer<Kind> {
+pub fn model_answer(declared: [Shape], prefix: [u8]) -> Answer<Kind> {
+  shapes = declared.flat_map(shape => shape.at_each_place())
   endings = endings_of(prefix)
   leader = model_winner(shapes, prefix)
   var stops = List<Int>()

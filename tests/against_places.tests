@@ -1,0 +1,120 @@
+// A roaming rule against a format for each of its places, on streams that are too long to try them
+// all. Patterns of few letters often repeat themselves and each other.
+import sniffer { BadFormat, Catalog, Encoding, Format, Rule, masked_at, masked_between, number_at }
+
+table Cell | byte: u8 | mask: u8 {
+  a        | 'a'      | 0xff
+  b        | 'b'      | 0xff
+  c        | 'c'      | 0xff
+  odd      | 1        | 1
+  anything | 0        | 0
+}
+
+type Cells = List<Cell> where it.size <= 6
+type Offset = Int where 0 <= it <= 12
+type Step = Int where 1 <= it <= 5
+type Fixed = masked(Offset, Cells) | number(Offset, Encoding, [Cell; 4], [Cell; 4])
+type FixedRules = List<Fixed> where it.size <= 2
+data Roaming { first: Offset, span: Offset, step: Step, cells: Cells }
+data Plan { is_preferred: Bool, fixed: FixedRules, roaming: Roaming? }
+type Plans = List<Plan> where it.size <= 4
+
+fn bytes_of(cells: [Cell]) -> List<u8> { cells.map(cell => cell.byte) }
+fn mask_of(cells: [Cell]) -> List<u8> { cells.map(cell => cell.mask) }
+
+fn Fixed.rule(self) -> Rule {
+  match self {
+    :masked(offset, cells) => masked_at(offset, bytes_of(cells), mask_of(cells))
+    :number(offset, encoding, a, b) => {
+      bounds = [a, b].map(
+        cells => Int(bytes_of(cells).be32(0) else panic("four bytes")) >> (32 - 8 * encoding.size)
+      )
+      number_at(offset, encoding, min(bounds[0], bounds[1]), max(bounds[0], bounds[1]))
+    }
+  }
+}
+
+fn Plan.with_rules(self, kind: Int, more: [Rule]) -> Format<Int> {
+  Format {
+    kind,
+    priority: if @is_preferred { 1 } else { 0 },
+    rules: @fixed.map(fixed => fixed.rule()) + more,
+  }
+}
+
+fn Plan.format(self, kind: Int) -> Format<Int> {
+  Roaming { first, span, step, cells } = @roaming else return @with_rules(kind, [])
+  @with_rules(kind, [masked_between(first, first + span, bytes_of(cells), mask_of(cells), step)])
+}
+
+fn is_usable(format: Format<Int>) -> Bool {
+  _ = Catalog<Int>.new([format]) catch BadFormat { problem: :contradiction, .. } { return false }
+  true
+}
+
+fn Plan.format_per_place(self, kind: Int) -> List<Format<Int>> {
+  Roaming { first, span, step, cells } = @roaming else return [@format(kind)].filter(is_usable)
+  formats = List.filled_by(span / step + 1, i => {
+    @with_rules(kind, [masked_at(first + i * step, bytes_of(cells), mask_of(cells))])
+  })
+
+  formats.filter(is_usable)
+}
+
+// The catalog with roaming rules, and the one with a format per place. A kind is its position in
+// the first.
+fn catalogs(plans: [Plan]) -> (Catalog<Int>, Catalog<Int>) {
+  var roaming = List<Format<Int>>(), spelled_out = List<Format<Int>>()
+  for plan in plans {
+    format = plan.format(roaming.size)
+    per_place = plan.format_per_place(roaming.size)
+    expect is_usable(format) == not per_place.is_empty()
+    if per_place.is_empty() { continue }
+    roaming.push(format)
+    spelled_out.extend(per_place)
+  }
+
+  (Catalog<Int>.new(roaming), Catalog<Int>.new(spelled_out))
+}
+
+test "every answer is the one that a format for each place gives" (
+  plans: Plans,
+  noise: [Cell; 32],
+) {
+  (roaming, spelled_out) = catalogs(plans)
+
+  // Noise seldom matches, so the examples are tried too, with more of it in front.
+  var inputs: List<List<u8>> = [bytes_of(noise)]
+  for overlap in roaming.audit() {
+    for shift in 0..4 {
+      inputs.push(concat([bytes_of(noise[..shift]), overlap.example, bytes_of(noise)]))
+    }
+  }
+
+  for input in inputs {
+    var stream = roaming.start()
+    expect stream.answer == spelled_out.peek("")
+    for byte in input {
+      expect stream.push([byte]) == spelled_out.peek(stream.held)
+      expect roaming.peek(stream.held) == stream.answer
+      expect roaming.identify(stream.held) == spelled_out.identify(stream.held)
+    }
+  }
+}
+
+test "a pair's example is as short as that of any two of their places" (first: Plan, second: Plan) {
+  (roaming, spelled_out) = catalogs([first, second])
+  overlaps = roaming.audit()
+  shortest = spelled_out.audit().map(overlap => overlap.example.size).min() else {
+    expect overlaps.is_empty()
+    return
+  }
+
+  expect overlaps.size == 1
+  example = overlaps[0].example
+  expect example.size == shortest
+  expect spelled_out.identify(example) == overlaps[0].winner.kind
+  for plan in [first, second] {
+    expect Catalog<Int>.new(plan.format_per_place(0)).identify(example) == 0
+  }
+}
