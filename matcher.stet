@@ -44,8 +44,10 @@ pub fn Matcher.new(rules: [Rule], priority: Int) -> Matcher fails Fault {
   }
 
   fixed = Signature.new(rules.filter(rule => rule.test is not :roaming(_))) else fail :contradiction
+
+  // A pattern that starts after the fixed rules have ended can't contradict them.
   if roams {
-    places.retain(place => Signature.new(rules_at(rules, place)) is not none)
+    places.retain(place => place >= fixed.size or Signature.new(rules_at(rules, place)) is not none)
   }
 
   if places.is_empty() { fail :contradiction }
@@ -53,12 +55,12 @@ pub fn Matcher.new(rules: [Rule], priority: Int) -> Matcher fails Fault {
 }
 
 // Where the format ends if its pattern is at this place.
-fn Matcher.end_at(self, place: Size) -> Size { max(@fixed.size, place + @pattern.pattern.size) }
+fn Matcher.end_at(self, place: Size) -> Size { max(@fixed.size, place + @pattern.size()) }
 
 fn Matcher.signature_at(self, place: Size) -> Signature {
   proved require @places.has(place)
 
-  Signature.new(rules_at(@rules, place)) else panic("only usable places are kept")
+  Signature.of_usable(rules_at(@rules, place))
 }
 
 // How many of the bytes it takes to match, or none if they don't.
@@ -92,12 +94,19 @@ pub fn Matcher.next_size(self, prefix: [u8]) -> Size? {
   }
 
   if not @roams { return @fixed.next_size(prefix) }
+  if @fixed.next_size(prefix) is none and not @fixed.matches(prefix) { return none }
 
   var soonest: Size? = none
   for place in @places {
+    // Places where the pattern is whole all wait for the same fixed rules, so one of them will do.
+    if soonest is not none and place + @pattern.size() <= prefix.size { continue }
     if not @pattern.agrees_so_far(prefix, place) { continue }
     next = @signature_at(place).next_size(prefix) else continue
     soonest = min(next, soonest else next)
+
+    // No later place looks at an earlier byte than the next one, or than a place that's yet to
+    // start.
+    if next == prefix.size + 1 or place >= prefix.size { break }
   }
 
   soonest

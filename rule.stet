@@ -46,6 +46,8 @@ pub table value_count(size: Int) -> Int {
   else => 1
 }
 
+internal fn Masked.size(self) -> Size { @pattern.size }
+
 // How many bytes the rule covers.
 internal fn Rule.size(self) -> Size {
   match @test {
@@ -240,10 +242,19 @@ pub spec fn roams_again(rules: [Rule], index: Int) -> Bool {
     and any earlier in 0..index { not rules[earlier].is_fixed() }
 }
 
+// None of the rules roams or is malformed.
+pub spec fn are_plain(rules: [Rule]) -> Bool {
+  every rule in rules { rule.is_fixed() and rule.is_well_formed() }
+}
+
+pub spec fn can_hold(rules: [Rule]) -> Bool {
+  any stream: List<u8> { all_hold(rules, stream) }
+}
+
 // None of the rules is malformed, one at most roams, and some stream satisfies them all.
 pub spec fn are_usable(rules: [Rule]) -> Bool {
   (every index, rule in rules { rule.is_well_formed() and not roams_again(rules, index) })
-    and any stream: List<u8> { all_hold(rules, stream) }
+    and can_hold(rules)
 }
 
 // Where fixed rules end: the furthest that any of them reaches, or 0 if there are none.

@@ -2,7 +2,7 @@
 part proofs/signature
 
 import ./field { Field, all_fit, byte_at }
-import ./rule { Rule, all_hold, end_of, is_checked_at, max_size }
+import ./rule { Rule, all_hold, are_plain, can_hold, end_of, is_checked_at, max_size }
 import ./search
 
 pub type Signature {
@@ -18,9 +18,43 @@ pub type Signature {
 
 // It's none if the rules contradict each other.
 pub fn Signature.new(rules: [Rule]) -> Signature? {
-  proved require every rule in rules { rule.is_fixed() and rule.is_well_formed() }
+  proved require are_plain(rules)
   claim if result is some(signature) { signature.stands_for(rules) }
-  claim (result is not none) == any stream: List<u8> { all_hold(rules, stream) }
+  claim (result is not none) == can_hold(rules)
+
+  (fields, size) = break_down(rules)
+  patches = try search.solve(fields)
+  proof some_stream_has(patches)
+  signature = Signature { size, fields }
+  proof good_start_can_match(signature, [])
+  signature
+}
+
+// The same with no search, for rules that are known to agree.
+pub fn Signature.of_usable(rules: [Rule]) -> Signature {
+  proved require are_plain(rules) and can_hold(rules)
+  claim result.stands_for(rules)
+
+  (fields, size) = break_down(rules)
+  Signature { size, fields }
+}
+
+// The fields and the size of the rules' signature.
+fn break_down(rules: [Rule]) -> (List<Field>, Size) {
+  proved require are_plain(rules)
+  claim search.is_in_order(result.0) and result.1 == end_of(rules) and result.1 <= max_size
+  claim every field in result.0 { field.end() <= result.1 }
+  claim every stream: List<u8> {
+    all_hold(rules, stream) == (result.1 <= stream.size and all_fit(result.0, stream))
+  }
+
+  claim every at: Int {
+    every field in result.0 {
+      if field.covers(at) {
+        any rule in rules { rule.looks_at(at) }
+      }
+    }
+  }
 
   var fields = List<Field>(), size: Size = 0
   for index, rule in rules {
@@ -44,11 +78,7 @@ pub fn Signature.new(rules: [Rule]) -> Signature? {
 
   fields.retain(field => not field.is_wildcard())
   fields.sort_by(field => field.offset)
-  patches = try search.solve(fields)
-  proof some_stream_has(patches)
-  signature = Signature { size, fields }
-  proof good_start_can_match(signature, [])
-  signature
+  (fields, size)
 }
 
 fn fields_of(rule: Rule) -> List<Field> {

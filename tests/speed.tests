@@ -1,5 +1,5 @@
 // A test counts CPU time in steps, so these limits mean the same on every machine.
-import sniffer { Catalog, Encoding, Format, Rule, bytes_at, masked_at, number_at }
+import sniffer { Catalog, Encoding, Format, Rule, bytes_at, bytes_between, masked_at, number_at }
 import tasks
 import ./samples { zip_magic }
 
@@ -106,4 +106,61 @@ test "a byte costs little, whatever values the rules ask for" (first: Parts, sec
       _ = in_at_most(limit, () => catalog.peek(overlap.example[..seen]))
     }
   }
+}
+
+const prologue = `<?xml version="1.0" encoding="UTF-8"?>`
+
+// What a roaming format asks for, beside its pattern.
+type Habit =
+  | bare
+  | after_prologue
+  | long_namespace
+  | brand
+  | own_magic
+  | before_trailer
+  | everywhere
+
+fn Habit.rules(self, id: Int) -> List<Rule> {
+  match self {
+    :bare => [bytes_between(0, 1023, "%P{id}F-")]
+    :after_prologue => [bytes_at(0, prologue), bytes_between(0, 1023, "<root{id}")]
+    :long_namespace => [
+      bytes_at(0, prologue),
+      bytes_between(0, 1023, "xmlns='http://schemas.example.org/wordprocessingml/{id}/main'"),
+    ]
+    :brand => [bytes_at(4, "xml "), bytes_between(8, 4100, "av{id.zero_pad(2)}", 4)]
+    :own_magic => [bytes_at(0, "own{id}!"), bytes_between(8, 1031, "data")]
+    :before_trailer => [bytes_at(1500, "end"), bytes_between(0, 1023, "tag{id}!")]
+    :everywhere => [bytes_at(1500, "end{id}"), bytes_between(0, 1023, "  ")]
+  }
+}
+
+// Ten of the hundred roam over 1,024 places.
+fn with_roaming(habit: Habit) -> Catalog<Int> {
+  family(id => match id % 10 {
+    0 => habit.rules(id)
+    1 => [bytes_at(0, zip_magic), bytes_at(30, "mimetypeapplication/vnd.example.{id}")]
+    2 => [bytes_at(257 + 30 * id, "ustar")]
+    3 => [number_at(0, :le32, 16, 1_000_000), number_at(4, :be16, id, id)]
+    else => [bytes_at(0, "MAGIC{id}")]
+  })
+}
+
+test "a catalog with roaming rules is made quickly" {
+  habit = each(Habit.all)
+  expect in_at_most(250ms, () => with_roaming(habit)).peek("") == :need(1)
+}
+
+test "a catalog with roaming rules follows 2,000 bytes quickly, one at a time" {
+  habit = each(Habit.all)
+  catalog = with_roaming(habit)
+  start: Text = if habit == :brand { "....xml " } else { prologue }
+  input = start.pad_end(2000)
+  held = in_at_most(500ms, () => {
+    var stream = catalog.start()
+    for byte in input.bytes { _ = stream.push([byte]) }
+    stream.abandon()
+  })
+
+  expect held == input.bytes
 }
