@@ -123,17 +123,34 @@ pub fn Matcher.common_example(self, other: Matcher) -> List<u8>? {
 
   if not @roams and not other.roams { return @fixed.common_example(other.fixed) }
 
-  var shortest: List<u8>? = none
+  (place, other_place) = try @nearest_places(other)
+  @signature_at(place).common_example(other.signature_at(other_place))
+}
+
+// A place for each format, such that one stream can match both, and no shorter stream can at any
+// other two. There may be millions of pairs, but a place can only clash with those of the other
+// format that are near it, or with its fixed rules, so few have to be tried.
+fn Matcher.nearest_places(self, other: Matcher) -> (Size, Size)? {
+  if not @fixed.meets(other.fixed) { return none }
+  start = try other.places.find_where(place => other.signature_at(place).meets(@fixed))
+  candidates = other.places[start..]
+
+  var best: (Size, Size)? = none, limit = Int.max_value()
   for place in @places {
-    for other_place in other.places {
+    if max(@end_at(place), other.end_at(candidates[0])) >= limit { break }
+    signature = @signature_at(place)
+    if not signature.meets(other.fixed) { continue }
+    for other_place in candidates {
       size = max(@end_at(place), other.end_at(other_place))
-      if shortest is some(best) and best.size <= size { break }
-      example = @signature_at(place).common_example(other.signature_at(other_place)) else continue
-      shortest = example
+      if size >= limit { break }
+      if @pattern.clashes(place, other.pattern, other_place) { continue }
+      if not signature.meets(other.signature_at(other_place)) { continue }
+      best = (place, other_place)
+      limit = size
     }
   }
 
-  shortest
+  best
 }
 
 // The claims are written in terms of these definitions.

@@ -113,6 +113,21 @@ internal fn Masked.agrees_so_far(self, bytes: [u8], place: Size) -> Bool {
   true
 }
 
+// Whether two patterns, put at these places, disagree on a bit that both look at.
+internal fn Masked.clashes(self, place: Size, other: Masked, other_place: Size) -> Bool {
+  proved require @mask.size == @pattern.size and other.mask.size == other.pattern.size
+  claim every stream: List<u8> {
+    not (result and @is_at(stream, place) and other.is_at(stream, other_place))
+  }
+
+  for at in max(place, other_place)..min(place + @size(), other_place + other.size()) {
+    (i, j) = (at - place, at - other_place)
+    if ((@pattern[i] ^ other.pattern[j]) & @mask[i] & other.mask[j]) != 0 { return true }
+  }
+
+  false
+}
+
 // The claims are written in terms of these definitions. They use none of the tables above, on
 // purpose, so that a slip in one of those fails a proof.
 

@@ -172,10 +172,19 @@ pub fn Signature.common_example(self, other: Signature) -> List<u8>? {
     every stream: List<u8> { not (@accepts(stream) and other.accepts(stream)) }
   }
 
-  if plainly_disagree(@fields, other.fields) { return none }
+  search.lay_out(try @solve_with(other), max(@size, other.size))
+}
 
-  fields = (@fields + other.fields).sorted_by(field => field.offset)
-  search.lay_out(try search.solve(fields), max(@size, other.size))
+// Whether some bytes match both signatures. Unlike an example, this takes no memory for an offset.
+pub fn Signature.meets(self, other: Signature) -> Bool {
+  claim result == any stream: List<u8> { @accepts(stream) and other.accepts(stream) }
+
+  @solve_with(other) is not none
+}
+
+fn Signature.solve_with(self, other: Signature) -> List<search.Patch>? {
+  if plainly_disagree(@fields, other.fields) { return none }
+  search.solve((@fields + other.fields).sorted_by(field => field.offset))
 }
 
 // Most formats differ in a byte or a number that both have, and finding that takes no search. This

@@ -135,3 +135,11 @@ test "a second roaming rule is refused" {
     and refusal == BadFormat { index: 0, problem: :second_roaming_rule(2) }
     and "{refusal}" == "rule 2 of format 0 is a second roaming rule"
 }
+
+test "distant places take no memory" {
+  far = 1 << 47
+  expect only([bytes_between(0, far, "AB", far / 2)]).peek("x") == :need(far / 2)
+  expect tied(bytes_between(far, far + 1, "AB"), bytes_at(far, "xyA")).audit().is_empty()
+  expect audited(tied(bytes_between(0, far, "AB", far), bytes_at(1, "B")))
+    == [("first", true, "AB")]
+}

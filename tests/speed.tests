@@ -164,3 +164,16 @@ test "a catalog with roaming rules follows 2,000 bytes quickly, one at a time" {
 
   expect held == input.bytes
 }
+
+test "a catalog with roaming rules is audited quickly" {
+  catalog = with_roaming(each(Habit.all))
+  expect not in_at_most(250ms, () => catalog.audit()).is_empty()
+}
+
+test "a pair is settled quickly if one's fixed rules cover all of the other's places" {
+  covering: List<Rule> = [bytes_at(0, "a".repeat(1024)), bytes_between(1024, 2047, "c")]
+  covered: List<Rule> = [bytes_between(0, 1023, "b")]
+  pair = each([covering, covered], [covered, covering])
+  catalog = Catalog<Int>.new(List.filled_by(2, kind => Format { kind, rules: pair[kind] }))
+  expect in_at_most(250ms, () => catalog.audit()).is_empty()
+}
