@@ -19,6 +19,7 @@ pub fn winner(matchers: [Matcher], bytes: [u8]) -> Size? {
 
   var best: Match? = none
   for index, matcher in matchers {
+    // No match ends before its fixed rules do.
     at_best = Match { index, priority: matcher.priority, end: matcher.fixed.size }
     if best is some(leader) and leader.outranks(at_best) { continue }
 

@@ -69,9 +69,14 @@ pub fn Matcher.match_end(self, bytes: [u8]) -> Size? {
   claim if result is some(end) { end == end_in(@rules, bytes) and @fixed.size <= end }
 
   if not @fixed.matches(bytes) { return none }
+  if @roams { @end_at(try @first_place_in(bytes)) } else { @fixed.size }
+}
+
+// The first place where the bytes have the whole pattern.
+fn Matcher.first_place_in(self, bytes: [u8]) -> Size? {
   for place in @places {
-    if @end_at(place) > bytes.size { break }
-    if @pattern.agrees_so_far(bytes, place) { return @end_at(place) }
+    if place + @pattern.size() > bytes.size { break }
+    if @pattern.agrees_so_far(bytes, place) { return place }
   }
 
   none
@@ -93,7 +98,11 @@ pub fn Matcher.next_size(self, prefix: [u8]) -> Size? {
     }
   }
 
-  if not @roams { return @fixed.next_size(prefix) }
+  if @roams { @next_size_by_place(prefix) } else { @fixed.next_size(prefix) }
+}
+
+// The least of the places' next sizes.
+fn Matcher.next_size_by_place(self, prefix: [u8]) -> Size? {
   if @fixed.next_size(prefix) is none and not @fixed.matches(prefix) { return none }
 
   var soonest: Size? = none
@@ -121,8 +130,10 @@ pub fn Matcher.common_example(self, other: Matcher) -> List<u8>? {
     }
   }
 
-  if not @roams and not other.roams { return @fixed.common_example(other.fixed) }
+  if @roams or other.roams { @example_by_place(other) } else { @fixed.common_example(other.fixed) }
+}
 
+fn Matcher.example_by_place(self, other: Matcher) -> List<u8>? {
   (place, other_place) = try @nearest_places(other)
   @signature_at(place).common_example(other.signature_at(other_place))
 }

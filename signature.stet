@@ -172,6 +172,7 @@ pub fn Signature.common_example(self, other: Signature) -> List<u8>? {
     every stream: List<u8> { not (@accepts(stream) and other.accepts(stream)) }
   }
 
+  if plainly_disagree(@fields, other.fields) { return none }
   search.lay_out(try @solve_with(other), max(@size, other.size))
 }
 
@@ -179,11 +180,10 @@ pub fn Signature.common_example(self, other: Signature) -> List<u8>? {
 pub fn Signature.meets(self, other: Signature) -> Bool {
   claim result == any stream: List<u8> { @accepts(stream) and other.accepts(stream) }
 
-  @solve_with(other) is not none
+  not plainly_disagree(@fields, other.fields) and @solve_with(other) is not none
 }
 
 fn Signature.solve_with(self, other: Signature) -> List<search.Patch>? {
-  if plainly_disagree(@fields, other.fields) { return none }
   search.solve((@fields + other.fields).sorted_by(field => field.offset))
 }
 
