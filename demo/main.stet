@@ -2,9 +2,9 @@
 // --audit, which of its formats could be confused.
 import codec
 import io
-import sniffer { Catalog, Format, bytes_at, number_at }
+import sniffer { Catalog, Format, bytes_at, bytes_between, number_at }
 
-type Kind = gif | zip | epub | tls
+type Kind = gif | zip | epub | tls | pdf
 
 fn known_formats() -> Catalog<Kind> {
   zip_magic = bytes_at(0, ['P', 'K', 3, 4])
@@ -18,6 +18,7 @@ fn known_formats() -> Catalog<Kind> {
       rules: [zip_magic, bytes_at(30, "mimetypeapplication/epub+zip")],
     },
     Format { kind: :tls, rules: [bytes_at(0, [22, 3]), number_at(3, :be16, 1, 16_384)] },
+    Format { kind: :pdf, rules: [bytes_between(0, 1023, "%PDF-")] },
   ])
 }
 
