@@ -1,6 +1,6 @@
 // Chooses among formats, which it names by their positions.
-import ./matcher { Matcher }
-import ./rule { end_in }
+import ./matcher { Matcher, ends_after_fixed }
+import ./rule { end_in, ends_alike }
 
 // A format that matches a stream, and how many of the stream's bytes that took.
 pub data Match { index: Size, priority: Int, end: Size }
@@ -19,6 +19,19 @@ pub fn winner(matchers: [Matcher], bytes: [u8]) -> Size? {
 
   var best: Match? = none
   for index, matcher in matchers {
+    invariant if best is some(leader) {
+      leader.index < index
+        and matchers[leader.index].accepts(bytes)
+        and leader.priority == matchers[leader.index].priority
+        and leader.end == end_in(matchers[leader.index].rules, bytes)
+    }
+
+    invariant every rival in 0..index {
+      not (would_beat(matchers, rival, best?.index, bytes) and matchers[rival].accepts(bytes))
+    }
+
+    proof ends_after_fixed(matcher, bytes)
+
     // No match ends before its fixed rules do.
     at_best = Match { index, priority: matcher.priority, end: matcher.fixed.size }
     if best is some(leader) and leader.outranks(at_best) { continue }
@@ -56,14 +69,54 @@ pub fn next_size(matchers: [Matcher], leader: Size?, prefix: [u8]) -> Size? {
   }
 
   var soonest: Size? = none
-  for matcher in matchers {
+  for index, matcher in matchers {
+    invariant every rival in matchers[..index] {
+      if is_above(matchers, rival, leader) {
+        not rival.can_match(prefix)
+          or (soonest is some(size) and rival.cannot_match_before(prefix, size))
+      }
+    }
+
+    invariant if soonest is some(size) {
+      prefix.size < size and any rival in matchers {
+        is_above(matchers, rival, leader) and rival.is_due_until(prefix, size)
+      }
+    }
+
     // A format that hasn't matched yet would end after the leader, and so lose a tie.
     if leader is some(best) and matcher.priority <= matchers[best].priority { continue }
     next = matcher.next_size(prefix) else continue
     soonest = min(next, soonest else next)
   }
 
+  prove every longer: List<u8> {
+    if appears_at(longer, prefix, 0) and (if soonest is some(size) { longer.size < size }) {
+      is_winner(matchers, leader, longer)
+    }
+  } by {
+    stays_ahead(matchers, leader, prefix, longer)
+  }
+
   soonest
+}
+
+// Later bytes can only take the lead away by matching a higher priority.
+proof fn stays_ahead(matchers: [Matcher], leader: Size?, prefix: [u8], stream: [u8]) {
+  require is_winner(matchers, leader, prefix) and appears_at(stream, prefix, 0)
+  require every rival in matchers {
+    not (is_above(matchers, rival, leader) and rival.accepts(stream))
+  }
+
+  claim is_winner(matchers, leader, stream)
+
+  if leader is some(best) {
+    ends_alike(matchers[best].rules, prefix, stream)
+    prove every rival, matcher in matchers {
+      not (would_beat(matchers, rival, leader, stream) and matcher.accepts(stream))
+    } by {
+      ends_alike(matcher.rules, prefix, stream)
+    }
+  }
 }
 
 // The claims are written in terms of these definitions.

@@ -1,10 +1,12 @@
 // A declared format, checked and ready to be matched. It answers as a signature for each of its
 // places would, but only makes those that it needs, so its size doesn't multiply by their number.
+part proofs/matcher
+
 import ./rule {
-  Flaw, Masked, Rule, all_allow, all_hold, are_usable, end_in, is_due, placed, roams_again,
-  rules_at,
+  Flaw, Masked, Roaming, Rule, all_allow, all_hold, are_ascending, are_plain, are_usable, can_hold,
+  end_in, end_of, is_due, max_size, placed, roams_again, rules_at,
 }
-import ./signature { Signature }
+import ./signature { Signature, can_match_something, prefix_decides }
 
 pub type Matcher {
   pub readonly priority: Int,
@@ -19,6 +21,12 @@ pub type Matcher {
   pattern: Masked,
   places: List<Size>,
 }
+  claim @pattern.mask.size == @pattern.size() and @places.size > 0 and are_ascending(@places)
+  claim @roams or (are_plain(@rules) and @fixed.stands_for(@rules))
+  claim every place in @places {
+    place + @pattern.size() <= max_size and is_usable_at(@rules, @fixed, @pattern, place)
+  }
+  claim has_every_place(@rules, @fixed, @pattern, @places)
 
 pub type Fault = bad_rule(Size, Flaw) | second_roaming_rule(Size) | contradiction
 
@@ -33,47 +41,122 @@ pub fn Matcher.new(rules: [Rule], priority: Int) -> Matcher fails Fault {
     every stream: List<u8> { not all_hold(rules, stream) }
   }
 
-  var roams = false, pattern = Masked { pattern: [], mask: [] }, places: List<Size> = [0]
+  var roaming_at: Size? = none
   for index, rule in rules {
+    invariant every earlier in 0..index {
+      rules[earlier].is_well_formed() and rules[earlier].is_fixed() == (roaming_at != earlier)
+    }
+
+    invariant if roaming_at is some(at) { at < index and not rules[at].is_fixed() }
+
     if rule.flaw() is some(flaw) { fail :bad_rule(index, flaw) }
-    :roaming(roaming) = rule.test else continue
-    if roams { fail :second_roaming_rule(index) }
-    roams = true
-    pattern = roaming.masked
-    places = rule.places()
+    if rule.test is not :roaming(_) { continue }
+    if roaming_at is not none { fail :second_roaming_rule(index) }
+    roaming_at = index
   }
 
-  fixed = Signature.new(rules.filter(rule => rule.test is not :roaming(_))) else fail :contradiction
-
-  // A pattern that starts after the fixed rules have ended can't contradict them.
-  if roams {
-    places.retain(place => place >= fixed.size or Signature.new(rules_at(rules, place)) is not none)
+  matcher = if roaming_at is some(index) {
+    with_roaming(rules, index, priority)
+  } else {
+    without_roaming(rules, priority)
   }
 
-  if places.is_empty() { fail :contradiction }
-  Matcher { priority, rules, fixed, roams, pattern, places }
+  matcher else fail :contradiction
+}
+
+fn without_roaming(rules: [Rule], priority: Int) -> Matcher? {
+  proved require are_plain(rules)
+  claim if result is some(matcher) { matcher.priority == priority and matcher.rules == rules }
+  claim (result is not none) == can_hold(rules)
+
+  fixed = try Signature.new(rules)
+  pattern = Masked { pattern: [], mask: [] }
+  prove placed(rules, 0) == rules
+  prove is_usable_at(rules, fixed, pattern, 0)
+  Matcher { priority, rules, fixed, roams: false, pattern, places: [0] }
+}
+
+fn with_roaming(rules: [Rule], index: Size, priority: Int) -> Matcher? {
+  proved require roams_only_at(rules, index)
+  claim if result is some(matcher) { matcher.priority == priority and matcher.rules == rules }
+  claim (result is not none) == can_hold(rules)
+
+  :roaming(Roaming { masked: pattern, .. }) = rules[index].test else panic("this rule roams")
+  others = rules[..index] + rules[index + 1..]
+  proof splits(rules, index, others, pattern)
+  fixed = try Signature.new(others)
+
+  var places = List<Size>()
+  all = rules[index].places()
+  for at, place in all {
+    invariant are_ascending(places) and every kept in places {
+      every later in all[at..] { kept <= later }
+    }
+
+    invariant every kept in places {
+      kept + pattern.size() <= max_size and is_usable_at(rules, fixed, pattern, kept)
+    }
+
+    invariant every tried in all[..at] {
+      every stream: List<u8> {
+        if fixed.accepts(stream) and pattern.is_at(stream, tried) { places.has(tried) }
+      }
+    }
+
+    proof splits_at(rules, index, others, pattern, place)
+
+    // A pattern that starts after the fixed rules have ended can't contradict them.
+    if place >= fixed.size {
+      proof can_follow(fixed, pattern, place)
+    } else if Signature.new(rules_at(rules, place)) is none {
+      continue
+    }
+
+    prove is_usable_at(rules, fixed, pattern, place)
+    places.push(place)
+  }
+
+  prove has_every_place(rules, fixed, pattern, places)
+  if places.is_empty() { return none }
+  prove is_usable_at(rules, fixed, pattern, places[0])
+  Matcher { priority, rules, fixed, roams: true, pattern, places }
 }
 
 // Where the format ends if its pattern is at this place.
-fn Matcher.end_at(self, place: Size) -> Size { max(@fixed.size, place + @pattern.size()) }
+fn Matcher.end_at(self, place: Size) -> Int { max(@fixed.size, place + @pattern.size()) }
 
 fn Matcher.signature_at(self, place: Size) -> Signature {
   proved require @places.has(place)
+  claim result.size == @end_at(place) and result.stands_for(placed(@rules, place))
+  claim every stream: List<u8> { result.accepts(stream) == @accepts_at(stream, place) }
 
+  prove is_usable_at(@rules, @fixed, @pattern, place)
   Signature.of_usable(rules_at(@rules, place))
 }
 
 // How many of the bytes it takes to match, or none if they don't.
 pub fn Matcher.match_end(self, bytes: [u8]) -> Size? {
   claim (result is not none) == @accepts(bytes)
-  claim if result is some(end) { end == end_in(@rules, bytes) and @fixed.size <= end }
+  claim if result is some(end) { end == end_in(@rules, bytes) }
 
   if not @fixed.matches(bytes) { return none }
-  if @roams { @end_at(try @first_place_in(bytes)) } else { @fixed.size }
+  if not @roams {
+    proof ends_where_fixed(self, bytes)
+    return @fixed.size
+  }
+
+  place = try @first_place_in(bytes)
+  proof ends_at_first_place(self, bytes, place)
+  @end_at(place)
 }
 
 // The first place where the bytes have the whole pattern.
 fn Matcher.first_place_in(self, bytes: [u8]) -> Size? {
+  claim if result is some(place) { @places.has(place) and @pattern.is_at(bytes, place) }
+  claim every place in @places {
+    if @pattern.is_at(bytes, place) { result is some(first) and first <= place }
+  }
+
   for place in @places {
     if place + @pattern.size() > bytes.size { break }
     if @pattern.agrees_so_far(bytes, place) { return place }
@@ -86,31 +169,40 @@ fn Matcher.first_place_in(self, bytes: [u8]) -> Size? {
 // be ruled out. It's none if the format is out already.
 pub fn Matcher.next_size(self, prefix: [u8]) -> Size? {
   proved require not @accepts(prefix)
-  claim if result is none {
-    every stream: List<u8> { not (appears_at(stream, prefix, 0) and @accepts(stream)) }
-  }
+  claim if result is some(size) { @is_open_until(prefix, size) } else { not @can_match(prefix) }
 
-  claim if result is some(size) {
-    prefix.size < size and every longer: List<u8> {
-      if appears_at(longer, prefix, 0) and longer.size < size {
-        not @accepts(longer) and @waits_for(longer, size)
-      }
-    }
-  }
-
-  if @roams { @next_size_by_place(prefix) } else { @fixed.next_size(prefix) }
+  if @roams { return @next_size_by_place(prefix) }
+  proof too_late_to_match(@fixed, prefix)
+  size = try @fixed.next_size(prefix)
+  proof fixed_is_open(self, prefix, size)
+  size
 }
 
 // The least of the places' next sizes.
 fn Matcher.next_size_by_place(self, prefix: [u8]) -> Size? {
-  if @fixed.next_size(prefix) is none and not @fixed.matches(prefix) { return none }
+  proved require not @accepts(prefix)
+  claim if result is some(size) { @is_open_until(prefix, size) } else { not @can_match(prefix) }
+
+  if @fixed.next_size(prefix) is none and not @fixed.matches(prefix) {
+    proof fixed_rules_out(self, prefix)
+    return none
+  }
 
   var soonest: Size? = none
-  for place in @places {
+  for index, place in @places {
+    invariant if soonest is some(size) { prefix.size < size and @is_due_until(prefix, size) }
+    invariant if soonest is some(size) {
+      every later in @places[index..] { size <= @end_at(later) }
+    }
+
+    invariant every earlier in @places[..index] {
+      if @can_match_at(prefix, earlier) { soonest is some(size) and size <= @end_at(earlier) }
+    }
+
     // Places where the pattern is whole all wait for the same fixed rules, so one of them will do.
     if soonest is not none and place + @pattern.size() <= prefix.size { continue }
     if not @pattern.agrees_so_far(prefix, place) { continue }
-    next = @signature_at(place).next_size(prefix) else continue
+    next = @next_size_at(prefix, place) else continue
     soonest = min(next, soonest else next)
 
     // No later place looks at an earlier byte than the next one, or than a place that's yet to
@@ -118,7 +210,28 @@ fn Matcher.next_size_by_place(self, prefix: [u8]) -> Size? {
     if next == prefix.size + 1 or place >= prefix.size { break }
   }
 
+  prove every place in @places {
+    if @can_match_at(prefix, place) { soonest is some(size) and size <= @end_at(place) }
+  }
+
+  proof open_by_places(self, prefix, soonest)
   soonest
+}
+
+fn Matcher.next_size_at(self, prefix: [u8], place: Size) -> Size? {
+  proved require @places.has(place) and not @accepts(prefix)
+  claim if result is some(size) {
+    prefix.size < size <= @end_at(place) and @is_due_until(prefix, size)
+  } else {
+    not @can_match_at(prefix, place)
+  }
+
+  signature = @signature_at(place)
+  proof too_late_to_match(signature, prefix)
+  size = try signature.next_size(prefix)
+  prove is_usable_at(@rules, @fixed, @pattern, place)
+  proof signature_is_due(self, signature, place, prefix, size)
+  size
 }
 
 // The shortest bytes that match both formats, or none if nothing does.
@@ -134,6 +247,13 @@ pub fn Matcher.common_example(self, other: Matcher) -> List<u8>? {
 }
 
 fn Matcher.example_by_place(self, other: Matcher) -> List<u8>? {
+  claim if result is some(example) { @accepts(example) and other.accepts(example) }
+  claim every stream: List<u8> {
+    if @accepts(stream) and other.accepts(stream) {
+      result is some(example) and example.size <= stream.size
+    }
+  }
+
   (place, other_place) = try @nearest_places(other)
   @signature_at(place).common_example(other.signature_at(other_place))
 }
@@ -142,26 +262,102 @@ fn Matcher.example_by_place(self, other: Matcher) -> List<u8>? {
 // other two. There may be millions of pairs, but a place can only clash with those of the other
 // format that are near it, or with its fixed rules, so few have to be tried.
 fn Matcher.nearest_places(self, other: Matcher) -> (Size, Size)? {
-  if not @fixed.meets(other.fixed) { return none }
-  start = try other.places.find_where(place => other.signature_at(place).meets(@fixed))
-  candidates = other.places[start..]
+  claim if result is some((a, b)) {
+    @places.has(a) and other.places.has(b) and @meets_at(a, other, b)
+  }
 
-  var best: (Size, Size)? = none, limit = Int.max_value()
-  for place in @places {
-    if max(@end_at(place), other.end_at(candidates[0])) >= limit { break }
-    signature = @signature_at(place)
-    if not signature.meets(other.fixed) { continue }
-    for other_place in candidates {
-      size = max(@end_at(place), other.end_at(other_place))
-      if size >= limit { break }
-      if @pattern.clashes(place, other.pattern, other_place) { continue }
-      if not signature.meets(other.signature_at(other_place)) { continue }
-      best = (place, other_place)
-      limit = size
+  claim every a in @places {
+    every b in other.places {
+      if @meets_at(a, other, b) {
+        result is some(best) and @both_end_at(best.0, other, best.1) <= @both_end_at(a, other, b)
+      }
     }
   }
 
+  if not @fixed.meets(other.fixed) { return none }
+  candidates = other.places[try other.first_place_beside(@fixed)..]
+
+  var best: (Size, Size)? = none, limit = max_size + 1
+  for index, place in @places {
+    invariant if best is some((a, b)) {
+      @places.has(a)
+        and other.places.has(b)
+        and @meets_at(a, other, b)
+        and limit == @both_end_at(a, other, b)
+    } else {
+      limit > max_size
+    }
+
+    invariant every a in @places[..index] {
+      every b in candidates {
+        if @meets_at(a, other, b) { limit <= @both_end_at(a, other, b) }
+      }
+    }
+
+    if @both_end_at(place, other, candidates[0]) >= limit { break }
+    other_place = @first_partner(place, other, candidates, limit) else continue
+    best = (place, other_place)
+    limit = @both_end_at(place, other, other_place)
+  }
+
   best
+}
+
+// The position of the first place that agrees with another format's fixed rules.
+fn Matcher.first_place_beside(self, fixed: Signature) -> Size? {
+  claim if result is some(first) { first < @places.size }
+  claim every index, place in @places {
+    every stream: List<u8> {
+      if @accepts_at(stream, place) and fixed.accepts(stream) {
+        result is some(first) and first <= index
+      }
+    }
+  }
+
+  for index, place in @places {
+    if @signature_at(place).meets(fixed) { return index }
+  }
+
+  none
+}
+
+// The first of the other format's candidates that can match along with this place, in fewer bytes
+// than the limit.
+fn Matcher.first_partner(
+  self,
+  place: Size,
+  other: Matcher,
+  candidates: [Size],
+  limit: Int,
+) -> Size? {
+  proved require @places.has(place)
+    and are_ascending(candidates)
+    and every b in candidates { other.places.has(b) }
+  claim if result is some(b) {
+    candidates.has(b) and @meets_at(place, other, b) and @both_end_at(place, other, b) < limit
+  }
+
+  claim every b in candidates {
+    if @meets_at(place, other, b) and @both_end_at(place, other, b) < limit {
+      result is some(first) and first <= b
+    }
+  }
+
+  signature = @signature_at(place)
+  if not signature.meets(other.fixed) { return none }
+  for index, candidate in candidates {
+    invariant every b in candidates[..index] { not @meets_at(place, other, b) }
+
+    if @both_end_at(place, other, candidate) >= limit { break }
+    if @pattern.clashes(place, other.pattern, candidate) { continue }
+    if signature.meets(other.signature_at(candidate)) { return candidate }
+  }
+
+  none
+}
+
+fn Matcher.both_end_at(self, place: Size, other: Matcher, other_place: Size) -> Int {
+  max(@end_at(place), other.end_at(other_place))
 }
 
 // The claims are written in terms of these definitions.
@@ -175,7 +371,69 @@ pub spec fn Matcher.can_match(self, prefix: [u8]) -> Bool {
 // At one of its places the format can still match, and has something to check once the stream has
 // this size.
 pub spec fn Matcher.waits_for(self, prefix: [u8], size: Int) -> Bool {
+  opaque
+
   any place: Size {
     all_allow(@rules, place) and is_due(placed(@rules, place), prefix, size)
   }
+}
+
+// Whatever follows the prefix, the format can still match, and waits for this size until it comes.
+pub spec fn Matcher.is_due_until(self, prefix: [u8], size: Int) -> Bool {
+  every longer: List<u8> {
+    if appears_at(longer, prefix, 0) and longer.size < size {
+      @can_match(longer) and @waits_for(longer, size)
+    }
+  }
+}
+
+pub spec fn Matcher.cannot_match_before(self, prefix: [u8], size: Int) -> Bool {
+  every longer: List<u8> {
+    if appears_at(longer, prefix, 0) and longer.size < size { not @accepts(longer) }
+  }
+}
+
+pub spec fn Matcher.is_open_until(self, prefix: [u8], size: Int) -> Bool {
+  prefix.size < size and @is_due_until(prefix, size) and @cannot_match_before(prefix, size)
+}
+
+spec fn Matcher.accepts_at(self, stream: [u8], place: Int) -> Bool {
+  @fixed.accepts(stream) and @pattern.is_at(stream, place)
+}
+
+spec fn Matcher.can_match_at(self, prefix: [u8], place: Int) -> Bool {
+  any stream: List<u8> { appears_at(stream, prefix, 0) and @accepts_at(stream, place) }
+}
+
+spec fn Matcher.meets_at(self, place: Int, other: Matcher, other_place: Int) -> Bool {
+  any stream: List<u8> {
+    @accepts_at(stream, place) and other.accepts_at(stream, other_place)
+  }
+}
+
+// The rules can hold at this place, and there they come to the fixed signature and the pattern.
+spec fn is_usable_at(rules: [Rule], fixed: Signature, pattern: Masked, place: Size) -> Bool {
+  opaque
+
+  there = placed(rules, place)
+  all_allow(rules, place)
+    and are_plain(there)
+    and can_hold(there)
+    and end_of(there) == max(fixed.size, place + pattern.size())
+    and every stream: List<u8> {
+      all_hold(there, stream) == (fixed.accepts(stream) and pattern.is_at(stream, place))
+    }
+}
+
+spec fn has_every_place(rules: [Rule], fixed: Signature, pattern: Masked, places: [Size]) -> Bool {
+  every stream: List<u8> {
+    all_hold(rules, stream)
+      == (fixed.accepts(stream) and any place in places { pattern.is_at(stream, place) })
+  }
+}
+
+// The rules are well formed, and just this one roams.
+spec fn roams_only_at(rules: [Rule], index: Size) -> Bool {
+  index < rules.size
+    and every at, rule in rules { rule.is_well_formed() and rule.is_fixed() == (at != index) }
 }

@@ -1,6 +1,6 @@
 // The package's promises, in terms of the formats that a user declares and the calls that they
 // make. This file has no "pub module" line, so the package's users can't import it.
-import ./rule { all_hold, end_in, end_of, is_checked_at }
+import ./rule { all_allow, all_hold, end_in, is_due, placed }
 import ./sniffer { Answer, BadFormat, Catalog, Format, Overlap, number_at }
 
 // A number is read as the parser that gets the bytes next would read it, with std's functions.
@@ -123,7 +123,7 @@ pub fn no_byte_is_asked_for_in_vain(
 }
 
 // Bytes that nothing looks at are asked for at once: a need only stops at the end of a format that
-// could still win, or at a byte that such a format looks at.
+// could still win, or at a byte that such a format looks at. Each place counts as a format.
 pub fn a_need_stops_for_a_reason(
   formats: [Format<Int>],
   catalog: Catalog<Int>,
@@ -131,30 +131,26 @@ pub fn a_need_stops_for_a_reason(
 ) -> Answer<Int> {
   proved require catalog.is_made_from(formats)
   claim result == catalog.peek(prefix)
-  claim if result is :need(count) {
-    any format in formats {
-      is_in_the_running(formats, format, prefix)
-        and is_checked_at(format.rules, prefix.size + count)
-    }
-  }
 
   // A peer can't make a sniffer wait for, and so hold, more bytes than the longest format has.
   claim if result is :need(count) {
-    any format in formats { prefix.size + count <= end_of(format.rules) }
+    any format in formats {
+      is_above_every_match(formats, format, prefix) and any place: Size {
+        all_allow(format.rules, place)
+          and is_due(placed(format.rules, place), prefix, prefix.size + count)
+      }
+    }
   }
 
   catalog.peek(prefix)
 }
 
-// The format can still match, and its priority is above that of every format that has matched. So a
-// match never waits for a tie.
-spec fn is_in_the_running(formats: [Format<Int>], format: Format<Int>, prefix: [u8]) -> Bool {
-  (any stream: List<u8> {
-    appears_at(stream, prefix, 0) and all_hold(format.rules, stream)
-  })
-    and every other in formats {
-      if all_hold(other.rules, prefix) { other.priority < format.priority }
-    }
+// The format's priority is above that of every format that has matched. So a match never waits for
+// a tie.
+spec fn is_above_every_match(formats: [Format<Int>], format: Format<Int>, prefix: [u8]) -> Bool {
+  every other in formats {
+    if all_hold(other.rules, prefix) { other.priority < format.priority }
+  }
 }
 
 // However the input is cut up, all of it comes back, and with the kind that it has as a whole.

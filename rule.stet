@@ -1,5 +1,7 @@
 // The rules that a user declares a format by.
 
+part proofs/rule
+
 // The most bytes that a list can hold, and so the furthest that a rule can look.
 pub const max_size = 1 << 48
 
@@ -64,9 +66,12 @@ internal fn Rule.flaw(self) -> Flaw? {
   if @test is :roaming(Roaming { last, step, .. }) {
     if last < @offset { return :last_before_first }
     if step < 1 { return :bad_step }
+    prove @allows(@offset)
     if @offset < 0 { return :bad_offset }
+    proof counts_places(@offset, last, step)
     if (last - @offset) / step >= max_places { return :too_many_places }
     furthest = last - (last - @offset) % step
+    prove @allows(furthest)
   }
 
   if @offset < 0 or furthest > max_size - @size() { return :bad_offset }
@@ -84,12 +89,36 @@ internal fn Rule.flaw(self) -> Flaw? {
   }
 }
 
-// The offsets that the rule is tried at, in order. A fixed rule has just its own.
+// The offsets that a roaming rule is tried at, in order.
 internal fn Rule.places(self) -> List<Size> {
-  proved require @is_well_formed()
+  proved require @is_well_formed() and not @is_fixed()
+  claim are_ascending(result)
+  claim every place in result { @allows(place) and is_within_reach(place, @size()) }
+  claim every place: Size {
+    if @allows(place) { result.has(place) }
+  }
 
-  :roaming(Roaming { last, step, .. }) = @test else return [@offset]
-  List.filled_by((last - @offset) / step + 1, i => @offset + i * step)
+  :roaming(Roaming { last, step, .. }) = @test else panic("this rule roams")
+  prove not @has_flaw(:last_before_first)
+    and not @has_flaw(:bad_step)
+    and not @has_flaw(:bad_offset)
+  prove @allows(@offset)
+
+  var places = List<Size>(), place = @offset
+  loop {
+    invariant @allows(place) and are_ascending(places) and places.size <= place
+    invariant every earlier in places { @allows(earlier) and earlier <= place }
+    invariant every earlier: Size {
+      if @allows(earlier) and earlier < place { places.has(earlier) }
+    }
+
+    decreases last - place
+
+    proof next_place(place, @offset, last, step)
+    places.push(place)
+    if last - place < step { return places }
+    place += step
+  }
 }
 
 // The fixed rules that these come to, if the roaming one is put at this place.
@@ -105,6 +134,10 @@ internal fn rules_at(rules: [Rule], place: Size) -> List<Rule> {
 // Whether the pattern, put at this place, agrees with as much of it as the bytes reach.
 internal fn Masked.agrees_so_far(self, bytes: [u8], place: Size) -> Bool {
   proved require @mask.size == @pattern.size
+  claim if place + @size() <= bytes.size { result == @is_at(bytes, place) }
+  claim every stream: List<u8> {
+    if appears_at(stream, bytes, 0) and @is_at(stream, place) { result }
+  }
 
   for i in 0..min(@pattern.size, bytes.size - place) {
     if (bytes[place + i] & @mask[i]) != (@pattern[i] & @mask[i]) { return false }
@@ -151,6 +184,12 @@ pub spec fn Masked.is_at(self, stream: [u8], offset: Int) -> Bool {
 // The first offset, and each step after it, up to and including the last.
 pub spec fn is_place(place: Int, first: Int, last: Int, step: Int) -> Bool {
   step >= 1 and first <= place <= last and (place - first) % step == 0
+}
+
+pub spec fn are_ascending(places: [Size]) -> Bool {
+  every j in 0..places.size {
+    every i in 0..j { places[i] <= places[j] }
+  }
 }
 
 // A roaming rule allows its own places. A fixed rule doesn't care where another rule is put.
@@ -274,12 +313,21 @@ pub spec fn are_usable(rules: [Rule]) -> Bool {
 
 // Where fixed rules end: the furthest that any of them reaches, or 0 if there are none.
 pub spec fn end_of(rules: [Rule]) -> Int {
+  claim result >= 0 and every rule in rules { rule.end() <= result }
+  claim result == 0 or any rule in rules { rule.end() == result }
+
   last = rules.last() else return 0
   max(end_of(rules[..rules.size - 1]), last.end())
 }
 
 // Where a stream first matches a format: the fewest of its leading bytes that satisfy the rules.
 pub spec fn end_in(rules: [Rule], stream: [u8]) -> Int {
+  opaque
+
+  claim 0 <= result <= stream.size
+  claim if all_hold(rules, stream) { all_hold(rules, stream[..result]) }
+  claim every size in 0..result { not all_hold(rules, stream[..size]) }
+
   range_list(0, stream.size).find_where(size => all_hold(rules, stream[..size])) else stream.size
 }
 

@@ -180,7 +180,10 @@ pub fn Signature.common_example(self, other: Signature) -> List<u8>? {
 pub fn Signature.meets(self, other: Signature) -> Bool {
   claim result == any stream: List<u8> { @accepts(stream) and other.accepts(stream) }
 
-  not plainly_disagree(@fields, other.fields) and @solve_with(other) is not none
+  if plainly_disagree(@fields, other.fields) { return false }
+  patches = @solve_with(other) else return false
+  proof some_stream_meets(self, other, patches)
+  true
 }
 
 fn Signature.solve_with(self, other: Signature) -> List<search.Patch>? {

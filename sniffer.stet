@@ -25,7 +25,7 @@ pub type Encoding = rule.Encoding
 pub fn bytes_at(offset: Int, pattern: [u8]) -> Rule {
   claim every stream: List<u8> { result.holds(stream) == appears_at(stream, pattern, offset) }
   claim result.is_well_formed() == is_within_reach(offset, pattern.size)
-  claim result.end() == offset + pattern.size
+  claim result.is_fixed() and result.end() == offset + pattern.size
   claim every at: Int {
     result.looks_at(at) == (offset <= at < offset + pattern.size)
   }
@@ -41,7 +41,7 @@ pub fn masked_at(offset: Int, pattern: [u8], mask: [u8]) -> Rule {
 
   claim result.is_well_formed()
     == (is_within_reach(offset, pattern.size) and mask.size == pattern.size)
-  claim result.end() == offset + pattern.size
+  claim result.is_fixed() and result.end() == offset + pattern.size
   claim every at: Int {
     result.looks_at(at) == (mask.get(at - offset) is some(bits) and bits != 0)
   }
@@ -58,7 +58,7 @@ pub fn number_at(offset: Int, encoding: Encoding, low: Int, high: Int) -> Rule {
 
   claim result.is_well_formed()
     == (is_within_reach(offset, width(encoding)) and 0 <= low <= high <= largest_number(encoding))
-  claim result.end() == offset + width(encoding)
+  claim result.is_fixed() and result.end() == offset + width(encoding)
   claim every at: Int {
     result.looks_at(at)
       == (offset <= at < result.end() and (low > 0 or high < largest_number(encoding)))
@@ -77,6 +77,10 @@ pub fn bytes_between(first: Int, last: Int, pattern: [u8], step: Int = 1) -> Rul
   }
 
   claim result.is_well_formed() == can_roam(first, last, step, pattern.size)
+  claim not result.is_fixed() and every place: Size {
+    result.allows(place) == is_place(place, first, last, step)
+      and result.at(place) == bytes_at(place, pattern)
+  }
 
   masked_between(first, last, pattern, List.filled(pattern.size, u8(0xff)), step)
 }
@@ -91,6 +95,10 @@ pub fn masked_between(first: Int, last: Int, pattern: [u8], mask: [u8], step: In
 
   claim result.is_well_formed()
     == (can_roam(first, last, step, pattern.size) and mask.size == pattern.size)
+  claim not result.is_fixed() and every place: Size {
+    result.allows(place) == is_place(place, first, last, step)
+      and result.at(place) == masked_at(place, pattern, mask)
+  }
 
   Rule { offset: first, test: :roaming(Roaming { masked: Masked { pattern, mask }, last, step }) }
 }

@@ -81,3 +81,33 @@ proof fn survives_by_run(signature: Signature, prefix: [u8], cut: [Field], run: 
 
   good_start_can_match(signature, prefix + run)
 }
+
+pub proof fn can_match_something(signature: Signature) {
+  claim any stream: List<u8> { signature.accepts(stream) }
+
+  good_start_can_match(signature, [])
+}
+
+// The bytes past a signature's end make no difference to it.
+pub proof fn prefix_decides(signature: Signature, prefix: [u8], stream: [u8]) {
+  require appears_at(stream, prefix, 0) and signature.size <= prefix.size
+  claim signature.accepts(prefix) == signature.accepts(stream)
+
+  prove every field in signature.fields { field.fits(prefix) == field.fits(stream) }
+}
+
+proof fn some_stream_meets(a: Signature, b: Signature, patches: [search.Patch]) {
+  require search.are_apart(patches)
+  require every stream: List<u8> {
+    if search.has_patches(stream, patches) {
+      all_fit(a.fields, stream) and all_fit(b.fields, stream)
+    }
+  }
+
+  claim any stream: List<u8> { a.accepts(stream) and b.accepts(stream) }
+
+  spec head = laid_out(patches)
+  spec whole = spliced(head, [], max(a.size, b.size))
+  prove search.has_patches(whole, patches)
+  prove a.accepts(whole) and b.accepts(whole)
+}

@@ -1,0 +1,57 @@
+// Lemmas on what rules mean: on a longer stream, and with a roaming rule put at a place.
+part of rule
+
+proof fn rule_keeps_holding(rule: Rule, prefix: [u8], stream: [u8]) {
+  require appears_at(stream, prefix, 0) and rule.holds(prefix)
+  claim rule.holds(stream)
+}
+
+pub proof fn rules_keep_holding(rules: [Rule], prefix: [u8], stream: [u8]) {
+  require appears_at(stream, prefix, 0) and all_hold(rules, prefix)
+  claim all_hold(rules, stream)
+
+  prove every rule in rules { rule.holds(stream) } by { rule_keeps_holding(rule, prefix, stream) }
+}
+
+// A prefix matches just if it reaches to where the whole stream first does, and then it ends there
+// too.
+pub proof fn ends_alike(rules: [Rule], prefix: [u8], stream: [u8]) {
+  require appears_at(stream, prefix, 0)
+  claim if all_hold(rules, prefix) {
+    all_hold(rules, stream) and end_in(rules, stream) == end_in(rules, prefix)
+  }
+
+  claim if all_hold(rules, stream) and not all_hold(rules, prefix) {
+    prefix.size < end_in(rules, stream)
+  }
+
+  spec near = end_in(rules, prefix)
+  spec far = end_in(rules, stream)
+  if all_hold(rules, prefix) {
+    rules_keep_holding(rules, prefix, stream)
+    prove stream[..near] == prefix[..near]
+    prove far <= near
+    prove stream[..far] == prefix[..far]
+  } else if all_hold(rules, stream) and far <= prefix.size {
+    rules_keep_holding(rules, stream[..far], prefix)
+  }
+}
+
+proof fn next_place(place: Int, first: Int, last: Int, step: Int) {
+  require is_place(place, first, last, step)
+  claim is_place(place + step, first, last, step) == (place + step <= last)
+  claim every other: Int {
+    if is_place(other, first, last, step) and place < other { place + step <= other }
+  }
+}
+
+proof fn counts_places(first: Int, last: Int, step: Int) {
+  require first <= last and step >= 1
+
+  spec furthest = last - (last - first) % step
+  claim is_place(first + 4096 * step, first, last, step) == ((last - first) / step >= 4096)
+  claim is_place(furthest, first, last, step)
+  claim every place: Int {
+    if is_place(place, first, last, step) { place <= furthest }
+  }
+}
