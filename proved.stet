@@ -1,6 +1,10 @@
 // The package's promises, in terms of the formats that a user declares and the calls that they
 // make. This file has no "pub module" line, so the package's users can't import it.
-import ./rule { all_allow, all_hold, end_in, is_due, placed }
+part proofs/proved
+
+import ./rule {
+  all_allow, all_hold, can_hold, end_in, end_of, ends_alike, fixed_rules_end, is_due, placed,
+}
 import ./sniffer { Answer, BadFormat, Catalog, Format, Overlap, number_at }
 
 // A number is read as the parser that gets the bytes next would read it, with std's functions.
@@ -57,7 +61,8 @@ spec fn is_unbeaten(formats: [Format<Int>], chosen: Format<Int>, stream: [u8]) -
   }
 }
 
-// The highest priority wins, then the format that ends first, and then the one declared first.
+// The highest priority wins, then the format that the stream matches soonest, and then the one
+// declared first.
 pub proof fn the_first_in_rank_wins(
   formats: [Format<Int>],
   catalog: Catalog<Int>,
@@ -96,6 +101,77 @@ spec fn has_kind(formats: [Format<Int>], stream: [u8], kind: Int?) -> Bool {
   any index, format in formats {
     format.kind == kind and all_hold(format.rules, stream) and is_ahead(formats, index, stream)
   }
+}
+
+// A format that doesn't roam ends where its furthest rule does, whatever the stream.
+pub proof fn a_fixed_format_has_one_end(
+  formats: [Format<Int>],
+  catalog: Catalog<Int>,
+  index: Size,
+  stream: List<u8>,
+) {
+  require catalog.is_made_from(formats) and index < formats.size
+
+  spec rules = formats[index].rules
+
+  require all_hold(rules, stream) and every rule in rules { rule.is_fixed() }
+
+  claim end_in(rules, stream) == end_of(rules)
+
+  fixed_rules_end(rules, stream)
+}
+
+// Which declared format, and which of its places, another format was written out for.
+pub data Origin { index: Size, place: Size }
+
+// Each format has been replaced, where it stood, by one for each of its usable places.
+spec fn spells_out(formats: [Format<Int>], spelled: [Format<Int>], origins: [Origin]) -> Bool {
+  origins.size == spelled.size
+    and (every at, origin in origins {
+      formats.get(origin.index) is some(format)
+        and all_allow(format.rules, origin.place)
+        and spelled[at].rules == placed(format.rules, origin.place)
+        and spelled[at].kind == format.kind
+        and spelled[at].priority == format.priority
+        and every earlier in 0..at { origins[earlier].index <= origin.index }
+    })
+    and every index, format in formats {
+      every place: Size {
+        if all_allow(format.rules, place) and can_hold(placed(format.rules, place)) {
+          any at, origin in origins {
+            origin.index == index and spelled[at].rules == placed(format.rules, place)
+          }
+        }
+      }
+    }
+}
+
+// A roaming rule gives every stream the same verdict, at the same byte, as a format for each place.
+pub fn roaming_is_a_format_per_place(
+  formats: [Format<Int>],
+  catalog: Catalog<Int>,
+  spelled: [Format<Int>],
+  spelled_catalog: Catalog<Int>,
+  origins: [Origin],
+  stream: List<u8>,
+) -> Bool {
+  proved require catalog.is_made_from(formats) and spelled_catalog.is_made_from(spelled)
+  proved require spells_out(formats, spelled, origins)
+  claim result
+
+  prove every input: List<u8> {
+    every kind: Int? {
+      catalog.gives(input, kind) == spelled_catalog.gives(input, kind)
+    }
+  } by {
+    give_alike(formats, catalog, spelled, spelled_catalog, origins, input)
+  }
+
+  (answer, other) = (catalog.peek(stream), spelled_catalog.peek(stream))
+  proof verdicts_agree(catalog, spelled_catalog, stream, answer, other)
+  proof has_one_kind(catalog, stream)
+  catalog.identify(stream) == spelled_catalog.identify(stream)
+    and (answer == other or (answer is :need(_) and other is :need(_)))
 }
 
 // Until all of the bytes that were asked for have come, any verdict could turn out to be wrong.

@@ -170,3 +170,27 @@ pub proof fn ends_after_fixed(matcher: Matcher, bytes: [u8]) {
     prove matcher.fixed.accepts(bytes[..end_in(matcher.rules, bytes)])
   }
 }
+
+pub proof fn accepts_by_place(matcher: Matcher, stream: List<u8>) {
+  claim matcher.accepts(stream) == any place: Size {
+    all_allow(matcher.rules, place) and all_hold(placed(matcher.rules, place), stream)
+  }
+
+  prove every place: Size {
+    if all_allow(matcher.rules, place) and all_hold(placed(matcher.rules, place), stream) {
+      matcher.accepts(stream)
+    }
+  } by {
+    prove every at, rule in matcher.rules {
+      placed(matcher.rules, place)[at].holds(stream) and rule.holds(stream)
+    }
+  }
+
+  prove every place in matcher.places {
+    if matcher.accepts_at(stream, place) {
+      all_allow(matcher.rules, place) and all_hold(placed(matcher.rules, place), stream)
+    }
+  } by {
+    prove is_usable_at(matcher.rules, matcher.fixed, matcher.pattern, place)
+  }
+}

@@ -55,3 +55,12 @@ proof fn counts_places(first: Int, last: Int, step: Int) {
     if is_place(place, first, last, step) { place <= furthest }
   }
 }
+
+pub proof fn fixed_rules_end(rules: [Rule], stream: [u8]) {
+  require all_hold(rules, stream) and every rule in rules { rule.is_fixed() }
+  claim end_in(rules, stream) == end_of(rules)
+
+  prove end_of(rules) <= stream.size
+  prove every rule in rules { rule.holds(stream[..end_of(rules)]) }
+  prove every rule in rules { rule.end() <= stream[..end_in(rules, stream)].size }
+}

@@ -1,0 +1,135 @@
+// Lemmas for showing that a roaming rule answers as a format for each of its places would.
+part of proved
+
+// A stream matches a format just if it matches one of those that were written out for it.
+spec fn match_alike(
+  formats: [Format<Int>],
+  spelled: [Format<Int>],
+  origins: [Origin],
+  stream: [u8],
+) -> Bool {
+  origins.size == spelled.size and every index, format in formats {
+    all_hold(format.rules, stream) == any at, origin in origins {
+      origin.index == index and all_hold(spelled[at].rules, stream)
+    }
+  }
+}
+
+proof fn spelling_out_keeps_matches(
+  formats: [Format<Int>],
+  catalog: Catalog<Int>,
+  spelled: [Format<Int>],
+  origins: [Origin],
+  stream: List<u8>,
+) {
+  require catalog.is_made_from(formats) and spells_out(formats, spelled, origins)
+  claim match_alike(formats, spelled, origins, stream)
+
+  prove every index, format in formats {
+    all_hold(format.rules, stream) == any place: Size {
+      all_allow(format.rules, place) and all_hold(placed(format.rules, place), stream)
+    }
+  } by {
+    catalog.matches_by_place(index, stream)
+  }
+}
+
+// The format that wins among those that were written out comes from the one that wins.
+proof fn origin_is_ahead(
+  formats: [Format<Int>],
+  catalog: Catalog<Int>,
+  spelled: [Format<Int>],
+  origins: [Origin],
+  stream: List<u8>,
+  best: Size,
+) {
+  require catalog.is_made_from(formats) and spells_out(formats, spelled, origins)
+  require best < spelled.size
+    and all_hold(spelled[best].rules, stream)
+    and is_ahead(spelled, best, stream)
+
+  spec index = origins[best].index
+  claim all_hold(formats[index].rules, stream) and is_ahead(formats, index, stream)
+
+  spec end = end_in(spelled[best].rules, stream)
+  spelling_out_keeps_matches(formats, catalog, spelled, origins, stream)
+  spelling_out_keeps_matches(formats, catalog, spelled, origins, stream[..end])
+  prove all_hold(formats[index].rules, stream[..end])
+  prove end_in(formats[index].rules, stream) <= end
+  prove every other, format in formats {
+    if other != index and all_hold(format.rules, stream) {
+      ranks_above(formats, index, other, stream)
+    }
+  } by {
+    spec head = stream[..end_in(format.rules, stream)]
+    spelling_out_keeps_matches(formats, catalog, spelled, origins, head)
+    prove every at, origin in origins {
+      if origin.index == other and all_hold(spelled[at].rules, head) {
+        ranks_above(formats, index, other, stream)
+      }
+    } by {
+      ends_alike(spelled[at].rules, head, stream)
+      prove ranks_above(spelled, best, at, stream)
+    }
+  }
+}
+
+proof fn has_one_kind(catalog: Catalog<Int>, stream: List<u8>) {
+  claim every a: Int? {
+    every b: Int? {
+      if catalog.gives(stream, a) and catalog.gives(stream, b) { a == b }
+    }
+  }
+}
+
+proof fn give_alike(
+  formats: [Format<Int>],
+  catalog: Catalog<Int>,
+  spelled: [Format<Int>],
+  spelled_catalog: Catalog<Int>,
+  origins: [Origin],
+  stream: List<u8>,
+) {
+  require catalog.is_made_from(formats) and spelled_catalog.is_made_from(spelled)
+  require spells_out(formats, spelled, origins)
+  claim every kind: Int? {
+    catalog.gives(stream, kind) == spelled_catalog.gives(stream, kind)
+  }
+
+  spec found = spelled_catalog.identify(stream)
+  the_first_in_rank_wins(spelled, spelled_catalog, stream)
+  spelling_out_keeps_matches(formats, catalog, spelled, origins, stream)
+  prove every best, format in spelled {
+    if all_hold(format.rules, stream) and is_ahead(spelled, best, stream) {
+      has_kind(formats, stream, format.kind)
+    }
+  } by {
+    origin_is_ahead(formats, catalog, spelled, origins, stream, best)
+  }
+
+  prove has_kind(formats, stream, found)
+  prove catalog.gives(stream, found) and spelled_catalog.gives(stream, found)
+  has_one_kind(catalog, stream)
+  has_one_kind(spelled_catalog, stream)
+}
+
+// A verdict comes as soon as it's final, so catalogs that agree on every whole stream agree on
+// when.
+proof fn verdicts_agree(
+  a: Catalog<Int>,
+  b: Catalog<Int>,
+  prefix: List<u8>,
+  first: Answer<Int>,
+  second: Answer<Int>,
+) {
+  require a.is_right(first, prefix) and b.is_right(second, prefix)
+  require every stream: List<u8> {
+    every kind: Int? { a.gives(stream, kind) == b.gives(stream, kind) }
+  }
+
+  claim first == second or (first is :need(_) and second is :need(_))
+
+  has_one_kind(a, prefix)
+  prove appears_at(prefix, prefix, 0)
+  prove every kind: Int? { a.is_final(prefix, kind) == b.is_final(prefix, kind) }
+}
