@@ -1,5 +1,5 @@
 // Chooses among formats, which it names by their positions.
-import ./matcher { Matcher, ends_after_fixed }
+import ./matcher { Matcher }
 import ./rule { end_in, ends_alike }
 
 // A format that matches a stream, and how many of the stream's bytes that took.
@@ -29,8 +29,6 @@ pub fn winner(matchers: [Matcher], bytes: [u8]) -> Size? {
     invariant every rival in 0..index {
       not (would_beat(matchers, rival, best?.index, bytes) and matchers[rival].accepts(bytes))
     }
-
-    proof ends_after_fixed(matcher, bytes)
 
     // No match ends before its fixed rules do.
     at_best = Match { index, priority: matcher.priority, end: matcher.fixed.size }

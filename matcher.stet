@@ -6,7 +6,7 @@ import ./rule {
   Flaw, Masked, Roaming, Rule, all_allow, all_hold, are_ascending, are_plain, are_usable, can_hold,
   end_in, end_of, is_due, max_size, placed, roams_again, rules_at,
 }
-import ./signature { Signature, can_match_something, prefix_decides }
+import ./signature { Signature, good_start_can_match, prefix_decides }
 
 pub type Matcher {
   pub readonly priority: Int,
@@ -71,8 +71,6 @@ fn without_roaming(rules: [Rule], priority: Int) -> Matcher? {
 
   fixed = try Signature.new(rules)
   pattern = Masked { pattern: [], mask: [] }
-  prove placed(rules, 0) == rules
-  prove is_usable_at(rules, fixed, pattern, 0)
   Matcher { priority, rules, fixed, roams: false, pattern, places: [0] }
 }
 
@@ -89,10 +87,6 @@ fn with_roaming(rules: [Rule], index: Size, priority: Int) -> Matcher? {
   var places = List<Size>()
   all = rules[index].places()
   for at, place in all {
-    invariant are_ascending(places) and every kept in places {
-      every later in all[at..] { kept <= later }
-    }
-
     invariant every kept in places {
       kept + pattern.size() <= max_size and is_usable_at(rules, fixed, pattern, kept)
     }
@@ -112,7 +106,6 @@ fn with_roaming(rules: [Rule], index: Size, priority: Int) -> Matcher? {
       continue
     }
 
-    prove is_usable_at(rules, fixed, pattern, place)
     places.push(place)
   }
 
@@ -130,7 +123,6 @@ fn Matcher.signature_at(self, place: Size) -> Signature {
   claim result.size == @end_at(place) and result.stands_for(placed(@rules, place))
   claim every stream: List<u8> { result.accepts(stream) == @accepts_at(stream, place) }
 
-  prove is_usable_at(@rules, @fixed, @pattern, place)
   Signature.of_usable(rules_at(@rules, place))
 }
 
@@ -172,7 +164,6 @@ pub fn Matcher.next_size(self, prefix: [u8]) -> Size? {
   claim if result is some(size) { @is_open_until(prefix, size) } else { not @can_match(prefix) }
 
   if @roams { return @next_size_by_place(prefix) }
-  proof too_late_to_match(@fixed, prefix)
   size = try @fixed.next_size(prefix)
   proof fixed_is_open(self, prefix, size)
   size
@@ -195,6 +186,7 @@ fn Matcher.next_size_by_place(self, prefix: [u8]) -> Size? {
       every later in @places[index..] { size <= @end_at(later) }
     }
 
+    // This is why the format can't match before `soonest`.
     invariant every earlier in @places[..index] {
       if @can_match_at(prefix, earlier) { soonest is some(size) and size <= @end_at(earlier) }
     }
@@ -208,10 +200,6 @@ fn Matcher.next_size_by_place(self, prefix: [u8]) -> Size? {
     // No later place looks at an earlier byte than the next one, or than a place that's yet to
     // start.
     if next == prefix.size + 1 or place >= prefix.size { break }
-  }
-
-  prove every place in @places {
-    if @can_match_at(prefix, place) { soonest is some(size) and size <= @end_at(place) }
   }
 
   proof open_by_places(self, prefix, soonest)
@@ -229,7 +217,6 @@ fn Matcher.next_size_at(self, prefix: [u8], place: Size) -> Size? {
   signature = @signature_at(place)
   proof too_late_to_match(signature, prefix)
   size = try signature.next_size(prefix)
-  prove is_usable_at(@rules, @fixed, @pattern, place)
   proof signature_is_due(self, signature, place, prefix, size)
   size
 }
@@ -288,6 +275,7 @@ fn Matcher.nearest_places(self, other: Matcher) -> (Size, Size)? {
       limit > max_size
     }
 
+    // This is why the example is the shortest.
     invariant every a in @places[..index] {
       every b in candidates {
         if @meets_at(a, other, b) { limit <= @both_end_at(a, other, b) }
@@ -345,9 +333,7 @@ fn Matcher.first_partner(
 
   signature = @signature_at(place)
   if not signature.meets(other.fixed) { return none }
-  for index, candidate in candidates {
-    invariant every b in candidates[..index] { not @meets_at(place, other, b) }
-
+  for candidate in candidates {
     if @both_end_at(place, other, candidate) >= limit { break }
     if @pattern.clashes(place, other.pattern, candidate) { continue }
     if signature.meets(other.signature_at(candidate)) { return candidate }

@@ -71,7 +71,6 @@ internal fn Rule.flaw(self) -> Flaw? {
     proof counts_places(@offset, last, step)
     if (last - @offset) / step >= max_places { return :too_many_places }
     furthest = last - (last - @offset) % step
-    prove @allows(furthest)
   }
 
   if @offset < 0 or furthest > max_size - @size() { return :bad_offset }
@@ -106,15 +105,8 @@ internal fn Rule.places(self) -> List<Size> {
 
   var places = List<Size>(), place = @offset
   loop {
-    invariant @allows(place) and are_ascending(places) and places.size <= place
-    invariant every earlier in places { @allows(earlier) and earlier <= place }
-    invariant every earlier: Size {
-      if @allows(earlier) and earlier < place { places.has(earlier) }
-    }
-
     decreases last - place
 
-    proof next_place(place, @offset, last, step)
     places.push(place)
     if last - place < step { return places }
     place += step

@@ -59,7 +59,6 @@ fn break_down(rules: [Rule]) -> (List<Field>, Size) {
   var fields = List<Field>(), size: Size = 0
   for index, rule in rules {
     invariant size == end_of(rules[..index])
-    invariant size <= max_size and every field in fields { field.end() <= size }
     invariant every at: Int {
       every field in fields {
         if field.covers(at) and not field.is_wildcard() {

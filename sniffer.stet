@@ -6,10 +6,10 @@ pub module
 must not panic
 
 import ./decision { Match }
-import ./matcher { Matcher, accepts_by_place }
+import ./matcher { Matcher }
 import ./rule {
-  Masked, Range, Roaming, is_place, roams_again, all_allow, placed, all_hold, are_usable,
-  is_within_reach, largest_number, number_in, width,
+  Masked, Range, Roaming, all_hold, are_usable, is_place, is_within_reach, largest_number,
+  number_in, roams_again, width,
 }
 
 // One thing that a format's bytes have to satisfy. Make one with `bytes_at`, `masked_at` or
@@ -393,18 +393,6 @@ pub spec fn Catalog.is_open(self, prefix: [u8]) -> Bool {
 // The format at this position matches the stream.
 pub spec fn Catalog.matches(self, index: Int, stream: [u8]) -> Bool {
   @matchers.value.get(index) is some(matcher) and matcher.accepts(stream)
-}
-
-// A format matches just if it does with its roaming rule at some place.
-internal proof fn Catalog.matches_by_place(self, index: Size, stream: List<u8>) {
-  require index < @matchers.value.size
-
-  spec rules = @matchers.value[index].rules
-  claim all_hold(rules, stream) == any place: Size {
-    all_allow(rules, place) and all_hold(placed(rules, place), stream)
-  }
-
-  accepts_by_place(@matchers.value[index], stream)
 }
 
 // The overlap names two kinds truly and in the order that its example gives, says rightly whether

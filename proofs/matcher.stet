@@ -14,11 +14,6 @@ proof fn splits(rules: [Rule], index: Size, others: [Rule], pattern: Masked) {
   claim every stream: List<u8> {
     all_hold(rules, stream) == (all_hold(others, stream) and rules[index].holds(stream))
   }
-
-  prove not rules[index].has_flaw(:wrong_mask_size)
-  prove every at, rule in rules {
-    at == index or others[if at < index { at } else { at - 1 }] == rule
-  }
 }
 
 proof fn splits_at(rules: [Rule], index: Size, others: [Rule], pattern: Masked, place: Size) {
@@ -31,17 +26,9 @@ proof fn splits_at(rules: [Rule], index: Size, others: [Rule], pattern: Masked, 
     all_hold(there, stream) == (all_hold(others, stream) and pattern.is_at(stream, place))
   }
 
-  prove not rules[index].has_flaw(:wrong_mask_size) and not rules[index].has_flaw(:bad_offset)
-  prove there[index].is_well_formed()
   prove every at, rule in there {
     at == index or others[if at < index { at } else { at - 1 }] == rule
   }
-
-  prove every at, rule in others {
-    there[if at < index { at } else { at + 1 }] == rule
-  }
-
-  prove there[index].end() == place + pattern.size()
 }
 
 proof fn can_follow(fixed: Signature, pattern: Masked, place: Size) {
@@ -50,7 +37,7 @@ proof fn can_follow(fixed: Signature, pattern: Masked, place: Size) {
     and pattern.mask.size == pattern.size()
   claim any stream: List<u8> { fixed.accepts(stream) and pattern.is_at(stream, place) }
 
-  can_match_something(fixed)
+  good_start_can_match(fixed, [])
   prove every some_match: List<u8> {
     if fixed.accepts(some_match) {
       any stream: List<u8> { fixed.accepts(stream) and pattern.is_at(stream, place) }
@@ -58,9 +45,7 @@ proof fn can_follow(fixed: Signature, pattern: Masked, place: Size) {
   } by {
     spec head = some_match[..fixed.size]
     spec whole = head + repeated_byte(0, place - fixed.size) + pattern.pattern
-    prefix_decides(fixed, head, some_match)
     prefix_decides(fixed, head, whole)
-    prove fixed.accepts(whole) and pattern.is_at(whole, place)
   }
 }
 
@@ -68,10 +53,7 @@ proof fn ends_where_fixed(matcher: Matcher, bytes: [u8]) {
   require not matcher.roams and matcher.fixed.accepts(bytes) and bytes.size <= max_size
   claim end_in(matcher.rules, bytes) == matcher.fixed.size
 
-  spec end = end_in(matcher.rules, bytes)
   prefix_decides(matcher.fixed, bytes[..matcher.fixed.size], bytes)
-  prove matcher.accepts(bytes[..matcher.fixed.size])
-  prove matcher.fixed.accepts(bytes[..end])
 }
 
 proof fn ends_at_first_place(matcher: Matcher, bytes: [u8], first: Size) {
@@ -83,27 +65,13 @@ proof fn ends_at_first_place(matcher: Matcher, bytes: [u8], first: Size) {
   claim matcher.accepts(bytes) and end_in(matcher.rules, bytes) == matcher.end_at(first)
 
   spec enough = bytes[..matcher.end_at(first)]
-  spec fewest = bytes[..end_in(matcher.rules, bytes)]
   prefix_decides(matcher.fixed, enough, bytes)
-  prove matcher.accepts_at(enough, first)
-  prove matcher.accepts(enough) and matcher.accepts(bytes) and matcher.accepts(fewest)
-  prove every place in matcher.places {
-    if matcher.pattern.is_at(fewest, place) { matcher.pattern.is_at(bytes, place) }
-  }
 }
 
 // Once a prefix has reached a signature's end without matching it, nothing can.
 proof fn too_late_to_match(signature: Signature, prefix: [u8]) {
   claim if signature.size <= prefix.size and signature.can_match(prefix) {
     signature.accepts(prefix)
-  }
-
-  prove every stream: List<u8> {
-    if signature.size <= prefix.size and appears_at(stream, prefix, 0) {
-      signature.accepts(prefix) == signature.accepts(stream)
-    }
-  } by {
-    prefix_decides(signature, prefix, stream)
   }
 }
 
@@ -131,10 +99,6 @@ proof fn signature_is_due(
     and signature.survives_until(prefix, size)
     and signature.stops_at(size)
   claim matcher.is_due_until(prefix, size)
-
-  prove every longer: List<u8> {
-    if signature.can_match(longer) { is_due(placed(matcher.rules, place), longer, size) }
-  }
 }
 
 proof fn fixed_is_open(matcher: Matcher, prefix: [u8], size: Int) {
@@ -143,8 +107,6 @@ proof fn fixed_is_open(matcher: Matcher, prefix: [u8], size: Int) {
   claim matcher.is_open_until(prefix, size)
 
   prove placed(matcher.rules, 0) == matcher.rules
-
-  signature_is_due(matcher, matcher.fixed, 0, prefix, size)
 }
 
 proof fn open_by_places(matcher: Matcher, prefix: [u8], soonest: Size?) {
@@ -159,38 +121,5 @@ proof fn open_by_places(matcher: Matcher, prefix: [u8], soonest: Size?) {
     matcher.is_open_until(prefix, size)
   } else {
     not matcher.can_match(prefix)
-  }
-}
-
-pub proof fn ends_after_fixed(matcher: Matcher, bytes: [u8]) {
-  require bytes.size <= max_size
-  claim if matcher.accepts(bytes) { matcher.fixed.size <= end_in(matcher.rules, bytes) }
-
-  if matcher.accepts(bytes) {
-    prove matcher.fixed.accepts(bytes[..end_in(matcher.rules, bytes)])
-  }
-}
-
-pub proof fn accepts_by_place(matcher: Matcher, stream: List<u8>) {
-  claim matcher.accepts(stream) == any place: Size {
-    all_allow(matcher.rules, place) and all_hold(placed(matcher.rules, place), stream)
-  }
-
-  prove every place: Size {
-    if all_allow(matcher.rules, place) and all_hold(placed(matcher.rules, place), stream) {
-      matcher.accepts(stream)
-    }
-  } by {
-    prove every at, rule in matcher.rules {
-      placed(matcher.rules, place)[at].holds(stream) and rule.holds(stream)
-    }
-  }
-
-  prove every place in matcher.places {
-    if matcher.accepts_at(stream, place) {
-      all_allow(matcher.rules, place) and all_hold(placed(matcher.rules, place), stream)
-    }
-  } by {
-    prove is_usable_at(matcher.rules, matcher.fixed, matcher.pattern, place)
   }
 }

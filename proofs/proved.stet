@@ -24,14 +24,6 @@ proof fn spelling_out_keeps_matches(
 ) {
   require catalog.is_made_from(formats) and spells_out(formats, spelled, origins)
   claim match_alike(formats, spelled, origins, stream)
-
-  prove every index, format in formats {
-    all_hold(format.rules, stream) == any place: Size {
-      all_allow(format.rules, place) and all_hold(placed(format.rules, place), stream)
-    }
-  } by {
-    catalog.matches_by_place(index, stream)
-  }
 }
 
 // The format that wins among those that were written out comes from the one that wins.
@@ -52,10 +44,7 @@ proof fn origin_is_ahead(
   claim all_hold(formats[index].rules, stream) and is_ahead(formats, index, stream)
 
   spec end = end_in(spelled[best].rules, stream)
-  spelling_out_keeps_matches(formats, catalog, spelled, origins, stream)
   spelling_out_keeps_matches(formats, catalog, spelled, origins, stream[..end])
-  prove all_hold(formats[index].rules, stream[..end])
-  prove end_in(formats[index].rules, stream) <= end
   prove every other, format in formats {
     if other != index and all_hold(format.rules, stream) {
       ranks_above(formats, index, other, stream)
@@ -69,7 +58,6 @@ proof fn origin_is_ahead(
       }
     } by {
       ends_alike(spelled[at].rules, head, stream)
-      prove ranks_above(spelled, best, at, stream)
     }
   }
 }
@@ -98,7 +86,6 @@ proof fn give_alike(
 
   spec found = spelled_catalog.identify(stream)
   the_first_in_rank_wins(spelled, spelled_catalog, stream)
-  spelling_out_keeps_matches(formats, catalog, spelled, origins, stream)
   prove every best, format in spelled {
     if all_hold(format.rules, stream) and is_ahead(spelled, best, stream) {
       has_kind(formats, stream, format.kind)
@@ -109,8 +96,6 @@ proof fn give_alike(
 
   prove has_kind(formats, stream, found)
   prove catalog.gives(stream, found) and spelled_catalog.gives(stream, found)
-  has_one_kind(catalog, stream)
-  has_one_kind(spelled_catalog, stream)
 }
 
 // A verdict comes as soon as it's final, so catalogs that agree on every whole stream agree on
@@ -128,8 +113,4 @@ proof fn verdicts_agree(
   }
 
   claim first == second or (first is :need(_) and second is :need(_))
-
-  has_one_kind(a, prefix)
-  prove appears_at(prefix, prefix, 0)
-  prove every kind: Int? { a.is_final(prefix, kind) == b.is_final(prefix, kind) }
 }

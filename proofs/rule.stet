@@ -1,16 +1,9 @@
 // Lemmas on what rules mean: on a longer stream, and with a roaming rule put at a place.
 part of rule
 
-proof fn rule_keeps_holding(rule: Rule, prefix: [u8], stream: [u8]) {
-  require appears_at(stream, prefix, 0) and rule.holds(prefix)
-  claim rule.holds(stream)
-}
-
 pub proof fn rules_keep_holding(rules: [Rule], prefix: [u8], stream: [u8]) {
   require appears_at(stream, prefix, 0) and all_hold(rules, prefix)
   claim all_hold(rules, stream)
-
-  prove every rule in rules { rule.holds(stream) } by { rule_keeps_holding(rule, prefix, stream) }
 }
 
 // A prefix matches just if it reaches to where the whole stream first does, and then it ends there
@@ -28,20 +21,10 @@ pub proof fn ends_alike(rules: [Rule], prefix: [u8], stream: [u8]) {
   spec near = end_in(rules, prefix)
   spec far = end_in(rules, stream)
   if all_hold(rules, prefix) {
-    rules_keep_holding(rules, prefix, stream)
     prove stream[..near] == prefix[..near]
-    prove far <= near
     prove stream[..far] == prefix[..far]
   } else if all_hold(rules, stream) and far <= prefix.size {
     rules_keep_holding(rules, stream[..far], prefix)
-  }
-}
-
-proof fn next_place(place: Int, first: Int, last: Int, step: Int) {
-  require is_place(place, first, last, step)
-  claim is_place(place + step, first, last, step) == (place + step <= last)
-  claim every other: Int {
-    if is_place(other, first, last, step) and place < other { place + step <= other }
   }
 }
 
@@ -60,7 +43,5 @@ pub proof fn fixed_rules_end(rules: [Rule], stream: [u8]) {
   require all_hold(rules, stream) and every rule in rules { rule.is_fixed() }
   claim end_in(rules, stream) == end_of(rules)
 
-  prove end_of(rules) <= stream.size
   prove every rule in rules { rule.holds(stream[..end_of(rules)]) }
-  prove every rule in rules { rule.end() <= stream[..end_in(rules, stream)].size }
 }

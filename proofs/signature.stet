@@ -41,7 +41,7 @@ proof fn splice_keeps_field(field: Field, head: [u8], tail: [u8], size: Int) {
 }
 
 // A good start can be completed with the rest of any stream that fits.
-proof fn good_start_can_match(signature: Signature, head: [u8]) {
+pub proof fn good_start_can_match(signature: Signature, head: [u8]) {
   require head.size <= max_size and is_good_start(signature.fields, head)
   claim signature.can_match(head)
 
@@ -82,18 +82,10 @@ proof fn survives_by_run(signature: Signature, prefix: [u8], cut: [Field], run: 
   good_start_can_match(signature, prefix + run)
 }
 
-pub proof fn can_match_something(signature: Signature) {
-  claim any stream: List<u8> { signature.accepts(stream) }
-
-  good_start_can_match(signature, [])
-}
-
 // The bytes past a signature's end make no difference to it.
 pub proof fn prefix_decides(signature: Signature, prefix: [u8], stream: [u8]) {
   require appears_at(stream, prefix, 0) and signature.size <= prefix.size
   claim signature.accepts(prefix) == signature.accepts(stream)
-
-  prove every field in signature.fields { field.fits(prefix) == field.fits(stream) }
 }
 
 proof fn some_stream_meets(a: Signature, b: Signature, patches: [search.Patch]) {
