@@ -57,6 +57,6 @@ Limits:
   overlap at an offset such as 2^47, which `Catalog.new` accepts.
 - A kind can't hold a float. Its program runs, but can't be released.
 - A pattern may be of any size, but a very long one is slow. One of tens of kilobytes takes seconds if
-  its bytes come one at a time.
+  its bytes come one at a time, or a minute or more if it roams.
 - With a hundred realistic formats, ten of them roaming over 1,024 places, making the catalog,
   auditing it and following 2,000 bytes one at a time each take under a second.

@@ -38,8 +38,9 @@ fn main() {
 demo/main.stet is a program like this one:
 
     stet build demo/main.stet -o tmp/demo
-    printf GIF89a | tmp/demo      # gif, with 6 bytes handed back
-    tmp/demo --audit              # epub wins over zip on 504b0304…
+    printf GIF89a | tmp/demo              # gif, with 6 bytes handed back
+    printf 'junk %%PDF-1.7' | tmp/demo    # pdf, with 13 bytes handed back
+    tmp/demo --audit                      # epub wins over zip on 504b0304…
 
 ## Declaring formats
 A stream matches a format if it satisfies all of the format's rules, and has every byte that they cover. Rules may overlap. A kind can be any value with `==`, except one that holds a float: NaN isn't equal to itself, so your release couldn't prove the package's claims. For a kind with several signatures, declare a format for each, with the same priority.
@@ -49,13 +50,32 @@ A stream matches a format if it satisfies all of the format's rules, and has eve
 | `bytes_at(offset, pattern)` | Exactly these bytes. |
 | `masked_at(offset, pattern, mask)` | The pattern, in each bit that's set in the mask. |
 | `number_at(offset, encoding, low, high)` | An unsigned number from `low` to `high`, inclusive. The encoding is `:byte`, `:be16`, `:le16`, `:be24`, `:le24`, `:be32` or `:le32`. |
+| `bytes_between(first, last, pattern, step = 1)` | Exactly these bytes, starting at one of the rule's places. |
+| `masked_between(first, last, pattern, mask, step = 1)` | The pattern under the mask, starting at one of the rule's places. |
 
 The highest priority wins, and the default is 0. Between equal priorities the format that ends first wins, and then the one that was declared first. So if one format is a special case of another, give it a higher priority.
+
+### A pattern with no fixed offset
+`bytes_between` and `masked_between` make a *roaming* rule. Its places are `first` and each step after it, up to and including `last`, and there may be 4,096 of them. It holds if the whole pattern starts at one place or more, and the stream needn't reach the others.
+
+```stet
+// "%PDF-" may start anywhere in the first 1,024 bytes.
+Format { kind: :pdf, rules: [bytes_between(0, 1023, "%PDF-")] },
+
+// "avif" is one of the brands at 8, 12, 16, 20, 24 and 28.
+Format { kind: :avif, rules: [bytes_at(4, "ftyp"), bytes_between(8, 30, "avif", step: 4)] },
+```
+
+A format may have one roaming rule, beside any fixed rules, and they may cover the same bytes. A place that contradicts the fixed rules is never used.
+
+The format answers as a format for each of its places would. So it matches as soon as the pattern is whole and the fixed rules hold, and that's where it ends for a tie. It's out once no place can work. Until then lower priorities wait, and so does `:no_match`: with the PDF above, unknown data takes at least 1,024 bytes, or the end of the stream.
+
+The audit still reports each pair of formats once, with a shortest example, and the winner is whichever wins on that example. **With equal priorities, another stream may go the other way.** `AB` roaming from 0 to 6 beats `C` at 3 on `AB.C`, and loses on `...CAB`. If one of them should always win, give it a higher priority.
 
 ## Calls
 | Call | What it does |
 |-|-|
-| `Catalog.new(formats)` | Checks the formats. It fails with a `BadFormat` for a malformed rule, rules that contradict each other, or a kind with two priorities. |
+| `Catalog.new(formats)` | Checks the formats. It fails with a `BadFormat` for a malformed rule, a format's second roaming rule, rules that contradict each other, or a kind with two priorities. |
 | `catalog.start()` | Returns a `Sniffer` for one stream. Any number of them can share a catalog. |
 | `stream.push(chunk)` | Keeps the chunk, and answers `:matched(kind)`, `:no_match` or `:need(count)`. `stream.answer` is the latest answer. |
 | `stream.finish()` | Returns the kind, if any, and every byte that was pushed. Call it once there's a verdict, or the stream has ended. |
@@ -67,30 +87,34 @@ The highest priority wins, and the default is 0. Between equal priorities the fo
 `:need(count)` means that there can't be a verdict before that many more bytes, unless the stream ends. You may push more or fewer. If you read exactly that many each time, you never read past the verdict.
 
 ## Time and memory
-If you stop at the verdict, a sniffer holds at most your longest signature and one chunk.
+If you stop at the verdict, a sniffer holds at most your longest signature, at its last place, and one chunk.
 
 With a thousand formats, an answer takes from 10 to 250 µs. Auditing them takes under 0.2 s if each pair differs in a byte or a number at the same place. If most pairs overlap it takes about a second, or a few for long signatures.
 
+With a hundred formats, ten of them roaming over 1,024 places, making the catalog, auditing it and following 2,000 bytes one at a time each took under 0.1 s.
+
 These cost more:
+- **Many roaming rules.** Each answer goes over the places that the stream has reached. A thousand formats of 4,096 places took 7 s to audit, as they all overlap, and 12 s to follow 2,000 bytes one at a time.
 - **Distant offsets, in an audit.** Each example is as long as the longer signature, offsets included. Ten formats at 32 to 70 KB, beside a thousand short ones, took 500 MB. An offset that's larger than your memory stops the program if its format overlaps another.
-- **Very long patterns.** Each answer checks the held bytes from the start. A pattern of 4 KB, fed a byte at a time, took 25 ms, and one of 64 KB took 7 s.
+- **Very long patterns.** Each answer checks the held bytes from the start. A pattern of 4 KB, fed a byte at a time, took 25 ms, and one of 64 KB took 7 s. Roaming ones took 0.2 s and about a minute, and auditing two of them over 4,096 places took 4 s and 76 s. One that nearly matches at every place, such as a long run of one byte, costs its length at each of them.
 - **Hundreds of numbers on the same few bytes of one format.** With 500 on 19 bytes, a stream took 0.6 s, and with 2,000 it took 30 s.
 
 ## What's proved
 Declaring:
-- `bytes_at`, `masked_at` and `number_at` make a rule that holds for just the streams that the table above says, with each encoding's size and byte order.
-- `Catalog.new` accepts a list exactly if no rule is malformed, some bytes satisfy each format, and no kind has two priorities. A refusal names the first bad format, and a problem that it really has.
+- Each of the five rules holds for just the streams that the table above says, with each encoding's size and byte order, and each roaming rule's places.
+- `Catalog.new` accepts a list exactly if no rule is malformed, no format has two roaming rules, some bytes satisfy each format, and no kind has two priorities. A refusal names the first bad format, and a problem that it really has.
 
 Answering:
-- A stream's kind is that of the matching format with the highest priority, then the earliest end, then the first position. It has none only if no format matches.
+- A stream's kind is that of the matching format with the highest priority, then the earliest end in that stream, then the first position. It has none only if no format matches.
+- A roaming rule gives every stream the same verdict, at the same byte, as a format for each of its usable places.
 - A verdict is the kind of the whole stream, whatever bytes come later.
 - A match is for a format whose rules hold, and no format of a higher priority can still match. "No match" means that no format ever can.
 - `:need(count)` is only given if no verdict would be right before that many more bytes.
-- A need is for a format that can still match, and whose priority is above any that has matched. It reaches to that format's end, or to a byte that the format looks at, so bytes that nothing looks at are asked for at once. It never reaches past the end of the longest format.
+- A need is for a format that can still match, and whose priority is above any that has matched. It reaches to that format's end, or to a byte that the format looks at, so bytes that nothing looks at are asked for at once. It never reaches past that format's end. Here each place of a roaming rule counts as a format.
 - `finish` and `abandon` return exactly the bytes that were pushed, and how they were cut into chunks doesn't change the kind.
 
 Auditing:
-- The audit misses no pair of different kinds that some stream matches. It lists each pair once, in order, with the right kinds, winner and `is_tie`.
+- The audit misses no pair of different kinds that some stream matches, at whatever places. It lists each pair once, in order, with the right kinds and `is_tie`, and the winner on its example.
 - Each example satisfies every rule of both formats, and no shorter bytes do.
 
 No call panics, though memory can run out, and every call ends.
@@ -99,9 +123,9 @@ No call panics, though memory can run out, and every call ends.
 They come down to the definitions at the end of rule.stet, which say what a rule means without using the code's tables. proved.stet states the promises in those terms, for kinds that are Ints. The claims on the calls themselves are also proved for a variant, a Text, a record, an optional, a Set and a type with its own `==`. Nothing is proved about time or memory, or about the demo.
 
 These are only tested:
-- A need's exact count. The proofs would let it stop at a byte of a number that's already sure to be in range, or, where formats compete, at a later byte than the nearest that's looked at, so long as no verdict could come before it. That `push` gives the same count as `peek` is only tested too.
+- A need's exact count. The proofs would let it stop at a byte of a number that's already sure to be in range, or, where formats or places compete, at a later byte than the nearest that's looked at, so long as no verdict could come before it. That `push` gives the same count as `peek`, and a roaming rule the same count as a format for each place, is only tested too.
 - Which problem is named if a format has several, and the text of a refusal.
 - That streams on several cores can share a catalog.
-- The work that a pair of formats and a byte cost, for drawn rules of any values.
+- The work that a pair of formats and a byte cost, for drawn rules of any values, and the work for a hundred formats of which ten roam.
 
-The tests compare the answers, the refusals and the audit with a plain model, on every stream of a world of four bytes. Its formats are drawn, with shared kinds and patterns of any size that fits. They also pull that world apart by up to 70,000 bytes, and check the first answer at the furthest offset that's allowed.
+The tests compare the answers, the refusals and the audit with a plain model, on every stream of a world of four bytes. Its formats are drawn, with shared kinds, roaming rules and patterns of any size that fits. For fixed rules they also pull that world apart by up to 70,000 bytes, and check the first answer at the furthest offset that's allowed. On longer streams, they compare roaming rules with a format for each place.
