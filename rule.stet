@@ -75,12 +75,9 @@ internal fn Rule.flaw(self) -> Flaw? {
 
   if @offset < 0 or furthest > max_size - @size() { return :bad_offset }
   match @test {
-    :masked(masked) | :roaming(Roaming { masked, .. }) => if masked.mask.size
-        != masked.pattern.size {
+    :masked(masked) | :roaming(Roaming { masked, .. }) if masked.mask.size != masked.size() =>
       :wrong_mask_size
-    } else {
-      none
-    }
+    :masked(_) | :roaming(_) => none
     :range(range) if range.low > range.high => :empty_range
     :range(range) if range.low < 0 or range.high >= value_count(range.encoding.size) =>
       :range_doesnt_fit
