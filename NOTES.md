@@ -12,6 +12,8 @@ There are none.
 6. If some bytes match two kinds, at whatever places, the audit reports that pair of formats once.
 7. A roaming rule gives every stream the same verdict, at the same byte, as declaring a format for
    each of its places.
+8. Bytes that match the hinted kind, and nothing of a higher priority, are of the hinted kind.
+9. All other bytes are of the kind that they have with no hint.
 
 ## Other rules
 Declaring:
@@ -36,8 +38,11 @@ Declaring:
 - A `BadFormat` names the first format that's refused. Formats and rules are counted from 0.
 
 Answering:
-- Between equal priorities the format that ends first wins, and then the one that was declared first,
-  so a tie never waits for more bytes.
+- Between equal priorities the hinted kind wins, then the format that ends first, and then the one
+  that was declared first.
+- A tie waits for more bytes only while the hinted kind hasn't matched and still could.
+- A hint is one kind, for the one stream or call that it's given to. Each format whose kind is `==` to
+  it counts, and I get back the kind as it was declared. A hint that no format has is ignored.
 - A format ends where its furthest rule does. With a roaming rule, it ends where this stream first
   matches it.
 - The count of bytes needed is the distance to the next byte that a format which could still win looks
@@ -50,7 +55,7 @@ Auditing:
 - The audit lists pairs in the order of the later format, and then of the earlier one. It reports a
   pair even if their priorities differ, or a third format would win the example.
 - No bytes shorter than the example match both formats. The winner is whichever of the two wins on
-  that example.
+  that example, with no hint.
 
 Limits:
 - An example has all of its bytes, however distant its offsets. So an audit runs out of memory on an
@@ -58,5 +63,6 @@ Limits:
 - A kind can't hold a float. Its program runs, but can't be released.
 - A pattern may be of any size, but a very long one is slow. One of tens of kilobytes takes seconds if
   its bytes come one at a time, or a minute or more if it roams.
+- A hint is cheap enough to give a different one for every file, and calls without one don't pay for it.
 - With a hundred realistic formats, ten of them roaming over 1,024 places, making the catalog,
   auditing it and following 2,000 bytes one at a time each take under a second.
