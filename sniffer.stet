@@ -104,9 +104,9 @@ pub fn masked_between(first: Int, last: Int, pattern: [u8], mask: [u8], step: In
 }
 
 // A stream matches a format if it satisfies all of the rules, of which one may roam. The highest
-// priority wins, then the format that the stream matches soonest, and then the one that was
-// declared first. If a kind has several signatures, declare a format for each, with the same
-// priority.
+// priority wins, then the hinted kind, then the format that the stream matches soonest, and then
+// the one that was declared first. If a kind has several signatures, declare a format for each,
+// with the same priority.
 pub data Format<Kind: Owned> { kind: Kind, rules: List<Rule>, priority: Int = 0 }
 
 // What's wrong with a rule.
@@ -183,7 +183,34 @@ pub fn Catalog.new<Kind: Owned + Copy + Equal>(formats: [Format<Kind>]) -> Catal
 pub fn Catalog.identify<Kind: Owned + Copy>(self, input: [u8]) -> Kind? {
   claim @gives(input, result)
 
-  @kinds.value[try decision.winner(@matchers.value, input)]
+  @kind_of([], input)
+}
+
+// As `identify`, but the hinted kind wins between equal priorities. A hint of none, or of a kind
+// that the catalog doesn't have, changes nothing.
+pub fn Catalog.identify_with_hint<Kind: Owned + Copy + Equal>(
+  self,
+  input: [u8],
+  hint: Kind?,
+) -> Kind? {
+  claim @gives_with(@marks(hint), input, result)
+
+  @kind_of(@hinted_by(hint), input)
+}
+
+// Which formats are of the hinted kind. Only this compares kinds, so the calls that take no hint
+// still serve a generic caller that can't.
+fn Catalog.hinted_by<Kind: Owned + Equal>(self, hint: Kind?) -> List<Bool> {
+  claim result == @marks(hint)
+
+  wanted = hint else return []
+  @kinds.value.map(kind => kind == wanted)
+}
+
+fn Catalog.kind_of<Kind: Owned + Copy>(self, hinted: [Bool], input: [u8]) -> Kind? {
+  claim @gives_with(hinted, input, result)
+
+  @kinds.value[try decision.winner(@matchers.value, hinted, input)]
 }
 
 pub type Answer<Kind: Owned> =
@@ -198,8 +225,8 @@ pub fn Catalog.peek<Kind: Owned + Copy>(self, prefix: [u8]) -> Answer<Kind> {
   claim @is_right(result, prefix)
   claim terminates
 
-  leader = decision.winner(@matchers.value, prefix)
-  if decision.next_size(@matchers.value, leader, prefix) is some(size) {
+  leader = decision.winner(@matchers.value, [], prefix)
+  if decision.next_size(@matchers.value, [], leader, prefix) is some(size) {
     return :need(size - prefix.size)
   }
 
@@ -356,11 +383,22 @@ pub spec fn Catalog.is_made_from(self, formats: [Format<Kind>]) -> Bool {
     }
 }
 
+// For each format, whether it's of the hinted kind. A definition that ends in `_with` takes this as
+// `hinted`, and the one without is about a call with no hint.
+pub spec fn Catalog.marks<Kind: Owned + Equal>(self, hint: Kind?) -> [Bool] {
+  if hint is some(wanted) { @kinds.value.map(kind => kind == wanted) } else { [] }
+}
+
 // If the stream ends here, this is its kind.
-pub spec fn Catalog.gives(self, stream: [u8], kind: Kind?) -> Bool {
-  if kind is none { return decision.is_winner(@matchers.value, none, stream) }
+pub spec fn Catalog.gives(self, stream: [u8], kind: Kind?) -> Bool { @gives_with([], stream, kind) }
+
+pub spec fn Catalog.gives_with(self, hinted: [Bool], stream: [u8], kind: Kind?) -> Bool {
+  if kind is none {
+    return decision.is_winner(@matchers.value, hinted, none, stream)
+  }
+
   any index, declared in @kinds.value {
-    identical(some(declared), kind) and decision.is_winner(@matchers.value, index, stream)
+    identical(some(declared), kind) and decision.is_winner(@matchers.value, hinted, index, stream)
   }
 }
 
@@ -379,7 +417,7 @@ pub spec fn Catalog.is_right(self, answer: Answer<Kind>, prefix: [u8]) -> Bool {
     :no_match => @is_final(prefix, none)
     :need(count) => count > 0 and every longer: List<u8> {
       if appears_at(longer, prefix, 0) and longer.size < prefix.size + count {
-        @is_open(longer) and decision.waits_for(@matchers.value, longer, prefix.size + count)
+        @is_open(longer) and decision.waits_for(@matchers.value, [], longer, prefix.size + count)
       }
     }
   }
@@ -404,7 +442,7 @@ pub spec fn Catalog.is_real<Kind: Owned + Equal>(self, overlap: Overlap<Kind>) -
     and identical(@kinds.value.get(winner.index), some(winner.kind))
     and identical(@kinds.value.get(loser.index), some(loser.kind))
     and winner.kind != loser.kind
-    and decision.would_beat(@matchers.value, winner.index, loser.index, overlap.example)
+    and decision.would_beat(@matchers.value, [], winner.index, loser.index, overlap.example)
     and @matchers.value.get(winner.index) is some(first)
     and @matchers.value.get(loser.index) is some(second)
     and overlap.is_tie == (first.priority == second.priority)

@@ -1,5 +1,5 @@
 import sniffer { BadFormat, Problem }
-import ./model { Plan, Plans, Shape, alphabet, catalog_of, longest, streams, usable }
+import ./model { Kind, Plan, Plans, Shape, alphabet, catalog_of, longest, streams, usable }
 import ./model { RoamingPlan, RoamingPlans, model_answer, model_kind, model_winner, usable_roaming }
 
 fn check_refusal(shape: Shape) {
@@ -44,6 +44,33 @@ test "every stream is identified as the model says" (drawn: Plans) { check_kinds
 
 test "every stream is identified as the model says, when rules roam" (drawn: RoamingPlans) {
   check_kinds(usable_roaming(drawn))
+}
+
+test "every stream is identified as the model says, with a hint" (
+  drawn: RoamingPlans,
+  hint: Kind?,
+) {
+  shapes = usable_roaming(drawn)
+  catalog = catalog_of(shapes)
+  for stream in streams {
+    expect catalog.identify_with_hint(stream, hint) == model_kind(shapes, stream, hint)
+  }
+}
+
+test "a hint wins if nothing of a higher priority matches, and otherwise changes nothing" (
+  drawn: RoamingPlans,
+) {
+  shapes = usable_roaming(drawn)
+  catalog = catalog_of(shapes)
+  for stream in streams {
+    matching = shapes.filter(shape => shape.matches(stream))
+    top = matching.map(shape => shape.priority).max()
+    for hint in Kind.all {
+      wins = matching.any(shape => shape.kind == hint and shape.priority == top)
+      expected: Kind? = if wins { hint } else { catalog.identify(stream) }
+      expect catalog.identify_with_hint(stream, hint) == expected
+    }
+  }
 }
 
 // For each stream, how many more bytes it takes at the least until all that could follow agree on

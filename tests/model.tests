@@ -196,20 +196,24 @@ pub fn catalog_of(shapes: [Shape]) -> Catalog<Kind> {
   }))
 }
 
-// Of those that match, the highest priority, then the one that matched soonest, then the first.
-pub fn model_winner(shapes: [Shape], stream: [u8]) -> Int? {
-  var ranks = List<(Int, Int, Int)>()
+// What ranks a shape whatever the stream. The least comes first.
+fn Shape.standing(self, hint: Kind?) -> (Int, Bool) { (-@priority, @kind != hint) }
+
+// Of those that match, the highest priority, then the hinted kind, then the one that matched
+// soonest, then the first.
+pub fn model_winner(shapes: [Shape], stream: [u8], hint: Kind? = none) -> Int? {
+  var ranks = List<((Int, Bool), Int, Int)>()
   for index, shape in shapes {
     for size in 0..=stream.size {
-      if shape.matches(stream[..size]) { ranks.push((-shape.priority, size, index)) }
+      if shape.matches(stream[..size]) { ranks.push((shape.standing(hint), size, index)) }
     }
   }
 
   (try ranks.min()).2
 }
 
-pub fn model_kind(shapes: [Shape], stream: [u8]) -> Kind? {
-  shapes[try model_winner(shapes, stream)].kind
+pub fn model_kind(shapes: [Shape], stream: [u8], hint: Kind? = none) -> Kind? {
+  shapes[try model_winner(shapes, stream, hint)].kind
 }
 
 // A verdict, unless a format can still match whose priority is above any that has matched. Then

@@ -1,0 +1,83 @@
+import sniffer { Catalog, Format, bytes_at, bytes_between }
+import ./samples { padded, zip_magic }
+
+type Kind = bmp | tar | zip | epub | pdf | png
+
+// It has no png.
+fn picker() -> Catalog<Kind> {
+  Catalog<Kind>.new([
+    Format { kind: :bmp, rules: [bytes_at(0, "BM")] },
+    Format { kind: :tar, rules: [bytes_at(257, "ustar")] },
+    Format { kind: :zip, rules: [bytes_at(0, zip_magic)] },
+    Format { kind: :epub, priority: 1, rules: [bytes_at(0, zip_magic), bytes_at(30, "mimetype")] },
+    Format { kind: :pdf, rules: [bytes_between(0, 1023, "%PDF-")] },
+  ])
+}
+
+fn cars_tar() -> List<u8> { padded("BMW.txt", 257, "ustar") }
+
+test "a hint settles a tie, if its kind is in it" {
+  catalog = picker()
+  expect catalog.identify(cars_tar()) == :bmp
+  expect catalog.identify_with_hint(cars_tar(), :tar) == :tar
+  expect catalog.identify_with_hint(cars_tar(), each(Kind.bmp, :zip, :epub, :png)) == :bmp
+  expect catalog.identify_with_hint(cars_tar(), none) == :bmp
+}
+
+test "a hint doesn't make a format match" {
+  expect picker().identify_with_hint(padded("BM", 302, ""), :tar) == :bmp
+  expect picker().identify_with_hint("hello", :tar) is none
+}
+
+test "a roaming format can be hinted" {
+  expect picker().identify("BM..%PDF-1.7") == :bmp
+  expect picker().identify_with_hint("BM..%PDF-1.7", :pdf) == :pdf
+}
+
+test "each format of the hinted kind counts" {
+  catalog = Catalog<Text>.new([
+    Format { kind: "mp4", rules: [bytes_at(4, "ftyp")] },
+    Format { kind: "heic", rules: [bytes_at(4, "ftypheic")] },
+    Format { kind: "heic", rules: [bytes_at(4, "ftypheix")] },
+  ])
+
+  input = concat([[0, 0, 0, 0x18], each("ftypheix", "ftypheic")])
+  expect catalog.identify(input) == "mp4"
+  expect catalog.identify_with_hint(input, "heic") == "heic"
+}
+
+test "a hint never beats a higher priority, however near or far" {
+  (least, most) = (Int.min_value(), Int.max_value())
+  (low, high) = each((0, 1), (most - 1, most), (least, least + 1), (least, most))
+  catalog = Catalog<Text>.new([
+    Format { kind: "low", priority: low, rules: [bytes_at(0, "a")] },
+    Format { kind: "high", priority: high, rules: [bytes_at(0, "ab")] },
+    Format { kind: "tied", priority: high, rules: [bytes_at(0, "ab")] },
+  ])
+
+  expect catalog.identify_with_hint("ab", "low") == "high"
+  expect catalog.identify_with_hint("ab", "tied") == "tied"
+}
+
+type Aliased { id: Int, alias: Text }
+
+Aliased is Equal {
+  fn equals(self, other: Aliased) -> Bool { @id == other.id }
+}
+
+test "a hint is compared by ==, and the kind comes back as it was declared" {
+  catalog = Catalog<Aliased>.new([
+    Format { kind: Aliased { id: 1, alias: "other" }, rules: [bytes_at(0, "a")] },
+    Format { kind: Aliased { id: 2, alias: "long" }, rules: [bytes_at(0, "abc")] },
+    Format { kind: Aliased { id: 2, alias: "short" }, rules: [bytes_at(0, "ab")] },
+  ])
+
+  hint = Aliased { id: 2, alias: each("long", "unheard of") }
+  expect catalog.identify_with_hint("abc", hint)?.alias == "short"
+}
+
+test "a hint for a kind that's none isn't mistaken for no hint" {
+  catalog = Catalog<Text?>.new([Format { kind: "a", rules: [] }, Format { kind: none, rules: [] }])
+  expect catalog.identify_with_hint("", some(none)) is some(none)
+  expect catalog.identify_with_hint("", none) is some(some("a"))
+}
