@@ -201,7 +201,7 @@ pub fn Catalog.identify_with_hint<Kind: Owned + Copy + Equal>(
 // Which formats are of the hinted kind. Only this compares kinds, so the calls that take no hint
 // still serve a generic caller that can't.
 fn Catalog.hinted_by<Kind: Owned + Equal>(self, hint: Kind?) -> List<Bool> {
-  claim result == @marks(hint)
+  claim result == @marks(hint) and @marks_whole_kinds(result)
 
   wanted = hint else return []
   @kinds.value.map(kind => kind == wanted)
@@ -225,8 +225,28 @@ pub fn Catalog.peek<Kind: Owned + Copy>(self, prefix: [u8]) -> Answer<Kind> {
   claim @is_right(result, prefix)
   claim terminates
 
-  leader = decision.winner(@matchers.value, [], prefix)
-  if decision.next_size(@matchers.value, [], leader, prefix) is some(size) {
+  @answer_to([], prefix)
+}
+
+// As `peek`, but with a hint. A match then also waits while the hinted kind could still tie with
+// it.
+pub fn Catalog.peek_with_hint<Kind: Owned + Copy + Equal>(
+  self,
+  prefix: [u8],
+  hint: Kind?,
+) -> Answer<Kind> {
+  claim @is_right_with(@marks(hint), result, prefix)
+  claim terminates
+
+  @answer_to(@hinted_by(hint), prefix)
+}
+
+fn Catalog.answer_to<Kind: Owned + Copy>(self, hinted: [Bool], prefix: [u8]) -> Answer<Kind> {
+  proved require @marks_whole_kinds(hinted)
+  claim @is_right_with(hinted, result, prefix)
+
+  leader = decision.winner(@matchers.value, hinted, prefix)
+  if decision.next_size(@matchers.value, hinted, leader, prefix) is some(size) {
     return :need(size - prefix.size)
   }
 
@@ -404,28 +424,44 @@ pub spec fn Catalog.gives_with(self, hinted: [Bool], stream: [u8], kind: Kind?) 
 
 // Every stream that starts with the prefix has this kind.
 pub spec fn Catalog.is_final(self, prefix: [u8], kind: Kind?) -> Bool {
+  @is_final_with([], prefix, kind)
+}
+
+pub spec fn Catalog.is_final_with(self, hinted: [Bool], prefix: [u8], kind: Kind?) -> Bool {
   every stream: List<u8> {
-    if appears_at(stream, prefix, 0) { @gives(stream, kind) }
+    if appears_at(stream, prefix, 0) { @gives_with(hinted, stream, kind) }
   }
 }
 
 // A verdict is final. A need is for bytes that no verdict could do without, and it reaches all the
 // way to where some format that's still in the running has something to check.
 pub spec fn Catalog.is_right(self, answer: Answer<Kind>, prefix: [u8]) -> Bool {
+  @is_right_with([], answer, prefix)
+}
+
+pub spec fn Catalog.is_right_with(
+  self,
+  hinted: [Bool],
+  answer: Answer<Kind>,
+  prefix: [u8],
+) -> Bool {
   match answer {
-    :matched(kind) => @is_final(prefix, some(kind))
-    :no_match => @is_final(prefix, none)
+    :matched(kind) => @is_final_with(hinted, prefix, some(kind))
+    :no_match => @is_final_with(hinted, prefix, none)
     :need(count) => count > 0 and every longer: List<u8> {
       if appears_at(longer, prefix, 0) and longer.size < prefix.size + count {
-        @is_open(longer) and decision.waits_for(@matchers.value, [], longer, prefix.size + count)
+        @is_open_with(hinted, longer)
+          and decision.waits_for(@matchers.value, hinted, longer, prefix.size + count)
       }
     }
   }
 }
 
 // No verdict would be right for every stream that starts with the prefix.
-pub spec fn Catalog.is_open(self, prefix: [u8]) -> Bool {
-  every kind: Kind? { not @is_final(prefix, kind) }
+pub spec fn Catalog.is_open(self, prefix: [u8]) -> Bool { @is_open_with([], prefix) }
+
+pub spec fn Catalog.is_open_with(self, hinted: [Bool], prefix: [u8]) -> Bool {
+  every kind: Kind? { not @is_final_with(hinted, prefix, kind) }
 }
 
 // The format at this position matches the stream.
@@ -492,6 +528,16 @@ spec fn has_one_priority_per_kind<Kind: Owned>(kinds: [Kind], matchers: [Matcher
   every i, a in matchers {
     every j, b in matchers {
       a.priority == b.priority or not identical(kinds.get(i), kinds.get(j))
+    }
+  }
+}
+
+// All of a kind's formats are hinted, or none is. Otherwise a kind could be kept waiting for
+// itself.
+spec fn Catalog.marks_whole_kinds(self, hinted: [Bool]) -> Bool {
+  every i, a in @kinds.value {
+    every j, b in @kinds.value {
+      decision.is_marked(hinted, i) == decision.is_marked(hinted, j) or not identical(a, b)
     }
   }
 }

@@ -1,4 +1,4 @@
-import sniffer { BadFormat, Problem }
+import sniffer { Answer, BadFormat, Problem }
 import ./model { Kind, Plan, Plans, Shape, alphabet, catalog_of, longest, streams, usable }
 import ./model { RoamingPlan, RoamingPlans, model_answer, model_kind, model_winner, usable_roaming }
 
@@ -75,8 +75,8 @@ test "a hint wins if nothing of a higher priority matches, and otherwise changes
 
 // For each stream, how many more bytes it takes at the least until all that could follow agree on
 // the kind.
-fn distances_to_verdict(shapes: [Shape]) -> Map<List<u8>, Int> {
-  kinds = Map.of(streams, stream => (stream, model_kind(shapes, stream)))
+fn distances_to_verdict(shapes: [Shape], hint: Kind?) -> Map<List<u8>, Int> {
+  kinds = Map.of(streams, stream => (stream, model_kind(shapes, stream, hint)))
   var distances = Map<List<u8>, Int>()
   for stream in reverse streams {
     next = if stream.size == longest { [] } else { alphabet.map(byte => stream + [byte]) }
@@ -90,10 +90,14 @@ fn distances_to_verdict(shapes: [Shape]) -> Map<List<u8>, Int> {
 
 fn check_verdicts(shapes: [Shape]) {
   catalog = catalog_of(shapes)
-  for stream, distance in distances_to_verdict(shapes) {
-    match catalog.peek(stream) {
-      :matched(kind) => expect distance == 0 and model_kind(shapes, stream) == kind
-      :no_match => expect distance == 0 and model_kind(shapes, stream) is none
+  check_answers(shapes, none, stream => catalog.peek(stream))
+}
+
+fn check_answers(shapes: [Shape], hint: Kind?, answer_to: fn([u8]) -> Answer<Kind>) {
+  for stream, distance in distances_to_verdict(shapes, hint) {
+    match answer_to(stream) {
+      :matched(kind) => expect distance == 0 and model_kind(shapes, stream, hint) == kind
+      :no_match => expect distance == 0 and model_kind(shapes, stream, hint) is none
       :need(count) => expect 1 <= count <= distance
     }
   }
@@ -107,6 +111,12 @@ test "a verdict comes exactly when it's final, when rules roam" (drawn: RoamingP
   check_verdicts(usable_roaming(drawn))
 }
 
+test "a verdict comes exactly when it's final, with a hint" (drawn: RoamingPlans, hint: Kind) {
+  shapes = usable_roaming(drawn)
+  catalog = catalog_of(shapes)
+  check_answers(shapes, hint, stream => catalog.peek_with_hint(stream, hint))
+}
+
 fn check_needs(shapes: [Shape]) {
   catalog = catalog_of(shapes)
   for stream in streams { expect catalog.peek(stream) == model_answer(shapes, stream) }
@@ -118,6 +128,14 @@ test "a need reaches just to the next byte that's looked at, or to a format's en
 
 test "a roaming rule's need is that of its nearest place" (drawn: RoamingPlans) {
   check_needs(usable_roaming(drawn))
+}
+
+test "a need counts the formats that the hint could let win" (drawn: RoamingPlans, hint: Kind?) {
+  shapes = usable_roaming(drawn)
+  catalog = catalog_of(shapes)
+  for stream in streams {
+    expect catalog.peek_with_hint(stream, hint) == model_answer(shapes, stream, hint)
+  }
 }
 
 fn check_audit(shapes: [Shape]) {

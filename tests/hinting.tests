@@ -46,6 +46,40 @@ test "each format of the hinted kind counts" {
   expect catalog.identify_with_hint(input, "heic") == "heic"
 }
 
+test "a tie waits while the hinted kind could still match, and no longer" {
+  catalog = picker()
+  expect catalog.peek_with_hint("BM", :tar) == :need(256)
+  expect catalog.peek_with_hint(padded("BM", 257, "ust"), :tar) == :need(1)
+  expect catalog.peek_with_hint(padded("BM", 257, "x"), :tar) == :matched(:bmp)
+  expect catalog.peek_with_hint(cars_tar(), :tar) == :matched(:tar)
+  expect catalog.peek_with_hint(padded("BM", 1023, ""), :pdf) == :need(1)
+  expect catalog.peek_with_hint(padded("BM", 1024, ""), :pdf) == :matched(:bmp)
+}
+
+test "a match doesn't wait for a hinted kind of a lower priority" {
+  expect picker().peek_with_hint(padded(zip_magic, 30, "mimetype"), :tar) == :matched(:epub)
+}
+
+test "the hinted kind doesn't wait for another of its own formats" {
+  catalog = Catalog<Text>.new([
+    Format { kind: "gif", rules: [bytes_at(0, "GIF89a")] },
+    Format { kind: "gif", rules: [bytes_at(0, "GIF")] },
+  ])
+
+  expect catalog.peek_with_hint("GIF", "gif") == :matched("gif")
+}
+
+test "a fallback gives way to a hinted kind of its own priority" {
+  catalog = Catalog<Text>.new([
+    Format { kind: "anything", rules: [] },
+    Format { kind: "script", rules: [bytes_at(0, "#!")] },
+  ])
+
+  expect catalog.peek_with_hint("", "script") == :need(1)
+  expect catalog.peek_with_hint("#!", "script") == :matched("script")
+  expect catalog.peek_with_hint("x", "script") == :matched("anything")
+}
+
 test "a hint never beats a higher priority, however near or far" {
   (least, most) = (Int.min_value(), Int.max_value())
   (low, high) = each((0, 1), (most - 1, most), (least, least + 1), (least, most))

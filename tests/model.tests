@@ -216,15 +216,16 @@ pub fn model_kind(shapes: [Shape], stream: [u8], hint: Kind? = none) -> Kind? {
   shapes[try model_winner(shapes, stream, hint)].kind
 }
 
-// A verdict, unless a format can still match whose priority is above any that has matched. Then
-// it's a need for the bytes up to the nearest place where such a format has something to check.
-pub fn model_answer(declared: [Shape], prefix: [u8]) -> Answer<Kind> {
+// A verdict, unless a format can still match whose priority is above any that has matched, or
+// which the hint would put first. Then it's a need for the bytes up to the nearest place where such
+// a format has something to check.
+pub fn model_answer(declared: [Shape], prefix: [u8], hint: Kind? = none) -> Answer<Kind> {
   shapes = declared.flat_map(shape => shape.at_each_place())
   endings = endings_of(prefix)
-  leader = model_winner(shapes, prefix)
+  leader = model_winner(shapes, prefix, hint)
   var stops = List<Int>()
   for shape in shapes {
-    if leader is some(best) and shape.priority <= shapes[best].priority { continue }
+    if leader is some(best) and shape.standing(hint) >= shapes[best].standing(hint) { continue }
     if endings.any(ending => shape.matches(ending)) { stops.push(shape.next_stop(prefix, endings)) }
   }
 
