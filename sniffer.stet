@@ -261,16 +261,29 @@ pub unique type Sniffer<Kind: Owned> {
 
   // The latest answer. There's one before any bytes have come.
   pub readonly answer: Answer<Kind>,
+
+  // Which of the catalog's formats are of this stream's hinted kind.
+  hinted: List<Bool>,
 }
-  claim @catalog.is_right(@answer, @held)
+  claim @catalog.marks_whole_kinds(@hinted) and @catalog.is_right_with(@hinted, @answer, @held)
 
 // A stream's kind, or none if no format matches, and every byte that was pushed.
 pub data Sniffed<Kind: Owned> { kind: Kind?, bytes: List<u8> }
 
 pub fn Catalog.start<Kind: Owned + Copy>(self) -> Sniffer<Kind> {
-  claim identical(result.catalog, self) and result.held.is_empty()
+  claim identical(result.catalog, self) and result.held.is_empty() and result.marks().is_empty()
 
-  Sniffer { catalog: self, held: [], answer: @peek([]) }
+  Sniffer { catalog: self, held: [], answer: @peek([]), hinted: [] }
+}
+
+// As `start`, but with a hint, which holds for this stream's answers and for its `finish`.
+pub fn Catalog.start_with_hint<Kind: Owned + Copy + Equal>(self, hint: Kind?) -> Sniffer<Kind> {
+  claim identical(result.catalog, self)
+    and result.held.is_empty()
+    and result.marks() == @marks(hint)
+
+  hinted = @hinted_by(hint)
+  Sniffer { catalog: self, held: [], answer: @answer_to(hinted, []), hinted }
 }
 
 // Adds the stream's next bytes. A chunk may be of any size, whatever was asked for, and it's kept
@@ -278,11 +291,16 @@ pub fn Catalog.start<Kind: Owned + Copy>(self) -> Sniffer<Kind> {
 pub fn Sniffer.push<Kind: Owned + Copy>(edit self, chunk: [u8]) -> Answer<Kind> {
   claim @held == old @held + chunk
   claim identical(result, @answer) and identical(@catalog, old @catalog)
+  claim @marks() == (old self).marks()
   claim if old @answer is not :need(_) { identical(result, old @answer) }
 
   @held.extend(chunk)
   if @answer is :need(count) {
-    @answer = if chunk.size < count { :need(count - chunk.size) } else { @catalog.peek(@held) }
+    @answer = if chunk.size < count {
+      :need(count - chunk.size)
+    } else {
+      @catalog.answer_to(@hinted, @held)
+    }
   }
 
   @answer
@@ -291,9 +309,10 @@ pub fn Sniffer.push<Kind: Owned + Copy>(edit self, chunk: [u8]) -> Answer<Kind> 
 // Call this once there's a verdict or the stream has ended. A format that still needed bytes is
 // then out, so a match that was waiting for it wins.
 pub fn Sniffer.finish<Kind: Owned + Copy>(take self) -> Sniffed<Kind> {
-  claim result.bytes == old @held and (old @catalog).gives(result.bytes, result.kind)
+  claim result.bytes == old @held
+  claim (old @catalog).gives_with((old self).marks(), result.bytes, result.kind)
 
-  kind = @catalog.identify(@held)
+  kind = @catalog.kind_of(@hinted, @held)
   Sniffed { kind, bytes: take @held }
 }
 
@@ -408,6 +427,8 @@ pub spec fn Catalog.is_made_from(self, formats: [Format<Kind>]) -> Bool {
 pub spec fn Catalog.marks<Kind: Owned + Equal>(self, hint: Kind?) -> [Bool] {
   if hint is some(wanted) { @kinds.value.map(kind => kind == wanted) } else { [] }
 }
+
+pub spec fn Sniffer.marks(self) -> [Bool] { @hinted }
 
 // If the stream ends here, this is its kind.
 pub spec fn Catalog.gives(self, stream: [u8], kind: Kind?) -> Bool { @gives_with([], stream, kind) }

@@ -18,6 +18,7 @@ type FixedRules = List<Fixed> where it.size <= 2
 data Roaming { first: Offset, span: Offset, step: Step, cells: Cells }
 data Plan { is_preferred: Bool, fixed: FixedRules, roaming: Roaming? }
 type Plans = List<Plan> where it.size <= 4
+type Position = Int where 0 <= it < 4
 
 fn bytes_of(cells: [Cell]) -> List<u8> { cells.map(cell => cell.byte) }
 fn mask_of(cells: [Cell]) -> List<u8> { cells.map(cell => cell.mask) }
@@ -80,6 +81,7 @@ fn catalogs(plans: [Plan]) -> (Catalog<Int>, Catalog<Int>) {
 test "every answer is the one that a format for each place gives" (
   plans: Plans,
   noise: [Cell; 32],
+  hint: Position,
 ) {
   (roaming, spelled_out) = catalogs(plans)
 
@@ -99,6 +101,13 @@ test "every answer is the one that a format for each place gives" (
       expect roaming.peek(stream.held) == stream.answer
       expect roaming.identify(stream.held) == spelled_out.identify(stream.held)
     }
+
+    var hinted = roaming.start_with_hint(hint)
+    for byte in input {
+      expect hinted.push([byte]) == spelled_out.peek_with_hint(hinted.held, hint)
+    }
+
+    expect hinted.finish().kind == spelled_out.identify_with_hint(input, hint)
   }
 }
 

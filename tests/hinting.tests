@@ -1,4 +1,5 @@
-import sniffer { Catalog, Format, bytes_at, bytes_between }
+import cores
+import sniffer { Catalog, Format, Sniffed, bytes_at, bytes_between }
 import ./samples { padded, zip_magic }
 
 type Kind = bmp | tar | zip | epub | pdf | png
@@ -91,6 +92,89 @@ test "a hint never beats a higher priority, however near or far" {
 
   expect catalog.identify_with_hint("ab", "low") == "high"
   expect catalog.identify_with_hint("ab", "tied") == "tied"
+}
+
+// Pushes a byte at a time until there's a verdict, which `finish` has to agree with.
+fn verdict(input: [u8], hint: Kind) -> (Kind, Int) {
+  var stream = picker().start_with_hint(hint)
+  while stream.answer is :need(_) { _ = stream.push([input[stream.held.size]]) }
+  :matched(kind) = stream.answer else panic("no match")
+  size = stream.held.size
+  expect stream.finish() == Sniffed { kind, bytes: input[..size] }
+  (kind, size)
+}
+
+test "a hinted stream waits for a higher priority, as any other does" {
+  expect verdict(padded(zip_magic, 30, "mimetype"), :zip) == (:epub, 38)
+  expect verdict(padded(zip_magic, 44, ""), :epub) == (:zip, 31)
+}
+
+test "a hint that has won, or that the catalog doesn't have, keeps no stream waiting" {
+  expect verdict("BMW", each(Kind.bmp, :png)) == (:bmp, 2)
+}
+
+test "a stream waits for its hinted kind" {
+  expect verdict(cars_tar(), :tar) == (:tar, 262)
+  expect verdict(padded("BM", 302, ""), :tar) == (:bmp, 258)
+}
+
+test "the end of the stream lets a match win that was waiting for the hinted kind" {
+  var stream = picker().start_with_hint(:tar)
+  expect stream.push("BMW") == :need(255)
+  expect stream.finish() == Sniffed { kind: :bmp, bytes: "BMW".bytes }
+}
+
+test "a hint belongs to the one stream or call that it was given to" {
+  catalog = Catalog<Text>.new([
+    Format { kind: "docx", rules: [bytes_at(0, zip_magic)] },
+    Format { kind: "xlsx", rules: [bytes_at(0, zip_magic)] },
+  ])
+
+  var sheet = catalog.start_with_hint("xlsx"), letter = catalog.start_with_hint("docx")
+  var plain = catalog.start()
+  for at, byte in zip_magic {
+    answers = [sheet.push([byte]), letter.push([byte]), plain.push([byte])]
+    if at < 3 {
+      expect answers == [:need(1), :need(1), :need(1)]
+    } else {
+      expect answers == [:matched("xlsx"), :matched("docx"), :matched("docx")]
+    }
+  }
+
+  expect catalog.peek_with_hint(zip_magic, "xlsx") == :matched("xlsx")
+  expect catalog.peek(zip_magic) == :matched("docx")
+  expect sheet.catalog.identify(zip_magic) == "docx"
+  expect sheet.finish() == Sniffed { kind: "xlsx", bytes: zip_magic }
+  expect letter.finish() == Sniffed { kind: "docx", bytes: zip_magic }
+  expect plain.finish() == Sniffed { kind: "docx", bytes: zip_magic }
+
+  overlaps = catalog.audit()
+  expect overlaps.size == 1 and overlaps[0].is_tie and overlaps[0].winner.kind == "docx"
+}
+
+test "streams on several cores can give one catalog different hints" {
+  catalog = picker()
+  input = padded("BM%PDF-", 257, "ustar")
+  hints: List<Kind?> = [:tar, :pdf, none, :zip, :tar]
+  kinds = cores.map(hints, hint => {
+    var stream = catalog.start_with_hint(hint)
+    for byte in input { _ = stream.push([byte]) }
+    stream.finish().kind
+  })
+
+  expect kinds == [:tar, :pdf, :bmp, :bmp, :tar]
+}
+
+// This wouldn't compile if one of these calls asked for Equal, as those that take a hint do.
+fn sniff_unhinted<Any: Owned + Copy>(catalog: Catalog<Any>, input: [u8]) -> List<Any?> {
+  var stream = catalog.start()
+  _ = stream.push(input)
+  peeked: Any? = if catalog.peek(input) is :matched(kind) { kind } else { none }
+  [stream.finish().kind, peeked, catalog.identify(input)]
+}
+
+test "a generic caller that gives no hint needn't be able to compare kinds" {
+  expect sniff_unhinted(picker(), cars_tar()) == [:bmp, :bmp, :bmp]
 }
 
 type Aliased { id: Int, alias: Text }

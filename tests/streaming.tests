@@ -1,6 +1,8 @@
 import cores
 import sniffer { Catalog, Format, Sniffed, bytes_at }
-import ./model { Plans, alphabet, catalog_of, model_kind, usable }
+import ./model {
+  Kind, Plans, RoamingPlans, alphabet, catalog_of, model_kind, usable, usable_roaming,
+}
 import ./samples { epub_header, png_magic, real_formats, zip_magic }
 
 test "a verdict stands, and the bytes that come after it are kept too" {
@@ -80,6 +82,24 @@ test "how a stream is cut into chunks makes no difference" (drawn: Plans, chunks
   }
 
   expect stream.finish() == Sniffed { kind: model_kind(shapes, sent), bytes: sent }
+}
+
+test "how a hinted stream is cut into chunks makes no difference" (
+  drawn: RoamingPlans,
+  hint: Kind?,
+  chunks: List<Chunk>,
+) {
+  shapes = usable_roaming(drawn)
+  catalog = catalog_of(shapes)
+  var stream = catalog.start_with_hint(hint), sent = List<u8>()
+  expect stream.answer == catalog.peek_with_hint(sent, hint)
+  for letters in chunks {
+    chunk = letters.map(letter => alphabet[letter])
+    sent.extend(chunk)
+    expect stream.push(chunk) == catalog.peek_with_hint(sent, hint)
+  }
+
+  expect stream.finish() == Sniffed { kind: model_kind(shapes, sent, hint), bytes: sent }
 }
 
 test "a kind that's none isn't mistaken for no match" {
