@@ -1,5 +1,6 @@
 // Chooses among formats, which it names by their positions. `hinted` says of each format whether
-// it's of the hinted kind, and is empty if there's no hint.
+// it's of the hinted kind, and is empty if there's no hint. The loops over the formats are inline,
+// with their callers, so that a call with no hint gets a copy that does no work for one.
 import ./matcher { Matcher }
 import ./rule { end_in, ends_alike }
 
@@ -18,7 +19,7 @@ pub fn Match.outranks(self, other: Match) -> Bool {
 fn is_hinted(hinted: [Bool], index: Size) -> Bool { index < hinted.size and hinted[index] }
 
 // The format that wins if the stream ends after these bytes.
-pub fn winner(matchers: [Matcher], hinted: [Bool], bytes: [u8]) -> Size? {
+pub inline fn winner(matchers: [Matcher], hinted: [Bool], bytes: [u8]) -> Size? {
   claim is_winner(matchers, hinted, result, bytes)
 
   var best: Match? = none
@@ -56,7 +57,7 @@ pub fn winner(matchers: [Matcher], hinted: [Bool], bytes: [u8]) -> Size? {
 
 // Once `leader` is the winner so far, how long the stream has to get before anything that could
 // beat it can change. It's none if nothing could, which makes the leader final.
-pub fn next_size(matchers: [Matcher], hinted: [Bool], leader: Size?, prefix: [u8]) -> Size? {
+pub inline fn next_size(matchers: [Matcher], hinted: [Bool], leader: Size?, prefix: [u8]) -> Size? {
   proved require is_winner(matchers, hinted, leader, prefix)
   claim if result is none {
     every stream: List<u8> {

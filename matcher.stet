@@ -159,7 +159,7 @@ fn Matcher.first_place_in(self, bytes: [u8]) -> Size? {
 
 // For a prefix that doesn't match, how long the stream has to get before the format could match or
 // be ruled out. It's none if the format is out already.
-pub fn Matcher.next_size(self, prefix: [u8]) -> Size? {
+pub inline fn Matcher.next_size(self, prefix: [u8]) -> Size? {
   proved require not @accepts(prefix)
   claim if result is some(size) { @is_open_until(prefix, size) } else { not @can_match(prefix) }
 

@@ -207,7 +207,7 @@ fn Catalog.hinted_by<Kind: Owned + Equal>(self, hint: Kind?) -> List<Bool> {
   @kinds.value.map(kind => kind == wanted)
 }
 
-fn Catalog.kind_of<Kind: Owned + Copy>(self, hinted: [Bool], input: [u8]) -> Kind? {
+inline fn Catalog.kind_of<Kind: Owned + Copy>(self, hinted: [Bool], input: [u8]) -> Kind? {
   claim @gives_with(hinted, input, result)
 
   @kinds.value[try decision.winner(@matchers.value, hinted, input)]
@@ -241,7 +241,11 @@ pub fn Catalog.peek_with_hint<Kind: Owned + Copy + Equal>(
   @answer_to(@hinted_by(hint), prefix)
 }
 
-fn Catalog.answer_to<Kind: Owned + Copy>(self, hinted: [Bool], prefix: [u8]) -> Answer<Kind> {
+inline fn Catalog.answer_to<Kind: Owned + Copy>(
+  self,
+  hinted: [Bool],
+  prefix: [u8],
+) -> Answer<Kind> {
   proved require @marks_whole_kinds(hinted)
   claim @is_right_with(hinted, result, prefix)
 
@@ -298,6 +302,9 @@ pub fn Sniffer.push<Kind: Owned + Copy>(edit self, chunk: [u8]) -> Answer<Kind> 
   if @answer is :need(count) {
     @answer = if chunk.size < count {
       :need(count - chunk.size)
+    } else if @hinted.is_empty() {
+      // The same answer as below, from code that does no work for a hint.
+      @catalog.peek(@held)
     } else {
       @catalog.answer_to(@hinted, @held)
     }
@@ -312,7 +319,12 @@ pub fn Sniffer.finish<Kind: Owned + Copy>(take self) -> Sniffed<Kind> {
   claim result.bytes == old @held
   claim (old @catalog).gives_with((old self).marks(), result.bytes, result.kind)
 
-  kind = @catalog.kind_of(@hinted, @held)
+  kind = if @hinted.is_empty() {
+    @catalog.identify(@held)
+  } else {
+    @catalog.kind_of(@hinted, @held)
+  }
+
   Sniffed { kind, bytes: take @held }
 }
 

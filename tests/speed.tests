@@ -39,6 +39,18 @@ test "a stream that stops inside a number is answered quickly" {
   expect in_at_most(1ms, () => catalog.peek([0])) == :need(1)
 }
 
+test "a hint costs little, however many formats are of its kind" {
+  kinds = each(1, 2, 1000)
+  catalog = Catalog<Int>.new(List.filled_by(1000, id => {
+    Format { kind: id % kinds, rules: [bytes_at(0, zip_magic)] }
+  }))
+
+  hint = kinds - 1
+  expect in_at_most(1ms, () => catalog.identify_with_hint(zip_magic, hint)) == hint
+  expect in_at_most(1ms, () => catalog.peek_with_hint(zip_magic, hint)) == :matched(hint)
+  expect in_at_most(1ms, () => catalog.start_with_hint(hint).answer) == :need(1)
+}
+
 type Digits = [u8; 4]
 type Part = exact(Digits) | masked(u8, u8) | number(Encoding, Digits, Digits)
 type Parts = List<Part> where it.size <= 4
