@@ -344,6 +344,13 @@ fn make_every_call<Kind: Owned + Copy + Equal>(formats: [Format<Kind>], input: [
   _ = stream.finish()
   _ = catalog.start().abandon()
   _ = catalog.audit()
+
+  hint = formats.first()?.kind
+  var hinted = catalog.start_with_hint(hint)
+  _ = hinted.push(input)
+  _ = hinted.finish()
+  _ = catalog.peek_with_hint(input, hint)
+  _ = catalog.identify_with_hint(input, hint)
 }
 
 pub type Label = plain | versioned(Int)
