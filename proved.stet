@@ -243,6 +243,138 @@ pub fn no_input_is_lost(catalog: Catalog<Int>, chunks: [List<u8>]) -> Bool {
   sniffed.bytes == sent and sniffed.kind == catalog.identify(sent)
 }
 
+// Bytes that match the hinted kind, and nothing of a higher priority, are of the hinted kind. All
+// other bytes are of the kind that they have with no hint.
+pub proof fn a_hint_only_settles_its_ties(
+  formats: [Format<Int>],
+  catalog: Catalog<Int>,
+  hint: Int?,
+  stream: List<u8>,
+) {
+  require catalog.is_made_from(formats)
+  claim catalog.identify_with_hint(stream, hint)
+    == if hint_wins(formats, hint, stream) { hint } else { catalog.identify(stream) }
+}
+
+spec fn hint_wins(formats: [Format<Int>], hint: Int?, stream: [u8]) -> Bool {
+  any format in formats { format.kind == hint and is_unbeaten(formats, format, stream) }
+}
+
+// Names lie. Whatever the hint, no parser gets bytes that break its format's rules or that a higher
+// priority claims, and no bytes that match a format go unknown.
+pub proof fn a_false_hint_does_no_harm(
+  formats: [Format<Int>],
+  catalog: Catalog<Int>,
+  hint: Int?,
+  stream: List<u8>,
+) {
+  require catalog.is_made_from(formats)
+  claim if catalog.identify_with_hint(stream, hint) is some(kind) {
+    any chosen in formats { chosen.kind == kind and is_unbeaten(formats, chosen, stream) }
+  } else {
+    every format in formats { not all_hold(format.rules, stream) }
+  }
+}
+
+// With a hint too, a verdict is the kind of the whole stream, whatever comes later.
+pub fn hinted_verdict_is_final(
+  catalog: Catalog<Int>,
+  hint: Int?,
+  stream: List<u8>,
+  seen: Size,
+) -> Bool {
+  require seen <= stream.size
+  claim result
+
+  match catalog.peek_with_hint(stream[..seen], hint) {
+    :matched(kind) => catalog.identify_with_hint(stream, hint) == kind
+    :no_match => catalog.identify_with_hint(stream, hint) is none
+    :need(_) => true
+  }
+}
+
+// With a hint too, any verdict could turn out to be wrong until the bytes asked for have come.
+pub fn no_hinted_byte_is_asked_for_in_vain(
+  formats: [Format<Int>],
+  catalog: Catalog<Int>,
+  hint: Int?,
+  prefix: List<u8>,
+  longer: List<u8>,
+  verdict: Int?,
+) -> Answer<Int> {
+  proved require catalog.is_made_from(formats) and appears_at(longer, prefix, 0)
+  claim result == catalog.peek_with_hint(prefix, hint)
+  claim if result is :need(count) and longer.size < prefix.size + count {
+    any stream: List<u8> {
+      appears_at(stream, longer, 0) and not has_hinted_kind(formats, hint, stream, verdict)
+    }
+  }
+
+  prove every stream: List<u8> {
+    has_hinted_kind(formats, hint, stream, verdict)
+      == catalog.gives_with(catalog.marks(hint), stream, verdict)
+  } by {
+    gives_the_hinted_kind(formats, catalog, hint, stream)
+  }
+
+  catalog.peek_with_hint(prefix, hint)
+}
+
+// If the stream ends here, this is its kind under the hint.
+spec fn has_hinted_kind(formats: [Format<Int>], hint: Int?, stream: [u8], kind: Int?) -> Bool {
+  if hint_wins(formats, hint, stream) { kind == hint } else { has_kind(formats, stream, kind) }
+}
+
+// A need is for a format that outranks every match by its priority, or ties with it and is hinted
+// where the match isn't. So a hint can't make a sniffer hold more than the longest format either.
+pub fn a_hinted_need_stops_for_a_reason(
+  formats: [Format<Int>],
+  catalog: Catalog<Int>,
+  hint: Int?,
+  prefix: List<u8>,
+) -> Answer<Int> {
+  proved require catalog.is_made_from(formats)
+  claim result == catalog.peek_with_hint(prefix, hint)
+  claim if result is :need(count) {
+    any format in formats {
+      is_worth_waiting_for(formats, hint, format, prefix) and any place: Size {
+        all_allow(format.rules, place)
+          and is_due(placed(format.rules, place), prefix, prefix.size + count)
+      }
+    }
+  }
+
+  catalog.peek_with_hint(prefix, hint)
+}
+
+spec fn is_worth_waiting_for(
+  formats: [Format<Int>],
+  hint: Int?,
+  format: Format<Int>,
+  prefix: [u8],
+) -> Bool {
+  every other in formats {
+    if all_hold(other.rules, prefix) {
+      other.priority < format.priority
+        or (other.priority == format.priority and format.kind == hint and other.kind != hint)
+    }
+  }
+}
+
+// A stream keeps its hint however it's cut up, and all of it comes back.
+pub fn no_hinted_input_is_lost(catalog: Catalog<Int>, hint: Int?, chunks: [List<u8>]) -> Bool {
+  claim result
+
+  var stream = catalog.start_with_hint(hint), sent = List<u8>()
+  for chunk in chunks {
+    _ = stream.push(chunk)
+    sent.extend(chunk)
+  }
+
+  sniffed = stream.finish()
+  sniffed.bytes == sent and sniffed.kind == catalog.identify_with_hint(sent, hint)
+}
+
 // An example satisfies every rule of both formats.
 pub fn examples_are_real(formats: [Format<Int>], catalog: Catalog<Int>) -> List<Overlap<Int>> {
   proved require catalog.is_made_from(formats)

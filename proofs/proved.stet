@@ -1,5 +1,22 @@
-// Lemmas for showing that a roaming rule answers as a format for each of its places would.
+// Lemmas for showing what a hint changes, and that a roaming rule answers as a format for each of
+// its places would.
 part of proved
+
+proof fn gives_the_hinted_kind(
+  formats: [Format<Int>],
+  catalog: Catalog<Int>,
+  hint: Int?,
+  stream: List<u8>,
+) {
+  require catalog.is_made_from(formats)
+  claim every kind: Int? {
+    catalog.gives_with(catalog.marks(hint), stream, kind)
+      == has_hinted_kind(formats, hint, stream, kind)
+  }
+
+  a_hint_only_settles_its_ties(formats, catalog, hint, stream)
+  the_first_in_rank_wins(formats, catalog, stream)
+}
 
 // A stream matches a format just if it matches one of those that were written out for it.
 spec fn match_alike(
