@@ -168,7 +168,7 @@ pub fn roaming_is_a_format_per_place(
   }
 
   (answer, other) = (catalog.peek(stream), spelled_catalog.peek(stream))
-  proof verdicts_agree(catalog, spelled_catalog, stream, answer, other)
+  proof verdicts_agree(catalog, [], spelled_catalog, [], stream, answer, other)
   proof has_one_kind(catalog, stream)
   catalog.identify(stream) == spelled_catalog.identify(stream)
     and (answer == other or (answer is :need(_) and other is :need(_)))
@@ -359,6 +359,55 @@ spec fn is_worth_waiting_for(
         or (other.priority == format.priority and format.kind == hint and other.kind != hint)
     }
   }
+}
+
+// With a hint too, a roaming rule gives the verdicts that a format for each place would, at the
+// same bytes.
+pub fn hinted_roaming_is_a_format_per_place(
+  formats: [Format<Int>],
+  catalog: Catalog<Int>,
+  spelled: [Format<Int>],
+  spelled_catalog: Catalog<Int>,
+  origins: [Origin],
+  hint: Int?,
+  stream: List<u8>,
+) -> Bool {
+  proved require catalog.is_made_from(formats) and spelled_catalog.is_made_from(spelled)
+  proved require spells_out(formats, spelled, origins)
+  claim result
+
+  spec marks = catalog.marks(hint)
+  spec spelled_marks = spelled_catalog.marks(hint)
+  prove every input: List<u8> {
+    every kind: Int? {
+      catalog.gives_with(marks, input, kind)
+        == spelled_catalog.gives_with(spelled_marks, input, kind)
+    }
+  } by {
+    give_alike_with_hint(formats, catalog, spelled, spelled_catalog, origins, hint, input)
+  }
+
+  answer = catalog.peek_with_hint(stream, hint)
+  other = spelled_catalog.peek_with_hint(stream, hint)
+  proof verdicts_agree(catalog, marks, spelled_catalog, spelled_marks, stream, answer, other)
+  catalog.identify_with_hint(stream, hint) == spelled_catalog.identify_with_hint(stream, hint)
+    and (answer == other or (answer is :need(_) and other is :need(_)))
+}
+
+// A hint of none, or of a kind that no format has, changes no verdict, nor the byte that it's at.
+pub fn an_unknown_hint_is_ignored(
+  formats: [Format<Int>],
+  catalog: Catalog<Int>,
+  hint: Int?,
+  stream: List<u8>,
+) -> Bool {
+  proved require catalog.is_made_from(formats) and every format in formats { format.kind != hint }
+  claim result
+
+  (answer, other) = (catalog.peek_with_hint(stream, hint), catalog.peek(stream))
+  proof verdicts_agree(catalog, catalog.marks(hint), catalog, [], stream, answer, other)
+  catalog.identify_with_hint(stream, hint) == catalog.identify(stream)
+    and (answer == other or (answer is :need(_) and other is :need(_)))
 }
 
 // A stream keeps its hint however it's cut up, and all of it comes back.

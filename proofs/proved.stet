@@ -115,18 +115,54 @@ proof fn give_alike(
   prove catalog.gives(stream, found) and spelled_catalog.gives(stream, found)
 }
 
+proof fn give_alike_with_hint(
+  formats: [Format<Int>],
+  catalog: Catalog<Int>,
+  spelled: [Format<Int>],
+  spelled_catalog: Catalog<Int>,
+  origins: [Origin],
+  hint: Int?,
+  stream: List<u8>,
+) {
+  require catalog.is_made_from(formats) and spelled_catalog.is_made_from(spelled)
+  require spells_out(formats, spelled, origins)
+  claim every kind: Int? {
+    catalog.gives_with(catalog.marks(hint), stream, kind)
+      == spelled_catalog.gives_with(spelled_catalog.marks(hint), stream, kind)
+  }
+
+  prove hint_wins(formats, hint, stream) == hint_wins(spelled, hint, stream) by {
+    spelling_out_keeps_matches(formats, catalog, spelled, origins, stream)
+  }
+
+  prove every kind: Int? {
+    has_kind(formats, stream, kind) == has_kind(spelled, stream, kind)
+  } by {
+    give_alike(formats, catalog, spelled, spelled_catalog, origins, stream)
+    gives_the_hinted_kind(formats, catalog, none, stream)
+    gives_the_hinted_kind(spelled, spelled_catalog, none, stream)
+  }
+
+  gives_the_hinted_kind(formats, catalog, hint, stream)
+  gives_the_hinted_kind(spelled, spelled_catalog, hint, stream)
+}
+
 // A verdict comes as soon as it's final, so catalogs that agree on every whole stream agree on
 // when.
 proof fn verdicts_agree(
   a: Catalog<Int>,
+  a_marks: [Bool],
   b: Catalog<Int>,
+  b_marks: [Bool],
   prefix: List<u8>,
   first: Answer<Int>,
   second: Answer<Int>,
 ) {
-  require a.is_right(first, prefix) and b.is_right(second, prefix)
+  require a.is_right_with(a_marks, first, prefix) and b.is_right_with(b_marks, second, prefix)
   require every stream: List<u8> {
-    every kind: Int? { a.gives(stream, kind) == b.gives(stream, kind) }
+    every kind: Int? {
+      a.gives_with(a_marks, stream, kind) == b.gives_with(b_marks, stream, kind)
+    }
   }
 
   claim first == second or (first is :need(_) and second is :need(_))
