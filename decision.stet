@@ -83,6 +83,7 @@ pub inline fn next_size(matchers: [Matcher], hinted: [Bool], leader: Size?, pref
 
   var soonest: Size? = none
   for index, matcher in matchers {
+    // This is why nothing can take the lead before `soonest`.
     invariant every rival in 0..index {
       if is_above(matchers, hinted, rival, leader) {
         not matchers[rival].can_match(prefix)

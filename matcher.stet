@@ -181,6 +181,7 @@ fn Matcher.next_size_by_place(self, prefix: [u8]) -> Size? {
 
   var soonest: Size? = none
   for index, place in @places {
+    // This is why no byte before `soonest` is asked for in vain.
     invariant if soonest is some(size) { prefix.size < size and @is_due_until(prefix, size) }
     invariant if soonest is some(size) {
       every later in @places[index..] { size <= @end_at(later) }

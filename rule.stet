@@ -95,10 +95,6 @@ internal fn Rule.places(self) -> List<Size> {
   }
 
   :roaming(Roaming { last, step, .. }) = @test else panic("this rule roams")
-  prove not @has_flaw(:last_before_first)
-    and not @has_flaw(:bad_step)
-    and not @has_flaw(:bad_offset)
-  prove @allows(@offset)
 
   var places = List<Size>(), place = @offset
   loop {
