@@ -53,7 +53,7 @@ A stream matches a format if it satisfies all of the format's rules, and has eve
 | `bytes_between(first, last, pattern, step = 1)` | Exactly these bytes, starting at one of the rule's places. |
 | `masked_between(first, last, pattern, mask, step = 1)` | The pattern under the mask, starting at one of the rule's places. |
 
-The highest priority wins, and the default is 0. Between equal priorities the format that ends first wins, and then the one that was declared first. So if one format is a special case of another, give it a higher priority.
+The highest priority wins, and the default is 0. Between equal priorities the [hinted](#a-hint-to-settle-a-tie) kind wins, if there is one, then the format that ends first, and then the one that was declared first. So if one format is a special case of another, give it a higher priority.
 
 ### A pattern with no fixed offset
 `bytes_between` and `masked_between` make a *roaming* rule. Its places are `first` and each step after it, up to and including `last`, and there may be 4,096 of them. It holds if the whole pattern starts at one place or more, and the stream needn't reach the others.
@@ -72,6 +72,37 @@ The format answers as a format for each of its places would. So it matches as so
 
 The audit still reports each pair of formats once, with a shortest example, and the winner is whichever wins on that example. **With equal priorities, another stream may go the other way.** `AB` roaming from 0 to 6 beats `C` at 3 on `AB.C`, and loses on `...CAB`. If one of them should always win, give it a higher priority.
 
+## A hint to settle a tie
+If you know something before you read a byte, such as a file's name or the type that its sender gave, pass one kind as a hint. Between equal priorities, the hinted kind wins.
+
+```stet
+import local/sniffer { Catalog, Format, bytes_at }
+
+type Kind = bmp | tar
+
+fn main() {
+  catalog = Catalog<Kind>.new([
+    Format { kind: :bmp, rules: [bytes_at(0, "BM")] },
+    Format { kind: :tar, rules: [bytes_at(257, "ustar")] },
+  ])
+
+  // An archive whose first member is BMW.txt matches both formats.
+  archive = concat(["BMW.txt", List.filled(250, u8(0)), "ustar"])
+
+  // Prints "cars.tar is tar", and then "cars.bin is bmp", since that name gives no hint.
+  for name in ["cars.tar", "cars.bin"] {
+    hint = Kind.from_name(name.cut_last('.').1 else "")
+    var stream = catalog.start_with_hint(hint)
+    _ = stream.push(archive)
+    Console.print("{name} is {stream.finish().kind?.name else "unknown"}")
+  }
+}
+```
+
+Names lie, so a hint does no more than that. It never beats a higher priority, and never makes a format match. Each format of the hinted kind counts, whether it roams or not. A hint of `none`, or of a kind that the catalog doesn't have, is ignored. A hint belongs to the one stream or call that you gave it to, and the audit takes none.
+
+**A hint can make a verdict come later,** since a match waits while the hinted kind could still tie with it. Above, `BM` is bmp after 2 bytes with no hint. With the hint tar, a bitmap takes at least 258 bytes, or the end of the stream.
+
 ## Calls
 | Call | What it does |
 |-|-|
@@ -82,6 +113,7 @@ The audit still reports each pair of formats once, with a shortest example, and 
 | `stream.abandon()` | Returns the bytes with no verdict, as after a timeout. |
 | `catalog.peek(prefix)` | Answers as `push` does, for bytes in a buffer of your own. |
 | `catalog.identify(input)` | Returns the kind of a whole input, if any. |
+| `catalog.start_with_hint(hint)`, `catalog.peek_with_hint(prefix, hint)`, `catalog.identify_with_hint(input, hint)` | As `start`, `peek` and `identify`, with a hint, which is a kind or `none`. |
 | `catalog.audit()` | Lists each pair of formats of different kinds that one stream can match, with the winner, whether their priorities tie, and example bytes. |
 
 `:need(count)` means that there can't be a verdict before that many more bytes, unless the stream ends. You may push more or fewer. If you read exactly that many each time, you never read past the verdict.
@@ -90,6 +122,8 @@ The audit still reports each pair of formats once, with a shortest example, and 
 If you stop at the verdict, a sniffer holds at most your longest signature, at its last place, and one chunk.
 
 With a thousand formats, an answer takes from 10 to 250 µs. Auditing them takes under 0.2 s if each pair differs in a byte or a number at the same place. If most pairs overlap it takes about a second, or a few for long signatures.
+
+A hint compares each format's kind once, and takes a byte for each while its stream or call lasts. With a thousand formats that added 1 to 10 µs. Calls with no hint don't pay for it.
 
 With a hundred formats, ten of them roaming over 1,024 places, making the catalog, auditing it and following 2,000 bytes one at a time each took under 0.1 s.
 
@@ -104,7 +138,7 @@ Declaring:
 - Each of the five rules holds for just the streams that the table above says, with each encoding's size and byte order, and each roaming rule's places.
 - `Catalog.new` accepts a list exactly if no rule is malformed, no format has two roaming rules, some bytes satisfy each format, and no kind has two priorities. A refusal names the first bad format, and a problem that it really has.
 
-Answering:
+Answering, with no hint:
 - A stream's kind is that of the matching format with the highest priority, then the earliest end in that stream, then the first position. It has none only if no format matches.
 - A roaming rule gives every stream the same verdict, at the same byte, as a format for each of its usable places.
 - A verdict is the kind of the whole stream, whatever bytes come later.
@@ -112,6 +146,12 @@ Answering:
 - `:need(count)` is only given if no verdict would be right before that many more bytes.
 - A need is for a format that can still match, and whose priority is above any that has matched. It reaches to that format's end, or to a byte that the format looks at, so bytes that nothing looks at are asked for at once. It never reaches past that format's end. Here each place of a roaming rule counts as a format.
 - `finish` and `abandon` return exactly the bytes that were pushed, and how they were cut into chunks doesn't change the kind.
+
+With a hint:
+- Bytes that match the hinted kind, and nothing of a higher priority, are of the hinted kind. All other bytes are of the kind that they have with no hint.
+- Whatever the hint, a kind is only given to bytes that match one of its formats and nothing of a higher priority, and bytes that match a format always get a kind.
+- A hint of `none`, or of a kind that no format has, changes no verdict, nor the byte that it comes at.
+- What's said above of final verdicts, needs, roaming rules and chunks still holds, except that a need may also be for a hinted format that ties with what has matched, if the hinted kind isn't among those matches.
 
 Auditing:
 - The audit misses no pair of different kinds that some stream matches, at whatever places. It lists each pair once, in order, with the right kinds and `is_tie`, and the winner on its example.
@@ -123,9 +163,9 @@ No call panics, though memory can run out, and every call ends.
 They come down to the definitions at the end of rule.stet, which say what a rule means without using the code's tables. proved.stet states the promises in those terms, for kinds that are Ints. The claims on the calls themselves are also proved for a variant, a Text, a record, an optional, a Set and a type with its own `==`. Nothing is proved about time or memory, or about the demo.
 
 These are only tested:
-- A need's exact count. The proofs would let it stop at a byte of a number that's already sure to be in range, or, where formats or places compete, at a later byte than the nearest that's looked at, so long as no verdict could come before it. That `push` gives the same count as `peek`, and a roaming rule the same count as a format for each place, is only tested too.
+- A need's exact count. The proofs would let it stop at a byte of a number that's already sure to be in range, or, where formats or places compete, at a later byte than the nearest that's looked at, so long as no verdict could come before it. That `push` gives the same count as `peek`, and a roaming rule the same count as a format for each place, is only tested too. The same goes for counts under a hint.
 - Which problem is named if a format has several, and the text of a refusal.
 - That streams on several cores can share a catalog.
-- The work that a pair of formats and a byte cost, for drawn rules of any values, and the work for a hundred formats of which ten roam.
+- The work that a pair of formats and a byte cost, for drawn rules of any values, the work for a hundred formats of which ten roam, and the work for a hint.
 
-The tests compare the answers, the refusals and the audit with a plain model, on every stream of a world of four bytes. Its formats are drawn, with shared kinds, roaming rules and patterns of any size that fits. For fixed rules they also pull that world apart by up to 70,000 bytes, and check the first answer at the furthest offset that's allowed. On longer streams, they compare roaming rules with a format for each place.
+The tests compare the answers, the refusals and the audit with a plain model, on every stream of a world of four bytes. Its formats and hints are drawn, with shared kinds, roaming rules and patterns of any size that fits. For fixed rules they also pull that world apart by up to 70,000 bytes, and check the first answer at the furthest offset that's allowed. On longer streams, they compare roaming rules with a format for each place.

@@ -338,7 +338,7 @@ pub fn Sniffer.abandon(take self) -> List<u8> {
 // Two formats of different kinds that one stream can match.
 pub data Overlap<Kind: Owned> {
   // Of the two, the example goes to the winner, unless a third format beats them both. If they tie
-  // and one of them roams, another stream may go to the loser.
+  // and one of them roams, another stream may go to the loser. A hint can turn a tie too.
   winner: Declared<Kind>,
   loser: Declared<Kind>,
 
