@@ -96,6 +96,14 @@ internal fn Rule.places(self) -> List<Size> {
 
   :roaming(Roaming { last, step, .. }) = @test else panic("this rule roams")
 
+  // This is why the loop moves forward and stays within reach.
+  prove not @has_flaw(:last_before_first)
+    and not @has_flaw(:bad_step)
+    and not @has_flaw(:bad_offset)
+
+  // This is why the first offset needs no test.
+  prove @allows(@offset)
+
   var places = List<Size>(), place = @offset
   loop {
     decreases last - place
