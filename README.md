@@ -135,37 +135,42 @@ These cost more:
 
 ## What's proved
 Declaring:
-- Each of the five rules holds for just the streams that the table above says, with each encoding's size and byte order, and each roaming rule's places.
+- Each of the five rules means exactly what the table in [Declaring formats](#declaring-formats) says, including a number's size and byte order, and a roaming rule's places.
 - `Catalog.new` accepts a list exactly if no rule is malformed, no format has two roaming rules, some bytes satisfy each format, and no kind has two priorities. A refusal names the first bad format, and a problem that it really has.
 
 Answering, with no hint:
-- A stream's kind is that of the matching format with the highest priority, then the earliest end in that stream, then the first position. It has none only if no format matches.
-- A roaming rule gives every stream the same verdict, at the same byte, as a format for each of its usable places.
-- A verdict is the kind of the whole stream, whatever bytes come later.
+- Of the formats that a stream matches, the highest priority wins, then the one that ends first in that stream, and then the one that was declared first. A stream has no kind only if no format matches.
+- A roaming rule gives every stream the same verdict, at the same byte, as declaring a format for each of its usable places would.
+- A verdict, which is `:matched(kind)` or `:no_match`, stays right whatever bytes come later.
 - A match is for a format whose rules hold, and no format of a higher priority can still match. "No match" means that no format ever can.
 - `:need(count)` is only given if no verdict would be right before that many more bytes.
-- A need is for a format that can still match, and whose priority is above any that has matched. It reaches to that format's end, or to a byte that the format looks at, so bytes that nothing looks at are asked for at once. It never reaches past that format's end. Here each place of a roaming rule counts as a format.
+- A stream only waits for a format that can still match, and whose priority is above that of every match so far.
+- The count reaches to a byte that such a format looks at, or to its end, and never past that end. So bytes that nothing looks at are asked for all at once. Here each place of a roaming rule counts as a format.
 - `finish` and `abandon` return exactly the bytes that were pushed, and how they were cut into chunks doesn't change the kind.
 
 With a hint:
 - Bytes that match the hinted kind, and nothing of a higher priority, are of the hinted kind. All other bytes are of the kind that they have with no hint.
 - Whatever the hint, a kind is only given to bytes that match one of its formats and nothing of a higher priority, and bytes that match a format always get a kind.
 - A hint of `none`, or of a kind that no format has, changes no verdict, nor the byte that it comes at.
-- What's said above of final verdicts, needs, roaming rules and chunks still holds, except that a need may also be for a hinted format that ties with what has matched, if the hinted kind isn't among those matches.
+- The promises above on verdicts, waiting, counts, roaming and chunks still hold, with one exception. A match of another kind may also wait for a hinted format of the same priority, until the hinted kind matches or no longer can.
 
 Auditing:
-- The audit misses no pair of different kinds that some stream matches, at whatever places. It lists each pair once, in order, with the right kinds and `is_tie`, and the winner on its example.
+- If any stream matches two formats of different kinds, the audit lists that pair, once. The pairs are in the order of the later format, and then of the earlier one.
+- Each pair has the right kinds and `is_tie`, and its winner is whichever of the two wins on the example.
 - Each example satisfies every rule of both formats, and no shorter bytes do.
 
 No call panics, though memory can run out, and every call ends.
 
 ### Where the proofs stop
-They come down to the definitions at the end of rule.stet, which say what a rule means without using the code's tables. proved.stet states the promises in those terms, for kinds that are Ints. The claims on the calls themselves are also proved for a variant, a Text, a record, an optional, a Set and a type with its own `==`. Nothing is proved about time or memory, or about the demo.
+Nothing is proved about time or memory, or about the demo. A call that's proved to end may still take minutes.
+
+The proofs rest on the definitions at the end of rule.stet, which say what a rule means without using the code's tables. proved.stet states the promises above in those terms, for kinds that are Ints. Each call's own claims are also proved for six other kinds: a variant, a Text, a record, an optional, a Set and one type with its own `==`.
 
 These are only tested:
-- A need's exact count. The proofs would let it stop at a byte of a number that's already sure to be in range, or, where formats or places compete, at a later byte than the nearest that's looked at, so long as no verdict could come before it. That `push` gives the same count as `peek`, and a roaming rule the same count as a format for each place, is only tested too. The same goes for counts under a hint.
+- The exact count in `:need(count)`, with or without a hint. It's proved never to reach past a verdict, but not to stop at the nearest byte that still matters.
+- That `push` gives the same count as `peek`, and a roaming rule the same count as a format for each place.
 - Which problem is named if a format has several, and the text of a refusal.
 - That streams on several cores can share a catalog.
-- The work that a pair of formats and a byte cost, for drawn rules of any values, the work for a hundred formats of which ten roam, and the work for a hint.
+- Speed, for pairs of short random formats, for some catalogs of a hundred formats of which up to ten roam, and for a hint.
 
-The tests compare the answers, the refusals and the audit with a plain model, on every stream of a world of four bytes. Its formats and hints are drawn, with shared kinds, roaming rules and patterns of any size that fits. For fixed rules they also pull that world apart by up to 70,000 bytes, and check the first answer at the furthest offset that's allowed. On longer streams, they compare roaming rules with a format for each place.
+The tests compare the answers, the refusals and the audit with a plain model, on a small world of streams of up to four bytes, and try every stream in it. The formats and hints are random, with shared kinds, roaming rules and patterns of any size that fits. For fixed rules they also put a gap of up to 70,000 bytes in those streams, and check the first answer at the furthest offset that's allowed. On longer streams, they compare roaming rules with a format for each place.
