@@ -50,3 +50,41 @@ README.md or NOTES.md names each of these, but they could hurt a user.
   from an unproved claim in `Catalog.new` whose message doesn't mention floats.
 - **The known slow cases are still slow.** A byte at a time, a thousand formats of 4,096 places took
   9 s for 2,000 bytes, and a pattern of 64 KB took 7 s. A hint made no difference to either.
+
+## 2027-01-07, a second look (271633e)
+I looked where the review above didn't, and found no new bug. Its two bugs are still open, since no
+code has changed. Times are from an optimized native build, unless a line says otherwise.
+
+### What I tried
+- **A real catalog:** the freedesktop.org MIME database, as 900 formats of 455 kinds, of which 135
+  roam. On 500 real files, with and without a hint, whole and in chunks, every kind agreed with a
+  separate model in Python. Making the catalog took 3 ms, identifying a file at most 0.3 ms, and
+  reading just what was asked for at most 0.2 s. Each example in its audit matched both formats.
+- **Long streams:** 600 random catalogs, built from known streams of up to 5,000 bytes, with numbers
+  near their byte boundaries and roaming rules of up to 4,096 places. Kinds and examples agreed with
+  the model, and the counts were the same however a stream was cut.
+- **Other builds:** JavaScript, Wasm and a development build gave the native build's answers to all
+  of those random catalogs, to part of the real one's files, and at offsets past 2^32.
+- **Sharing and size:** 400,000 hinted streams on one catalog over four cores, a stream that outlives
+  its catalog, one that's pushed its own `held`, and a match 4 GiB in, which took 4.2 GB.
+- **Kinds:** some thirty-five sorts, each run and released from a user's project. They included
+  Maps, recursive types, records that hold a function, and many with their own `==`.
+
+### For the owner to decide
+- **A run of zeros can cost a minute.** Declare `bytes_between(0, 4095, pattern)`, where the pattern
+  is 4,096 zeros and then `MARK`, and push zeros, reading just what's asked for. `:no_match` comes
+  after 8,192 bytes and 56 s, or in 0.08 s with chunks of 1,460. With 1,024 zeros in the pattern it
+  takes 11 s. README.md names such patterns, but the only time that it gives for following a 4 KB
+  roaming one is 0.2 s. It needs no chosen bytes if the pattern starts under a mask of 0: ten formats
+  of 128 such bytes and a tag, over 1,024 places, took 1.3 s on plain text, a byte at a time.
+- **Floats aren't the only kinds that can't be released,** though README.md says they are. Take
+  `type W { names: List<Text> }`, whose `equals` is `@names.any(n => other.names.has(n))`. It runs,
+  but its release fails with the message that a float gets. That's fair, since a W with no names
+  isn't equal to itself, and with `where names.size > 0` it's released. Should README.md say that a
+  kind has to be equal to itself?
+- **A real catalog's audit is too long to read.** The one above has 157,727 overlaps, and 90,767 of
+  them are ties, since any two signatures that look at different bytes overlap. That's as the rules
+  say, and takes 2 s (10 s in JavaScript). Should the pairs that a user is likely to meet stand out?
+- **Nine of that database's 909 signatures are refused.** Eight have two roaming rules, among them
+  Matroska's and WebM's, and DTS-HD's has more than 4,096 places. NOTES.md gives both limits, and
+  each refusal says what's wrong.
