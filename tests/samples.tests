@@ -1,5 +1,6 @@
-// Real formats, for the tests to share.
+// Real formats and helpers, for the tests to share.
 import sniffer { Catalog, Format, bytes_at, masked_at, number_at }
+import tasks
 
 pub type Kind = png | gif | wave | zip | epub | tar | tls
 
@@ -37,3 +38,8 @@ pub fn padded(start: [u8], offset: Size, rest: [u8]) -> List<u8> {
 }
 
 pub fn epub_header() -> List<u8> { padded(zip_magic, 30, "mimetypeapplication/epub+zip") }
+
+pub fn in_at_most<T: Owned + Copy, E: Owned + Copy>(cpu: Duration, work: fn() -> T fails E) -> T
+    fails E | tasks.StopReport {
+  tasks.isolated(limits: tasks.Limits { cpu: :total(cpu) }, () => work())
+}

@@ -1,11 +1,6 @@
 // A test counts CPU time in steps, so these limits mean the same on every machine.
 import sniffer { Catalog, Encoding, Format, Rule, bytes_at, bytes_between, masked_at, number_at }
-import tasks
-import ./samples { zip_magic }
-
-fn in_at_most<T: Owned + Copy>(cpu: Duration, work: fn() -> T) -> T {
-  tasks.isolated(limits: tasks.Limits { cpu: :total(cpu) }, () => work())
-}
+import ./samples { in_at_most, zip_magic }
 
 // A hundred formats, which make a hundredth of the pairs that a thousand do.
 fn family(rules_of: fn(Int) -> List<Rule>) -> Catalog<Int> {

@@ -1,0 +1,48 @@
+// Small catalogs of long rules. Their work could multiply by the rules' sizes, the places and the
+// chunks, so each test limits it. A test counts CPU time in steps, whatever the machine.
+import sniffer { BadFormat, Catalog, Format, Rule, bytes_at, bytes_between, masked_at }
+import ./samples { in_at_most }
+
+fn run_of(byte: u8, count: Size) -> List<u8> { List.filled(count, byte) }
+
+fn ascii(offset: Size, count: Size) -> Rule {
+  masked_at(offset, run_of(0, count), run_of(0x80, count))
+}
+
+fn catalog_of(count: Size, rules_of: fn(Int) -> List<Rule>) -> Catalog<Int> {
+  Catalog<Int>.new(List.filled_by(count, kind => Format { kind, rules: rules_of(kind) }))
+}
+
+fn text_with_key(kind: Int, size: Size) -> List<Rule> {
+  [ascii(0, size), bytes_between(0, size - 1, "key{kind}=")]
+}
+
+test "forty text formats with a keyword each are made in under a second" {
+  catalog = in_at_most(1s, () => catalog_of(40, kind => text_with_key(kind, 4096)))
+  var stream = catalog.start()
+  expect stream.push(concat(["key7=", run_of(' ', 4090)])) == :need(1)
+  expect stream.push(" ") == :matched(7)
+}
+
+test "ten text formats beside ninety short ones are made in under a second" {
+  catalog = in_at_most(1s, () => catalog_of(100, kind => {
+    if kind < 10 { text_with_key(kind, 1024) } else { [bytes_at(0, "MAGIC{kind}")] }
+  }))
+
+  expect catalog.peek("MAGIC42") == :matched(42)
+}
+
+fn text_with_0xff(first: Size) -> Catalog<Int> {
+  catalog_of(1, _ => [ascii(0, 4096), bytes_between(first, first + 4095, [0xff])])
+}
+
+test "a byte that's not ASCII can only roam past the text" {
+  expect in_at_most(1s, () => text_with_0xff(0)) fails BadFormat {
+    index: 0,
+    problem: :contradiction,
+  }
+
+  var stream = in_at_most(1s, () => text_with_0xff(1)).start()
+  expect stream.push(run_of(' ', 4096)) == :need(1)
+  expect stream.push([0xff]) == :matched(0)
+}
