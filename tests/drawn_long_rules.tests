@@ -1,0 +1,78 @@
+// The work that any format of long rules may take. The rules repeat themselves, since that's what
+// keeps the most places in the running for longest. A test counts CPU time in steps.
+import sniffer { BadFormat, Catalog, Encoding, Format, Rule, masked_at, masked_between, number_at }
+import ./samples { in_at_most }
+
+// The size of a long rule, and the number of places.
+const long = 512
+
+table Cell | byte: u8 | mask: u8 {
+  a        | 'a'      | 0xff
+  b        | 'b'      | 0xff
+  high     | 0xff     | 0xff
+  any_case | 'a'      | 0xdf
+  ascii    | 0        | 0x80
+  anything | 0        | 0
+}
+
+table Spot | offset: Size {
+  start    | 0
+  early    | 5
+  middle   | 256
+  end      | 512
+}
+
+type Unit = List<Cell> where 1 <= it.size <= 3
+type Mark = List<Cell> where it.size <= 3
+
+// The unit over and over, up to `end`, with the mark somewhere in it.
+data Stripes { unit: Unit, end: Spot, mark: Mark, mark_at: Spot }
+
+fn Stripes.cells(self) -> List<Cell> {
+  cells = List.filled_by(@end.offset, i => @unit[i % @unit.size])
+  at = min(@mark_at.offset, cells.size)
+  cells[..at] + @mark + cells[at..]
+}
+
+fn bytes_of(cells: [Cell]) -> List<u8> { cells.map(cell => cell.byte) }
+fn mask_of(cells: [Cell]) -> List<u8> { cells.map(cell => cell.mask) }
+
+type Fixed = stripes(Spot, Stripes) | number(Spot, Encoding, [Cell; 4], [Cell; 4])
+type FixedRules = List<Fixed> where it.size <= 3
+
+fn Fixed.rule(self) -> Rule {
+  match self {
+    :stripes(spot, stripes) =>
+      masked_at(spot.offset, bytes_of(stripes.cells()), mask_of(stripes.cells()))
+    :number(spot, encoding, a, b) => {
+      bounds = [a, b].map(
+        cells => Int(bytes_of(cells).be32(0) else panic("four bytes")) >> (32 - 8 * encoding.size)
+      )
+      number_at(spot.offset, encoding, min(bounds[0], bounds[1]), max(bounds[0], bounds[1]))
+    }
+  }
+}
+
+data Plan { fixed: FixedRules, first: Spot, pattern: Stripes }
+
+fn Plan.format(self, kind: Int) -> Format<Int> {
+  cells = @pattern.cells()
+  first = @first.offset
+  roaming = masked_between(first, first + long - 1, bytes_of(cells), mask_of(cells))
+  Format { kind, rules: @fixed.map(fixed => fixed.rule()) + [roaming] }
+}
+
+// It's none if a format contradicts itself.
+fn catalog_of(plans: [Plan]) -> Catalog<Int>? {
+  formats = List.filled_by(plans.size, kind => plans[kind].format(kind))
+  Catalog<Int>.new(formats) catch BadFormat { problem: :contradiction, .. } { return none }
+}
+
+// A glance at each byte of the pattern at each place, and a little for the place itself.
+fn Plan.one_pass(self) -> Duration { (100us + 1us * @pattern.cells().size) * long }
+
+test "making a format takes one pass of its pattern, however long its fixed rules are" (
+  plan: Plan,
+) {
+  _ = in_at_most(plan.one_pass(), () => catalog_of([plan]))
+}
