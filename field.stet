@@ -7,6 +7,13 @@ import ./rule { max_size, value_count }
 pub data Field { offset: Size, size: Size, is_big_endian: Bool, mask: u8, low: Int, high: Int }
   where 1 <= size <= 4 and offset + size <= max_size and 0 <= low <= high < value_count(size)
 
+// The byte at this offset has these bits under the mask.
+pub fn Field.of_byte(offset: Size, bits: u8, mask: u8) -> Field {
+  proved require offset < max_size
+
+  Field { offset, size: 1, is_big_endian: true, mask, low: bits & mask, high: bits & mask }
+}
+
 pub fn Field.end(self) -> Size { @offset + @size }
 
 // Whether any bytes at all would pass.

@@ -6,7 +6,7 @@ import ./rule {
   Flaw, Masked, Roaming, Rule, all_allow, all_hold, are_ascending, are_plain, are_usable, can_hold,
   end_in, end_of, is_due, max_size, placed, roams_again, rules_at,
 }
-import ./signature { Signature, good_start_can_match, prefix_decides }
+import ./signature { Signature, prefix_decides }
 
 pub type Matcher {
   pub readonly priority: Int,
@@ -98,15 +98,7 @@ fn with_roaming(rules: [Rule], index: Size, priority: Int) -> Matcher? {
     }
 
     proof splits_at(rules, index, others, pattern, place)
-
-    // A pattern that starts after the fixed rules have ended can't contradict them.
-    if place >= fixed.size {
-      proof can_follow(fixed, pattern, place)
-    } else if Signature.new(rules_at(rules, place)) is none {
-      continue
-    }
-
-    places.push(place)
+    if fixed.allows(pattern, place) { places.push(place) }
   }
 
   prove has_every_place(rules, fixed, pattern, places)

@@ -2,7 +2,8 @@
 part proofs/signature
 
 import ./field { Field, all_fit, byte_at }
-import ./rule { Rule, all_hold, are_plain, can_hold, end_of, is_checked_at, max_size }
+import ./overlay { can_overlay }
+import ./rule { Masked, Rule, all_hold, are_plain, can_hold, end_of, is_checked_at, max_size }
 import ./search
 
 pub type Signature {
@@ -95,9 +96,7 @@ fn fields_of(rule: Rule) -> List<Field> {
 
   match rule.test {
     :masked(masked) => List.filled_by(masked.pattern.size, i => {
-      mask = masked.mask[i]
-      value = masked.pattern[i] & mask
-      Field { offset: rule.offset + i, size: 1, is_big_endian: true, mask, low: value, high: value }
+      Field.of_byte(rule.offset + i, masked.pattern[i], masked.mask[i])
     })
     :range(range) => [
       Field {
@@ -117,6 +116,14 @@ pub fn Signature.matches(self, bytes: [u8]) -> Bool {
   claim result == @accepts(bytes)
 
   @size <= bytes.size and @fields.all(field => field.accepts(bytes))
+}
+
+// Whether some stream matches, and also has the pattern at this place.
+pub inline fn Signature.allows(self, pattern: Masked, place: Size) -> Bool {
+  proved require pattern.mask.size == pattern.size() and place + pattern.size() <= max_size
+  claim result == any stream: List<u8> { @accepts(stream) and pattern.is_at(stream, place) }
+
+  place >= @size or can_overlay(@fields, pattern, place)
 }
 
 // If a stream that starts with `prefix` doesn't match yet but still could, this is how long it has

@@ -31,24 +31,6 @@ proof fn splits_at(rules: [Rule], index: Size, others: [Rule], pattern: Masked, 
   }
 }
 
-proof fn can_follow(fixed: Signature, pattern: Masked, place: Size) {
-  require fixed.size <= place
-    and place + pattern.size() <= max_size
-    and pattern.mask.size == pattern.size()
-  claim any stream: List<u8> { fixed.accepts(stream) and pattern.is_at(stream, place) }
-
-  good_start_can_match(fixed, [])
-  prove every some_match: List<u8> {
-    if fixed.accepts(some_match) {
-      any stream: List<u8> { fixed.accepts(stream) and pattern.is_at(stream, place) }
-    }
-  } by {
-    spec head = some_match[..fixed.size]
-    spec whole = head + repeated_byte(0, place - fixed.size) + pattern.pattern
-    prefix_decides(fixed, head, whole)
-  }
-}
-
 proof fn ends_where_fixed(matcher: Matcher, bytes: [u8]) {
   require not matcher.roams and matcher.fixed.accepts(bytes) and bytes.size <= max_size
   claim end_in(matcher.rules, bytes) == matcher.fixed.size
