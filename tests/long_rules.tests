@@ -1,6 +1,7 @@
 // Small catalogs of long rules. Their work could multiply by the rules' sizes, the places and the
 // chunks, so each test limits it. A test counts CPU time in steps, whatever the machine.
-import sniffer { BadFormat, Catalog, Format, Rule, bytes_at, bytes_between, masked_at }
+import sniffer { Answer, BadFormat, Catalog, Format, Rule }
+import sniffer { bytes_at, bytes_between, masked_at, masked_between }
 import ./samples { in_at_most }
 
 fn run_of(byte: u8, count: Size) -> List<u8> { List.filled(count, byte) }
@@ -45,4 +46,43 @@ test "a byte that's not ASCII can only roam past the text" {
   var stream = in_at_most(1s, () => text_with_0xff(1)).start()
   expect stream.push(run_of(' ', 4096)) == :need(1)
   expect stream.push([0xff]) == :matched(0)
+}
+
+// The answer once there's a verdict or the input runs out, and how many bytes were pushed by then.
+fn followed(cpu: Duration, catalog: Catalog<Int>, input: [u8]) -> (Answer<Int>, Int) {
+  in_at_most(cpu, () => {
+    var stream = catalog.start()
+    for byte in input {
+      if stream.push([byte]) is not :need(_) { break }
+    }
+
+    (stream.answer, stream.held.size)
+  })
+}
+
+fn mpeg_streams() -> Catalog<Int> {
+  catalog_of(3, kind => {
+    packet = [188, 192, 204][kind]
+    mask = List.filled_by(9 * packet + 1, i => if i % packet == 0 { u8(0xff) } else { 0 })
+    [masked_between(0, packet - 1, run_of('G', mask.size), mask)]
+  })
+}
+
+test "a sender can't stall MPEG-TS with sync bytes" {
+  expect followed(300ms, mpeg_streams(), run_of('G', 2000)) == (:matched(0), 1693)
+}
+
+test "MPEG-TS matches at its tenth packet" {
+  input = "x".repeat(100) + "G".pad_end(188, 'x').repeat(11)
+  expect followed(300ms, mpeg_streams(), input) == (:matched(0), 1793)
+}
+
+fn late_tags() -> Catalog<Int> {
+  mask = run_of(0, 128) + run_of(0xff, 4)
+  catalog_of(10, kind => [masked_between(0, 1023, concat([run_of(0, 128), "TAG{kind}"]), mask)])
+}
+
+test "plain text doesn't stall patterns that start under a mask of 0" {
+  expect followed(300ms, late_tags(), "hello there\n".repeat(100)) == (:no_match, 1152)
+  expect followed(300ms, late_tags(), "x".repeat(500) + "TAG3") == (:matched(3), 504)
 }
