@@ -25,11 +25,15 @@ table Spot | offset: Size {
 type Unit = List<Cell> where 1 <= it.size <= 3
 type Mark = List<Cell> where it.size <= 3
 
-// The unit over and over, up to `end`, with the mark somewhere in it.
-data Stripes { unit: Unit, end: Spot, mark: Mark, mark_at: Spot }
+// The unit over and over, up to `end`, with the mark somewhere in it. If it's sparse, it only looks
+// at every 61st byte.
+data Stripes { unit: Unit, is_sparse: Bool, end: Spot, mark: Mark, mark_at: Spot }
 
 fn Stripes.cells(self) -> List<Cell> {
-  cells = List.filled_by(@end.offset, i => @unit[i % @unit.size])
+  cells = List.filled_by(@end.offset, i => {
+    if @is_sparse and i % 61 != 0 { Cell.anything } else { @unit[i % @unit.size] }
+  })
+
   at = min(@mark_at.offset, cells.size)
   cells[..at] + @mark + cells[at..]
 }
@@ -75,4 +79,26 @@ test "making a format takes one pass of its pattern, however long its fixed rule
   plan: Plan,
 ) {
   _ = in_at_most(plan.one_pass(), () => catalog_of([plan]))
+}
+
+type Offset = Int where 0 <= it < 3 * long
+type Changes = List<(Offset, Cell)> where it.size <= 3
+
+// A stream that nearly has the pattern at every place.
+fn Plan.near_miss(self, changes: Changes) -> List<u8> {
+  unit = @pattern.unit
+  var bytes = List.filled_by(3 * long, i => unit[i % unit.size].byte)
+  for (offset, cell) in changes { bytes[offset] = cell.byte }
+  bytes
+}
+
+test "an answer only pays for the bytes that a pattern looks at" (
+  plan: Plan,
+  changes: Changes,
+  seen: Offset,
+) {
+  catalog = catalog_of([plan]) else return
+  prefix = plan.near_miss(changes)[..seen]
+  looks = plan.pattern.cells().count(cell => cell != :anything)
+  _ = in_at_most(1us * (40 + looks) * long / 20, () => catalog.peek(prefix))
 }
