@@ -2,6 +2,7 @@
 // places would, but only makes those that it needs, so its size doesn't multiply by their number.
 part proofs/matcher
 
+import ./pattern { Pattern }
 import ./rule {
   Flaw, Masked, Roaming, Rule, all_allow, all_hold, are_ascending, are_plain, are_usable, can_hold,
   end_in, end_of, is_due, max_size, placed, roams_again, rules_at,
@@ -18,15 +19,15 @@ pub type Matcher {
   // The roaming pattern, and the places that don't contradict the fixed rules, in order. A format
   // that doesn't roam has an empty pattern at 0, which every stream has.
   roams: Bool,
-  pattern: Masked,
+  pattern: Pattern,
   places: List<Size>,
 }
-  claim @pattern.mask.size == @pattern.size() and @places.size > 0 and are_ascending(@places)
+  claim @places.size > 0 and are_ascending(@places)
   claim @roams or (are_plain(@rules) and @fixed.stands_for(@rules))
   claim every place in @places {
-    place + @pattern.size() <= max_size and is_usable_at(@rules, @fixed, @pattern, place)
+    place + @pattern.size() <= max_size and is_usable_at(@rules, @fixed, @pattern.masked, place)
   }
-  claim has_every_place(@rules, @fixed, @pattern, @places)
+  claim has_every_place(@rules, @fixed, @pattern.masked, @places)
 
 pub type Fault = bad_rule(Size, Flaw) | second_roaming_rule(Size) | contradiction
 
@@ -70,7 +71,7 @@ fn without_roaming(rules: [Rule], priority: Int) -> Matcher? {
   claim (result is not none) == can_hold(rules)
 
   fixed = try Signature.new(rules)
-  pattern = Masked { pattern: [], mask: [] }
+  pattern = Pattern.new(Masked { pattern: [], mask: [] })
   Matcher { priority, rules, fixed, roams: false, pattern, places: [0] }
 }
 
@@ -104,7 +105,7 @@ fn with_roaming(rules: [Rule], index: Size, priority: Int) -> Matcher? {
   prove has_every_place(rules, fixed, pattern, places)
   if places.is_empty() { return none }
   prove is_usable_at(rules, fixed, pattern, places[0])
-  Matcher { priority, rules, fixed, roams: true, pattern, places }
+  Matcher { priority, rules, fixed, roams: true, pattern: Pattern.new(pattern), places }
 }
 
 // Where the format ends if its pattern is at this place.
@@ -166,11 +167,8 @@ fn Matcher.next_size_by_place(self, prefix: [u8]) -> Size? {
   proved require not @accepts(prefix)
   claim if result is some(size) { @is_open_until(prefix, size) } else { not @can_match(prefix) }
 
-  if @fixed.next_size(prefix) is none and not @fixed.matches(prefix) {
-    proof fixed_rules_out(self, prefix)
-    return none
-  }
-
+  rest = try @fixed.rest_after(prefix)
+  fixed_look = rest.next_look()
   var soonest: Size? = none
   for index, place in @places {
     // This is why no byte before `soonest` is asked for in vain.
@@ -184,11 +182,16 @@ fn Matcher.next_size_by_place(self, prefix: [u8]) -> Size? {
       if @can_match_at(prefix, earlier) { soonest is some(size) and size <= @end_at(earlier) }
     }
 
-    // Places where the pattern is whole all wait for the same fixed rules, so one of them will do.
-    if soonest is not none and place + @pattern.size() <= prefix.size { continue }
+    // A place that would ask for nothing sooner needn't be compared with the bytes.
+    if soonest is some(size) and size <= @next_size_at(place, prefix.size, fixed_look) {
+      if place >= prefix.size { break }
+      continue
+    }
+
     if not @pattern.agrees_so_far(prefix, place) { continue }
-    next = @next_size_at(prefix, place) else continue
-    soonest = min(next, soonest else next)
+    if not rest.allows(@pattern.masked, place) { continue }
+    next = @next_size_at(place, prefix.size, fixed_look)
+    soonest = next
 
     // No later place looks at an earlier byte than the next one, or than a place that's yet to
     // start.
@@ -199,19 +202,12 @@ fn Matcher.next_size_by_place(self, prefix: [u8]) -> Size? {
   soonest
 }
 
-fn Matcher.next_size_at(self, prefix: [u8], place: Size) -> Size? {
-  proved require @places.has(place) and not @accepts(prefix)
-  claim if result is some(size) {
-    prefix.size < size <= @end_at(place) and @is_due_until(prefix, size)
-  } else {
-    not @can_match_at(prefix, place)
-  }
-
-  signature = @signature_at(place)
-  proof too_late_to_match(signature, prefix)
-  size = try signature.next_size(prefix)
-  proof signature_is_due(self, signature, place, prefix, size)
-  size
+// The size that takes in the next byte that's looked at with the pattern here, or else the end.
+fn Matcher.next_size_at(self, place: Size, seen: Size, fixed_look: Size?) -> Int {
+  var next = @end_at(place)
+  if fixed_look is some(at) { next = min(next, at + 1) }
+  if @pattern.next_look(seen, place) is some(at) { next = min(next, at + 1) }
+  next
 }
 
 // The shortest bytes that match both formats, or none if nothing does.
@@ -328,7 +324,7 @@ fn Matcher.first_partner(
   if not signature.meets(other.fixed) { return none }
   for candidate in candidates {
     if @both_end_at(place, other, candidate) >= limit { break }
-    if @pattern.clashes(place, other.pattern, candidate) { continue }
+    if @pattern.masked.clashes(place, other.pattern.masked, candidate) { continue }
     if signature.meets(other.signature_at(candidate)) { return candidate }
   }
 

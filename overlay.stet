@@ -17,12 +17,19 @@ pub fn can_overlay(fields: [Field], pattern: Masked, place: Size) -> Bool {
   while not rest.is_empty() and rest[0].offset < place + pattern.size() {
     decreases rest.size
 
-    (count, end) = first_run(rest)
+    (count, end) = rest_of_run(rest, rest[0].end())
     if not run_allows(rest[..count], end, pattern, place) { return false }
     rest = rest[count..]
   }
 
   true
+}
+
+// The same for fields that the pattern is known to agree with, once `cut` is put in front of them.
+// Those all start at one byte, so only their run is in doubt.
+pub fn can_overlay_cut(cut: [Field], later: [Field], pattern: Masked, place: Size) -> Bool {
+  (count, end) = rest_of_run(later, cut[0].offset + 4)
+  search_run(cut + later[..count], end, pattern, place)
 }
 
 // Where the run that has this byte starts, or the byte's own offset if no run has it.
@@ -37,12 +44,12 @@ fn run_start(fields: [Field], at: Size) -> Size {
   start
 }
 
-// How many fields the first run has, and where it ends.
-fn first_run(fields: [Field]) -> (Size, Size) {
-  var end = fields[0].end()
-  for index in 1..fields.size {
-    if fields[index].offset >= end { return (index, end) }
-    end = max(end, fields[index].end())
+// How many of the fields belong to a run that reaches at least this far, and where it ends.
+fn rest_of_run(fields: [Field], reach: Size) -> (Size, Size) {
+  var end = reach
+  for index, field in fields {
+    if field.offset >= end { return (index, end) }
+    end = max(end, field.end())
   }
 
   (fields.size, end)

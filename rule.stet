@@ -124,21 +124,6 @@ internal fn rules_at(rules: [Rule], place: Size) -> List<Rule> {
   })
 }
 
-// Whether the pattern, put at this place, agrees with as much of it as the bytes reach.
-internal fn Masked.agrees_so_far(self, bytes: [u8], place: Size) -> Bool {
-  proved require @mask.size == @pattern.size
-  claim if place + @size() <= bytes.size { result == @is_at(bytes, place) }
-  claim every stream: List<u8> {
-    if appears_at(stream, bytes, 0) and @is_at(stream, place) { result }
-  }
-
-  for i in 0..min(@pattern.size, bytes.size - place) {
-    if (bytes[place + i] & @mask[i]) != (@pattern[i] & @mask[i]) { return false }
-  }
-
-  true
-}
-
 // Whether two patterns, put at these places, disagree on a bit that both look at.
 internal fn Masked.clashes(self, place: Size, other: Masked, other_place: Size) -> Bool {
   proved require @mask.size == @pattern.size and other.mask.size == other.pattern.size

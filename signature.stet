@@ -2,7 +2,7 @@
 part proofs/signature
 
 import ./field { Field, all_fit, byte_at }
-import ./overlay { can_overlay }
+import ./overlay { can_overlay, can_overlay_cut }
 import ./rule { Masked, Rule, all_hold, are_plain, can_hold, end_of, is_checked_at, max_size }
 import ./search
 
@@ -135,18 +135,24 @@ pub fn Signature.next_size(self, prefix: [u8]) -> Size? {
   }
 
   if @size <= prefix.size { return none }
+  rest = try @rest_after(prefix)
+  if rest.next_look() is some(at) { at + 1 } else { @size }
+}
 
-  var cut = List<Field>(), next = @size
+// What a prefix leaves to be checked: what's left of the numbers that it ends inside, and the
+// fields that it hasn't reached.
+pub data Rest { cut: List<Field>, later: [Field] }
+
+// It's none if no stream that starts with the prefix matches.
+pub inline fn Signature.rest_after(self, prefix: [u8]) -> Rest? {
+  var cut = List<Field>(), reached = @fields.size
   for index, field in @fields {
     invariant every stream: List<u8> {
       if appears_at(stream, prefix, 0) { all_fit(@fields[..index], stream) == all_fit(cut, stream) }
     }
 
-    // A number that the prefix ends inside looks at the very next byte.
-    invariant cut.is_empty() or @stops_at(prefix.size + 1)
-
     if field.offset >= prefix.size {
-      next = min(next, field.offset + 1)
+      reached = index
       break
     }
 
@@ -159,15 +165,20 @@ pub fn Signature.next_size(self, prefix: [u8]) -> Size? {
 
   // The fields that haven't started are known to agree with each other. But what's left of a number
   // that the prefix ends inside may disagree with them.
-  if cut.is_empty() {
-    // Nothing looks at the bytes before the next field, so none of them can rule the signature out.
-    proof survives_a_gap(self, prefix, next)
-    return next
+  if not cut.is_empty() {
+    run = try search.solve_run(@fields, cut, prefix.size)
+    proof survives_by_run(self, prefix, cut, run)
   }
 
-  run = try search.solve_run(@fields, cut, prefix.size)
-  proof survives_by_run(self, prefix, cut, run)
-  prefix.size + 1
+  Rest { cut, later: @fields[reached..] }
+}
+
+// The next byte that's looked at.
+pub fn Rest.next_look(self) -> Size? { @cut.first()?.offset else @later.first()?.offset }
+
+// Whether the rest can still be satisfied with the pattern at a place that the signature allows.
+pub fn Rest.allows(self, pattern: Masked, place: Size) -> Bool {
+  @cut.is_empty() or can_overlay_cut(@cut, @later, pattern, place)
 }
 
 // The shortest bytes that match both signatures, or none if nothing does.

@@ -57,32 +57,6 @@ proof fn too_late_to_match(signature: Signature, prefix: [u8]) {
   }
 }
 
-proof fn fixed_rules_out(matcher: Matcher, prefix: [u8]) {
-  require not matcher.fixed.accepts(prefix)
-  require matcher.fixed.size <= prefix.size or not matcher.fixed.can_match(prefix)
-  claim not matcher.can_match(prefix)
-
-  too_late_to_match(matcher.fixed, prefix)
-}
-
-proof fn signature_is_due(
-  matcher: Matcher,
-  signature: Signature,
-  place: Size,
-  prefix: [u8],
-  size: Int,
-) {
-  require all_allow(matcher.rules, place) and signature.stands_for(placed(matcher.rules, place))
-  require every stream: List<u8> {
-    if signature.accepts(stream) { matcher.accepts(stream) }
-  }
-
-  require size <= signature.size
-    and signature.survives_until(prefix, size)
-    and signature.stops_at(size)
-  claim matcher.is_due_until(prefix, size)
-}
-
 proof fn fixed_is_open(matcher: Matcher, prefix: [u8], size: Int) {
   require not matcher.roams and prefix.size < size <= matcher.fixed.size
   require matcher.fixed.survives_until(prefix, size) and matcher.fixed.stops_at(size)
