@@ -86,3 +86,17 @@ test "plain text doesn't stall patterns that start under a mask of 0" {
   expect followed(300ms, late_tags(), "hello there\n".repeat(100)) == (:no_match, 1152)
   expect followed(300ms, late_tags(), "x".repeat(500) + "TAG3") == (:matched(3), 504)
 }
+
+fn zeros_and_mark() -> Catalog<Int> {
+  catalog_of(1, _ => [bytes_between(0, 4095, concat([run_of(0, 4096), "MARK"]))])
+}
+
+test "a run of zeros doesn't stall a pattern that starts with one" {
+  set_time_limit(120s)
+  expect followed(2s, zeros_and_mark(), run_of(0, 8192)) == (:no_match, 8192)
+}
+
+test "a pattern is found at the end of a longer run of zeros" {
+  set_time_limit(120s)
+  expect followed(2s, zeros_and_mark(), concat([run_of(0, 5000), "MARK"])) == (:matched(0), 5004)
+}
