@@ -102,3 +102,23 @@ test "an answer only pays for the bytes that a pattern looks at" (
   looks = plan.pattern.cells().count(cell => cell != :anything)
   _ = in_at_most(1us * (40 + looks) * long / 20, () => catalog.peek(prefix))
 }
+
+test "a stream takes a few passes of its pattern, however it's cut up" (
+  plan: Plan,
+  changes: Changes,
+  is_hinted: Bool,
+  is_bytewise: Bool,
+) {
+  catalog = catalog_of([plan]) else return
+  input = plan.near_miss(changes)
+
+  // Each answer goes over the fixed rules again.
+  limit = plan.one_pass() + 50us * input.size * plan.fixed.size
+  sniffed = in_at_most(limit, () => {
+    var stream = catalog.start_with_hint(if is_hinted { 0 } else { none })
+    for chunk in input.chunks(if is_bytewise { 1 } else { 7 }) { _ = stream.push(chunk) }
+    (stream.answer, stream.finish().kind)
+  })
+
+  expect sniffed == (catalog.peek(input), catalog.identify(input))
+}
