@@ -1,7 +1,7 @@
 // Chooses among formats, which it names by their positions. `hinted` says of each format whether
 // it's of the hinted kind, and is empty if there's no hint. The loops over the formats are inline,
 // with their callers, so that a call with no hint gets a copy that does no work for one.
-import ./matcher { Matcher }
+import ./matcher { Matcher, Scan }
 import ./rule { end_in, ends_alike }
 
 // A format that matches a stream, and how many of the stream's bytes that took.
@@ -18,8 +18,34 @@ pub fn Match.outranks(self, other: Match) -> Bool {
 
 fn is_hinted(hinted: [Bool], index: Size) -> Bool { index < hinted.size and hinted[index] }
 
+// A stream's scans, by their formats' positions. They save work, and never change an answer.
+pub type Scans = Map<Size, Scan>
+
+pub fn start_scans(matchers: [Matcher], bytes: [u8]) -> Scans {
+  claim can_trust(matchers, result, bytes)
+
+  var scans = Scans()
+  for index, matcher in matchers {
+    if matcher.start_scan(bytes) is some(scan) { scans[index] = scan }
+  }
+
+  scans
+}
+
+pub fn extend_scans(matchers: [Matcher], edit scans: Scans, bytes: [u8]) {
+  proved require can_trust(matchers, scans, bytes)
+  claim can_trust(matchers, scans, bytes)
+
+  for index, edit scan in scans { matchers[index].extend_scan(edit scan, bytes) }
+}
+
+inline fn scan_of(scans: Scans?, matcher: Matcher, index: Size) -> read Scan? {
+  if matcher.roams { scans?.get(index) } else { none }
+}
+
 // The format that wins if the stream ends after these bytes.
-pub inline fn winner(matchers: [Matcher], hinted: [Bool], bytes: [u8]) -> Size? {
+pub inline fn winner(matchers: [Matcher], hinted: [Bool], scans: Scans?, bytes: [u8]) -> Size? {
+  proved require if scans is some(known) { can_trust(matchers, known, bytes) }
   claim is_winner(matchers, hinted, result, bytes)
 
   var best: Match? = none
@@ -47,7 +73,8 @@ pub inline fn winner(matchers: [Matcher], hinted: [Bool], bytes: [u8]) -> Size? 
 
     if best is some(leader) and leader.outranks(at_best) { continue }
 
-    found = Match { ..at_best, end: matcher.match_end(bytes) else continue }
+    end = matcher.match_end(bytes, scan_of(scans, matcher, index)) else continue
+    found = Match { ..at_best, end }
     if best is some(leader) and leader.outranks(found) { continue }
     best = found
   }
@@ -57,7 +84,14 @@ pub inline fn winner(matchers: [Matcher], hinted: [Bool], bytes: [u8]) -> Size? 
 
 // Once `leader` is the winner so far, how long the stream has to get before anything that could
 // beat it can change. It's none if nothing could, which makes the leader final.
-pub inline fn next_size(matchers: [Matcher], hinted: [Bool], leader: Size?, prefix: [u8]) -> Size? {
+pub inline fn next_size(
+  matchers: [Matcher],
+  hinted: [Bool],
+  scans: Scans?,
+  leader: Size?,
+  prefix: [u8],
+) -> Size? {
+  proved require if scans is some(known) { can_trust(matchers, known, prefix) }
   proved require is_winner(matchers, hinted, leader, prefix)
   claim if result is none {
     every stream: List<u8> {
@@ -104,7 +138,7 @@ pub inline fn next_size(matchers: [Matcher], hinted: [Bool], leader: Size?, pref
       if not (is_favored and matcher.priority == matchers[best].priority) { continue }
     }
 
-    next = matcher.next_size(prefix) else continue
+    next = matcher.next_size(prefix, scan_of(scans, matcher, index)) else continue
     soonest = min(next, soonest else next)
   }
 
@@ -171,6 +205,12 @@ pub spec fn is_winner(matchers: [Matcher], hinted: [Bool], choice: Size?, stream
     and every rival, matcher in matchers {
       not (would_beat(matchers, hinted, rival, choice, stream) and matcher.accepts(stream))
     }
+}
+
+pub spec fn can_trust(matchers: [Matcher], scans: Scans, prefix: [u8]) -> Bool {
+  every index, scan in scans {
+    index < matchers.size and matchers[index].can_trust(scan, prefix)
+  }
 }
 
 pub spec fn is_marked(hinted: [Bool], index: Int) -> Bool { hinted.get(index) == true }

@@ -7,7 +7,7 @@ import ./rule {
   Flaw, Masked, Roaming, Rule, all_allow, all_hold, are_ascending, are_plain, are_usable, can_hold,
   end_in, end_of, is_due, max_size, placed, roams_again, rules_at,
 }
-import ./signature { Signature, prefix_decides }
+import ./signature { Rest, Signature, prefix_decides }
 
 pub type Matcher {
   pub readonly priority: Int,
@@ -18,7 +18,7 @@ pub type Matcher {
 
   // The roaming pattern, and the places that don't contradict the fixed rules, in order. A format
   // that doesn't roam has an empty pattern at 0, which every stream has.
-  roams: Bool,
+  pub readonly roams: Bool,
   pattern: Pattern,
   places: List<Size>,
 }
@@ -119,8 +119,42 @@ fn Matcher.signature_at(self, place: Size) -> Signature {
   Signature.of_usable(rules_at(@rules, place))
 }
 
+// What a stream remembers of a roaming format, so that it never goes back to a place that it has
+// ruled out. Its first `seen` bytes have reached this many places, and left these alive.
+pub type Scan { seen: Size, reached: Size, alive: List<Size> }
+
+// It's none if the format doesn't roam, or is out at every place because of its fixed rules.
+pub fn Matcher.start_scan(self, bytes: [u8]) -> Scan? {
+  claim if result is some(scan) { @can_trust(scan, bytes) }
+
+  if not @roams or @fixed.rest_after(bytes) is none { return none }
+  Scan { seen: 0, reached: 0, alive: [] }
+}
+
+// Each byte is compared once for each place that's alive.
+pub fn Matcher.extend_scan(self, edit scan: Scan, bytes: [u8]) {
+  proved require @can_trust(scan, bytes)
+  claim @can_trust(scan, bytes)
+
+  seen = scan.seen
+  scan.alive.retain(place => @pattern.agrees_so_far(bytes, place, from: seen))
+  for place in @places[scan.reached..] {
+    if place >= bytes.size { break }
+    if @pattern.agrees_so_far(bytes, place) { scan.alive.push(place) }
+    scan.reached += 1
+  }
+
+  scan.seen = bytes.size
+}
+
+// The places that are still worth trying, as two lists that follow each other.
+inline fn Matcher.places_left(self, scan: read Scan?) -> ([Size], [Size]) {
+  if scan is some(known) { (known.alive, @places[known.reached..]) } else { ([], @places) }
+}
+
 // How many of the bytes it takes to match, or none if they don't.
-pub fn Matcher.match_end(self, bytes: [u8]) -> Size? {
+pub fn Matcher.match_end(self, bytes: [u8], scan: read Scan?) -> Size? {
+  proved require if scan is some(known) { @can_trust(known, bytes) }
   claim (result is not none) == @accepts(bytes)
   claim if result is some(end) { end == end_in(@rules, bytes) }
 
@@ -130,19 +164,21 @@ pub fn Matcher.match_end(self, bytes: [u8]) -> Size? {
     return @fixed.size
   }
 
-  place = try @first_place_in(bytes)
+  (alive, ahead) = @places_left(scan)
+  place = try (@first_place_in(bytes, alive) else @first_place_in(bytes, ahead))
   proof ends_at_first_place(self, bytes, place)
   @end_at(place)
 }
 
-// The first place where the bytes have the whole pattern.
-fn Matcher.first_place_in(self, bytes: [u8]) -> Size? {
-  claim if result is some(place) { @places.has(place) and @pattern.is_at(bytes, place) }
-  claim every place in @places {
+// The first of these places where the bytes have the whole pattern.
+fn Matcher.first_place_in(self, bytes: [u8], places: [Size]) -> Size? {
+  proved require are_ascending(places)
+  claim if result is some(place) { places.has(place) and @pattern.is_at(bytes, place) }
+  claim every place in places {
     if @pattern.is_at(bytes, place) { result is some(first) and first <= place }
   }
 
-  for place in @places {
+  for place in places {
     if place + @pattern.size() > bytes.size { break }
     if @pattern.agrees_so_far(bytes, place) { return place }
   }
@@ -152,36 +188,34 @@ fn Matcher.first_place_in(self, bytes: [u8]) -> Size? {
 
 // For a prefix that doesn't match, how long the stream has to get before the format could match or
 // be ruled out. It's none if the format is out already.
-pub inline fn Matcher.next_size(self, prefix: [u8]) -> Size? {
-  proved require not @accepts(prefix)
+pub inline fn Matcher.next_size(self, prefix: [u8], scan: read Scan?) -> Size? {
+  proved require not @accepts(prefix) and if scan is some(known) { @can_trust(known, prefix) }
   claim if result is some(size) { @is_open_until(prefix, size) } else { not @can_match(prefix) }
 
-  if @roams { return @next_size_by_place(prefix) }
+  if @roams { return @next_size_by_place(prefix, scan) }
   size = try @fixed.next_size(prefix)
   proof fixed_is_open(self, prefix, size)
   size
 }
 
 // The least of the places' next sizes.
-fn Matcher.next_size_by_place(self, prefix: [u8]) -> Size? {
-  proved require not @accepts(prefix)
+fn Matcher.next_size_by_place(self, prefix: [u8], scan: read Scan?) -> Size? {
+  proved require not @accepts(prefix) and if scan is some(known) { @can_trust(known, prefix) }
   claim if result is some(size) { @is_open_until(prefix, size) } else { not @can_match(prefix) }
 
   rest = try @fixed.rest_after(prefix)
+  (alive, ahead) = @places_left(scan)
+  among_alive = @next_size_among(alive, prefix, rest, none)
+  soonest = @next_size_among(ahead, prefix, rest, among_alive)
+  proof open_by_places(self, prefix, soonest)
+  soonest
+}
+
+// The least of these places' next sizes and the one that's been found so far.
+fn Matcher.next_size_among(self, places: [Size], prefix: [u8], rest: Rest, so_far: Size?) -> Size? {
   fixed_look = rest.next_look()
-  var soonest: Size? = none
-  for index, place in @places {
-    // This is why no byte before `soonest` is asked for in vain.
-    invariant if soonest is some(size) { prefix.size < size and @is_due_until(prefix, size) }
-    invariant if soonest is some(size) {
-      every later in @places[index..] { size <= @end_at(later) }
-    }
-
-    // This is why the format can't match before `soonest`.
-    invariant every earlier in @places[..index] {
-      if @can_match_at(prefix, earlier) { soonest is some(size) and size <= @end_at(earlier) }
-    }
-
+  var soonest = so_far
+  for place in places {
     // A place that would ask for nothing sooner needn't be compared with the bytes.
     if soonest is some(size) and size <= @next_size_at(place, prefix.size, fixed_look) {
       if place >= prefix.size { break }
@@ -198,7 +232,6 @@ fn Matcher.next_size_by_place(self, prefix: [u8]) -> Size? {
     if next == prefix.size + 1 or place >= prefix.size { break }
   }
 
-  proof open_by_places(self, prefix, soonest)
   soonest
 }
 
@@ -370,6 +403,16 @@ pub spec fn Matcher.cannot_match_before(self, prefix: [u8], size: Int) -> Bool {
 
 pub spec fn Matcher.is_open_until(self, prefix: [u8], size: Int) -> Bool {
   prefix.size < size and @is_due_until(prefix, size) and @cannot_match_before(prefix, size)
+}
+
+// The scan has only dropped places that this prefix rules out.
+pub spec fn Matcher.can_trust(self, scan: Scan, prefix: [u8]) -> Bool {
+  scan.reached <= @places.size
+    and are_ascending(scan.alive)
+    and (every place in scan.alive { @places[..scan.reached].has(place) })
+    and every place in @places[..scan.reached] {
+      if @pattern.agrees(prefix, place) { scan.alive.has(place) }
+    }
 }
 
 spec fn Matcher.accepts_at(self, stream: [u8], place: Int) -> Bool {

@@ -34,13 +34,15 @@ pub fn Pattern.next_look(self, from: Size, place: Size) -> Int? {
   if next < @size() { place + next } else { none }
 }
 
-// Whether the pattern, put at this place, agrees with as much of it as the bytes reach.
-pub inline fn Pattern.agrees_so_far(self, bytes: [u8], place: Size) -> Bool {
-  claim result == @agrees(bytes, place)
+// Whether the pattern, put at this place, agrees with as much of it as the bytes reach. Those
+// before `from` aren't compared.
+pub inline fn Pattern.agrees_so_far(self, bytes: [u8], place: Size, from: Size = 0) -> Bool {
+  claim if @agrees(bytes, place) { result }
+  claim if result and from == 0 { @agrees(bytes, place) }
 
   Masked { pattern, mask } = @masked
   end = min(@size(), bytes.size - place)
-  var i = 0
+  var i = max(from - place, 0)
   while i < end {
     decreases @size() - i
 

@@ -5,7 +5,7 @@ pub module
 // The bytes come from strangers, so a release has to prove that nothing here can panic.
 must not panic
 
-import ./decision { Match }
+import ./decision { Match, Scans }
 import ./matcher { Matcher }
 import ./rule {
   Masked, Range, Roaming, all_hold, are_usable, is_place, is_within_reach, largest_number,
@@ -210,7 +210,7 @@ fn Catalog.hinted_by<Kind: Owned + Equal>(self, hint: Kind?) -> List<Bool> {
 inline fn Catalog.kind_of<Kind: Owned + Copy>(self, hinted: [Bool], input: [u8]) -> Kind? {
   claim @gives_with(hinted, input, result)
 
-  @kinds.value[try decision.winner(@matchers.value, hinted, input)]
+  @kinds.value[try decision.winner(@matchers.value, hinted, none, input)]
 }
 
 pub type Answer<Kind: Owned> =
@@ -225,7 +225,7 @@ pub fn Catalog.peek<Kind: Owned + Copy>(self, prefix: [u8]) -> Answer<Kind> {
   claim @is_right(result, prefix)
   claim terminates
 
-  @answer_to([], prefix)
+  @answer_to([], none, prefix)
 }
 
 // As `peek`, but with a hint. A match then also waits while the hinted kind could still tie with
@@ -238,19 +238,20 @@ pub fn Catalog.peek_with_hint<Kind: Owned + Copy + Equal>(
   claim @is_right_with(@marks(hint), result, prefix)
   claim terminates
 
-  @answer_to(@hinted_by(hint), prefix)
+  @answer_to(@hinted_by(hint), none, prefix)
 }
 
 inline fn Catalog.answer_to<Kind: Owned + Copy>(
   self,
   hinted: [Bool],
+  scans: Scans?,
   prefix: [u8],
 ) -> Answer<Kind> {
-  proved require @marks_whole_kinds(hinted)
+  proved require @marks_whole_kinds(hinted) and @can_trust(scans, prefix)
   claim @is_right_with(hinted, result, prefix)
 
-  leader = decision.winner(@matchers.value, hinted, prefix)
-  if decision.next_size(@matchers.value, hinted, leader, prefix) is some(size) {
+  leader = decision.winner(@matchers.value, hinted, scans, prefix)
+  if decision.next_size(@matchers.value, hinted, scans, leader, prefix) is some(size) {
     return :need(size - prefix.size)
   }
 
@@ -268,8 +269,12 @@ pub unique type Sniffer<Kind: Owned> {
 
   // Which of the catalog's formats are of this stream's hinted kind.
   hinted: List<Bool>,
+
+  // Which places are left, once the stream has started to come in small chunks.
+  scans: Scans? = none,
 }
   claim @catalog.marks_whole_kinds(@hinted) and @catalog.is_right_with(@hinted, @answer, @held)
+  claim @catalog.can_trust(@scans, @held)
 
 // A stream's kind, or none if no format matches, and every byte that was pushed.
 pub data Sniffed<Kind: Owned> { kind: Kind?, bytes: List<u8> }
@@ -287,7 +292,7 @@ pub fn Catalog.start_with_hint<Kind: Owned + Copy + Equal>(self, hint: Kind?) ->
     and result.marks() == @marks(hint)
 
   hinted = @hinted_by(hint)
-  Sniffer { catalog: self, held: [], answer: @answer_to(hinted, []), hinted }
+  Sniffer { catalog: self, held: [], answer: @answer_to(hinted, none, []), hinted }
 }
 
 // Adds the stream's next bytes. A chunk may be of any size, whatever was asked for, and it's kept
@@ -299,15 +304,24 @@ pub fn Sniffer.push<Kind: Owned + Copy>(edit self, chunk: [u8]) -> Answer<Kind> 
   claim if old @answer is not :need(_) { identical(result, old @answer) }
 
   @held.extend(chunk)
-  if @answer is :need(count) {
-    @answer = if chunk.size < count {
-      :need(count - chunk.size)
-    } else if @hinted.is_empty() {
-      // The same answer as below, from code that does no work for a hint.
-      @catalog.peek(@held)
-    } else {
-      @catalog.answer_to(@hinted, @held)
-    }
+  :need(count) = @answer else return @answer
+  if chunk.size < count {
+    @answer = :need(count - chunk.size)
+    return @answer
+  }
+
+  // Few chunks can each be a quarter of the stream so far, so those aren't worth remembering.
+  matchers = @catalog.matchers.value
+  if @scans is none and chunk.size < @held.size / 4 {
+    @scans = decision.start_scans(matchers, @held)
+  }
+
+  if edit @scans is some(scans) { decision.extend_scans(matchers, edit scans, @held) }
+  @answer = if @hinted.is_empty() {
+    // The same answer as below, from code that does no work for a hint.
+    @catalog.answer_to([], @scans, @held)
+  } else {
+    @catalog.answer_to(@hinted, @scans, @held)
   }
 
   @answer
@@ -405,7 +419,7 @@ fn Catalog.match_in(self, index: Size, example: [u8]) -> Match {
   proved require @matches(index, example)
 
   matcher = @matchers.value[index]
-  end = matcher.match_end(example) else panic("an example matches both of its formats")
+  end = matcher.match_end(example, none) else panic("an example matches both of its formats")
   Match { index, priority: matcher.priority, end }
 }
 
@@ -563,6 +577,10 @@ spec fn has_one_priority_per_kind<Kind: Owned>(kinds: [Kind], matchers: [Matcher
       a.priority == b.priority or not identical(kinds.get(i), kinds.get(j))
     }
   }
+}
+
+spec fn Catalog.can_trust(self, scans: Scans?, prefix: [u8]) -> Bool {
+  if scans is some(known) { decision.can_trust(@matchers.value, known, prefix) }
 }
 
 // All of a kind's formats are hinted, or none is. Otherwise a kind could be kept waiting for

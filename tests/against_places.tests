@@ -111,6 +111,22 @@ test "every answer is the one that a format for each place gives" (
   }
 }
 
+type ChunkSize = Int where 1 <= it <= 9
+
+test "what a stream remembers changes no answer, wherever its chunks end" (
+  plans: Plans,
+  noise: [Cell; 32],
+  sizes: [ChunkSize; 16],
+) {
+  (roaming, spelled_out) = catalogs(plans)
+  input = bytes_of(noise)
+  var stream = roaming.start()
+  for size in sizes {
+    chunk = input[stream.held.size..].first_items(size)
+    expect stream.push(chunk) == spelled_out.peek(stream.held)
+  }
+}
+
 test "a pair's example is as short as that of any two of their places" (first: Plan, second: Plan) {
   (roaming, spelled_out) = catalogs([first, second])
   overlaps = roaming.audit()
