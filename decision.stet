@@ -26,7 +26,7 @@ pub fn start_scans(matchers: [Matcher], bytes: [u8]) -> Scans {
 
   var scans = Scans()
   for index, matcher in matchers {
-    if matcher.start_scan(bytes) is some(scan) { scans[index] = scan }
+    if matcher.roams and matcher.start_scan(bytes) is some(scan) { scans[index] = scan }
   }
 
   scans
@@ -40,7 +40,7 @@ pub fn extend_scans(matchers: [Matcher], edit scans: Scans, bytes: [u8]) {
 }
 
 inline fn scan_of(scans: Scans?, matcher: Matcher, index: Size) -> read Scan? {
-  if matcher.roams { scans?.get(index) } else { none }
+  if scans is some(known) and matcher.roams { known.get(index) } else { none }
 }
 
 // The format that wins if the stream ends after these bytes.

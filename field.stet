@@ -27,6 +27,8 @@ pub fn Field.accepts(self, bytes: [u8]) -> Bool {
   require @end() <= bytes.size
   claim result == @fits(bytes)
 
+  if @size == 1 { return @low <= (bytes[@offset] & @mask) <= @high }
+
   var number = 0
   for i in 0..@size {
     at = if @is_big_endian { @offset + i } else { @end() - 1 - i }

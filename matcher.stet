@@ -2,7 +2,7 @@
 // places would, but only makes those that it needs, so its size doesn't multiply by their number.
 part proofs/matcher
 
-import ./pattern { Pattern }
+import ./pattern { Miss, Pattern }
 import ./rule {
   Flaw, Masked, Roaming, Rule, all_allow, all_hold, are_ascending, are_plain, are_usable, can_hold,
   end_in, end_of, is_due, max_size, placed, roams_again, rules_at,
@@ -123,11 +123,11 @@ fn Matcher.signature_at(self, place: Size) -> Signature {
 // ruled out. Its first `seen` bytes have reached this many places, and left these alive.
 pub type Scan { seen: Size, reached: Size, alive: List<Size> }
 
-// It's none if the format doesn't roam, or is out at every place because of its fixed rules.
+// It's none if the fixed rules have ruled out every place.
 pub fn Matcher.start_scan(self, bytes: [u8]) -> Scan? {
   claim if result is some(scan) { @can_trust(scan, bytes) }
 
-  if not @roams or @fixed.rest_after(bytes) is none { return none }
+  if @fixed.rest_after(bytes) is none { return none }
   Scan { seen: 0, reached: 0, alive: [] }
 }
 
@@ -137,10 +137,10 @@ pub fn Matcher.extend_scan(self, edit scan: Scan, bytes: [u8]) {
   claim @can_trust(scan, bytes)
 
   seen = scan.seen
-  scan.alive.retain(place => @pattern.agrees_so_far(bytes, place, from: seen))
+  scan.alive.retain(place => @pattern.first_difference(bytes, place, seen) is none)
   for place in @places[scan.reached..] {
     if place >= bytes.size { break }
-    if @pattern.agrees_so_far(bytes, place) { scan.alive.push(place) }
+    if @pattern.first_difference(bytes, place, seen) is none { scan.alive.push(place) }
     scan.reached += 1
   }
 
@@ -153,7 +153,7 @@ inline fn Matcher.places_left(self, scan: read Scan?) -> ([Size], [Size]) {
 }
 
 // How many of the bytes it takes to match, or none if they don't.
-pub fn Matcher.match_end(self, bytes: [u8], scan: read Scan?) -> Size? {
+pub inline fn Matcher.match_end(self, bytes: [u8], scan: read Scan?) -> Size? {
   proved require if scan is some(known) { @can_trust(known, bytes) }
   claim (result is not none) == @accepts(bytes)
   claim if result is some(end) { end == end_in(@rules, bytes) }
@@ -163,6 +163,14 @@ pub fn Matcher.match_end(self, bytes: [u8], scan: read Scan?) -> Size? {
     proof ends_where_fixed(self, bytes)
     return @fixed.size
   }
+
+  @match_end_by_place(bytes, scan)
+}
+
+fn Matcher.match_end_by_place(self, bytes: [u8], scan: read Scan?) -> Size? {
+  proved require @fixed.accepts(bytes) and if scan is some(known) { @can_trust(known, bytes) }
+  claim (result is not none) == @accepts(bytes)
+  claim if result is some(end) { end == end_in(@rules, bytes) }
 
   (alive, ahead) = @places_left(scan)
   place = try (@first_place_in(bytes, alive) else @first_place_in(bytes, ahead))
@@ -178,9 +186,10 @@ fn Matcher.first_place_in(self, bytes: [u8], places: [Size]) -> Size? {
     if @pattern.is_at(bytes, place) { result is some(first) and first <= place }
   }
 
+  var miss = Miss {}
   for place in places {
     if place + @pattern.size() > bytes.size { break }
-    if @pattern.agrees_so_far(bytes, place) { return place }
+    if @pattern.agrees_so_far(bytes, place, edit miss) { return place }
   }
 
   none
@@ -214,15 +223,18 @@ fn Matcher.next_size_by_place(self, prefix: [u8], scan: read Scan?) -> Size? {
 // The least of these places' next sizes and the one that's been found so far.
 fn Matcher.next_size_among(self, places: [Size], prefix: [u8], rest: Rest, so_far: Size?) -> Size? {
   fixed_look = rest.next_look()
-  var soonest = so_far
+  var soonest = so_far, miss = Miss {}
   for place in places {
+    // Places where the pattern is whole all wait for the same fixed rules, so one of them will do.
+    if soonest is not none and place + @pattern.size() <= prefix.size { continue }
+
     // A place that would ask for nothing sooner needn't be compared with the bytes.
     if soonest is some(size) and size <= @next_size_at(place, prefix.size, fixed_look) {
       if place >= prefix.size { break }
       continue
     }
 
-    if not @pattern.agrees_so_far(prefix, place) { continue }
+    if not @pattern.agrees_so_far(prefix, place, edit miss) { continue }
     if not rest.allows(@pattern.masked, place) { continue }
     next = @next_size_at(place, prefix.size, fixed_look)
     soonest = next

@@ -34,25 +34,42 @@ pub fn Pattern.next_look(self, from: Size, place: Size) -> Int? {
   if next < @size() { place + next } else { none }
 }
 
-// Whether the pattern, put at this place, agrees with as much of it as the bytes reach. Those
-// before `from` aren't compared.
-pub inline fn Pattern.agrees_so_far(self, bytes: [u8], place: Size, from: Size = 0) -> Bool {
-  claim if @agrees(bytes, place) { result }
-  claim if result and from == 0 { @agrees(bytes, place) }
+// Where the pattern last differed from the bytes, as a position in the pattern and in the bytes.
+pub data Miss { index: Size = 0, offset: Size = 0 }
 
-  Masked { pattern, mask } = @masked
-  end = min(@size(), bytes.size - place)
+// Whether the pattern, put at this place, agrees with as much of it as the bytes reach. A place
+// usually fails where the one before it did, so that's tried first.
+pub inline fn Pattern.agrees_so_far(self, bytes: [u8], place: Size, edit last: Miss) -> Bool {
+  claim result == @agrees(bytes, place)
+
+  if @differs(bytes, place, last.index) { return false }
+  if last.offset >= place and @differs(bytes, place, last.offset - place) { return false }
+  index = @first_difference(bytes, place, 0) else return true
+  last = Miss { index, offset: place + index }
+  false
+}
+
+// The position in the pattern of the first difference from the bytes that start at `from`.
+pub inline fn Pattern.first_difference(self, bytes: [u8], place: Size, from: Size) -> Size? {
+  claim if result is some(index) { @differs(bytes, place, index) }
+  claim if result is none and from == 0 { @agrees(bytes, place) }
+
   var i = max(from - place, 0)
-  while i < end {
+  while i < min(@size(), bytes.size - place) {
     decreases @size() - i
 
-    if mask[i] == 0 { i = @next_looks[i] }
-    if i >= end { break }
-    if ((bytes[place + i] ^ pattern[i]) & mask[i]) != 0 { return false }
+    if @masked.mask[i] == 0 { i = @next_looks[i] }
+    if @differs(bytes, place, i) { return i }
     i += 1
   }
 
-  true
+  none
+}
+
+inline fn Pattern.differs(self, bytes: [u8], place: Size, index: Size) -> Bool {
+  index < @size()
+    and place + index < bytes.size
+    and ((bytes[place + index] ^ @masked.pattern[index]) & @masked.mask[index]) != 0
 }
 
 // The claims are written in terms of these definitions.

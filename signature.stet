@@ -156,6 +156,11 @@ pub inline fn Signature.rest_after(self, prefix: [u8]) -> Rest? {
       break
     }
 
+    if field.end() <= prefix.size {
+      if field.accepts(prefix) { continue }
+      return none
+    }
+
     match field.after_prefix(prefix) {
       :refused => return none
       :accepted => {}

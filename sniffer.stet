@@ -5,6 +5,7 @@ pub module
 // The bytes come from strangers, so a release has to prove that nothing here can panic.
 must not panic
 
+import hint as optimizer
 import ./decision { Match, Scans }
 import ./matcher { Matcher }
 import ./rule {
@@ -304,27 +305,44 @@ pub fn Sniffer.push<Kind: Owned + Copy>(edit self, chunk: [u8]) -> Answer<Kind> 
   claim if old @answer is not :need(_) { identical(result, old @answer) }
 
   @held.extend(chunk)
-  :need(count) = @answer else return @answer
-  if chunk.size < count {
-    @answer = :need(count - chunk.size)
-    return @answer
-  }
-
-  // Few chunks can each be a quarter of the stream so far, so those aren't worth remembering.
-  matchers = @catalog.matchers.value
-  if @scans is none and chunk.size < @held.size / 4 {
-    @scans = decision.start_scans(matchers, @held)
-  }
-
-  if edit @scans is some(scans) { decision.extend_scans(matchers, edit scans, @held) }
-  @answer = if @hinted.is_empty() {
-    // The same answer as below, from code that does no work for a hint.
-    @catalog.answer_to([], @scans, @held)
-  } else {
-    @catalog.answer_to(@hinted, @scans, @held)
+  if @answer is :need(count) {
+    @answer = if chunk.size < count {
+      :need(count - chunk.size)
+    } else {
+      @catalog.answer_again(@hinted, edit @scans, @held, chunk.size)
+    }
   }
 
   @answer
+}
+
+// Answers for a stream that has just grown by a chunk of this size.
+fn Catalog.answer_again<Kind: Owned + Copy>(
+  self,
+  hinted: [Bool],
+  edit scans: Scans?,
+  held: [u8],
+  chunk_size: Size,
+) -> Answer<Kind> {
+  proved require @marks_whole_kinds(hinted) and @can_trust(scans, held)
+  claim @is_right_with(hinted, result, held) and @can_trust(scans, held)
+
+  // Most pushes only count down, and this keeps them small.
+  optimizer.no_inline()
+
+  // Few chunks can each be a quarter of the stream so far, so those aren't worth remembering.
+  if scans is none and chunk_size < held.size / 4 {
+    scans = decision.start_scans(@matchers.value, held)
+  }
+
+  if edit scans is some(started) and not started.is_empty() {
+    decision.extend_scans(@matchers.value, edit started, held)
+  } else if hinted.is_empty() {
+    // The same answer as below, from code that does no work for a hint or a scan.
+    return @peek(held)
+  }
+
+  @answer_to(hinted, scans, held)
 }
 
 // Call this once there's a verdict or the stream has ended. A format that still needed bytes is

@@ -100,3 +100,10 @@ test "a pattern is found at the end of a longer run of zeros" {
   set_time_limit(120s)
   expect followed(2s, zeros_and_mark(), concat([run_of(0, 5000), "MARK"])) == (:matched(0), 5004)
 }
+
+test "zeros don't stall a caller's own buffer, with or without another byte among them" {
+  catalog = zeros_and_mark()
+  var input = run_of(0, 8191)
+  input[each(0, 2000, 4094)] = each(0, 1)
+  expect in_at_most(1ms, () => catalog.peek(input)) == :need(1)
+}
