@@ -145,6 +145,10 @@ pub fn Matcher.extend_scan(self, edit scan: Scan, bytes: [u8]) {
   }
 
   scan.seen = bytes.size
+
+  // Once the pattern is whole at one place, it adds nothing to be whole at later ones.
+  first = @first_place_in(bytes, scan.alive) else return
+  scan.alive.retain(place => place == first or place + @pattern.size() > bytes.size)
 }
 
 // The places that are still worth trying, as two lists that follow each other.
@@ -417,13 +421,17 @@ pub spec fn Matcher.is_open_until(self, prefix: [u8], size: Int) -> Bool {
   prefix.size < size and @is_due_until(prefix, size) and @cannot_match_before(prefix, size)
 }
 
-// The scan has only dropped places that this prefix rules out.
+// Whatever follows the prefix, the scan hasn't dropped the first place that has the pattern.
 pub spec fn Matcher.can_trust(self, scan: Scan, prefix: [u8]) -> Bool {
   scan.reached <= @places.size
     and are_ascending(scan.alive)
     and (every place in scan.alive { @places[..scan.reached].has(place) })
-    and every place in @places[..scan.reached] {
-      if @pattern.agrees(prefix, place) { scan.alive.has(place) }
+    and every stream: List<u8> {
+      every place in @places[..scan.reached] {
+        if appears_at(stream, prefix, 0) and @pattern.is_at(stream, place) {
+          any kept in scan.alive { kept <= place and @pattern.is_at(stream, kept) }
+        }
+      }
     }
 }
 
