@@ -1,6 +1,6 @@
 // Small catalogs of long rules. Their work could multiply by the rules' sizes, the places and the
 // chunks, so each test limits it. A test counts CPU time in steps, whatever the machine.
-import sniffer { Answer, BadFormat, Catalog, Format, Rule }
+import sniffer { Answer, BadFormat, Catalog, Format, Overlap, Rule }
 import sniffer { bytes_at, bytes_between, masked_at, masked_between }
 import ./samples { in_at_most }
 
@@ -106,4 +106,27 @@ test "zeros don't stall a caller's own buffer, with or without another byte amon
   var input = run_of(0, 8191)
   input[each(0, 2000, 4094)] = each(0, 1)
   expect in_at_most(1ms, () => catalog.peek(input)) == :need(1)
+}
+
+// Kind 0 is text from 64 on, and kind 1 is a run that can't be in that text.
+fn text_beside_run(first_place: Size, is_reversed: Bool) -> List<Overlap<Int>> {
+  var formats: List<Format<Int>> = [
+    Format { kind: 0, rules: [ascii(64, 4096), bytes_between(0, 60, "abc")] },
+    Format { kind: 1, rules: [bytes_between(first_place, first_place + 4095, run_of(0xff, 64))] },
+  ]
+
+  if is_reversed { formats.reverse() }
+  catalog = Catalog<Int>.new(formats)
+  in_at_most(2s, () => catalog.audit())
+}
+
+test "a pair with no overlap is audited in under 2 s, in either order" {
+  expect text_beside_run(0, each(false, true)).is_empty()
+}
+
+test "a pair that only overlaps at the last place is audited in under 2 s, in either order" {
+  expect text_beside_run(65, each(false, true)) is [overlap]
+    and overlap.is_tie
+    and overlap.winner.kind == 0
+    and overlap.example.size == 4224
 }
