@@ -122,3 +122,14 @@ test "a stream takes a few passes of its pattern, however it's cut up" (
 
   expect sniffed == (catalog.peek(input), catalog.identify(input))
 }
+
+test "an audit takes a few passes of each pattern, in either order" (first: Plan, second: Plan) {
+  var sizes = List<List<Int>>()
+  for plans in [[first, second], [second, first]] {
+    catalog = catalog_of(plans) else return
+    overlaps = in_at_most(first.one_pass() + second.one_pass(), () => catalog.audit())
+    sizes.push(overlaps.map(overlap => overlap.example.size))
+  }
+
+  expect sizes[0] == sizes[1]
+}
