@@ -285,7 +285,7 @@ fn Matcher.example_by_place(self, other: Matcher) -> List<u8>? {
 
 // A place for each format, such that one stream can match both, and no shorter stream can at any
 // other two. There may be millions of pairs, but a place can only clash with those of the other
-// format that are near it, or with its fixed rules, so few have to be tried.
+// format that are near it, or with the fixed rules, and each such clash is only worked out once.
 fn Matcher.nearest_places(self, other: Matcher) -> (Size, Size)? {
   claim if result is some((a, b)) {
     @places.has(a) and other.places.has(b) and @meets_at(a, other, b)
@@ -299,11 +299,12 @@ fn Matcher.nearest_places(self, other: Matcher) -> (Size, Size)? {
     }
   }
 
-  if not @fixed.meets(other.fixed) { return none }
-  candidates = other.places[try other.first_place_beside(@fixed)..]
+  both = try @fixed.joined(other.fixed)
+  candidates = other.places[try other.first_place_beside(both)..]
 
-  var best: (Size, Size)? = none, limit = max_size + 1
+  var best: (Size, Size)? = none, limit = max_size + 1, clashes = Clashes {}
   for index, place in @places {
+    invariant clashes.are_between(self, other)
     invariant if best is some((a, b)) {
       @places.has(a)
         and other.places.has(b)
@@ -321,7 +322,8 @@ fn Matcher.nearest_places(self, other: Matcher) -> (Size, Size)? {
     }
 
     if @both_end_at(place, other, candidates[0]) >= limit { break }
-    other_place = @first_partner(place, other, candidates, limit) else continue
+    if not both.allows(@pattern.masked, place) { continue }
+    other_place = @first_partner(place, other, both, candidates, limit, edit clashes) else continue
     best = (place, other_place)
     limit = @both_end_at(place, other, other_place)
   }
@@ -329,7 +331,7 @@ fn Matcher.nearest_places(self, other: Matcher) -> (Size, Size)? {
   best
 }
 
-// The position of the first place that agrees with another format's fixed rules.
+// The position of the first place that agrees with these fixed rules.
 fn Matcher.first_place_beside(self, fixed: Signature) -> Size? {
   claim if result is some(first) { first < @places.size }
   claim every index, place in @places {
@@ -340,12 +342,12 @@ fn Matcher.first_place_beside(self, fixed: Signature) -> Size? {
     }
   }
 
-  for index, place in @places {
-    if @signature_at(place).meets(fixed) { return index }
-  }
-
-  none
+  @places.find_where(place => fixed.allows(@pattern.masked, place))
 }
+
+// What an audit has found to be impossible for the second of two formats: places that contradict
+// the fixed rules, and distances from the first one's place at which their patterns disagree.
+type Clashes { places: Set<Size> = Set(), distances: Set<Int> = Set() }
 
 // The first of the other format's candidates that can match along with this place, in fewer bytes
 // than the limit.
@@ -353,12 +355,19 @@ fn Matcher.first_partner(
   self,
   place: Size,
   other: Matcher,
+  both: Signature,
   candidates: [Size],
   limit: Int,
+  edit clashes: Clashes,
 ) -> Size? {
+  proved require clashes.are_between(self, other) and every stream: List<u8> {
+    if @fixed.accepts(stream) and other.fixed.accepts(stream) { both.accepts(stream) }
+  }
+
   proved require @places.has(place)
     and are_ascending(candidates)
     and every b in candidates { other.places.has(b) }
+  claim clashes.are_between(self, other)
   claim if result is some(b) {
     candidates.has(b) and @meets_at(place, other, b) and @both_end_at(place, other, b) < limit
   }
@@ -369,12 +378,27 @@ fn Matcher.first_partner(
     }
   }
 
-  signature = @signature_at(place)
-  if not signature.meets(other.fixed) { return none }
+  // All of the rules but the other format's pattern. Few places get far enough to need it.
+  var all_else: Signature? = none
   for candidate in candidates {
+    invariant clashes.are_between(self, other)
+    invariant if all_else is some(signature) {
+      every stream: List<u8> {
+        signature.accepts(stream) == (@accepts_at(stream, place) and other.fixed.accepts(stream))
+      }
+    }
+
     if @both_end_at(place, other, candidate) >= limit { break }
-    if @pattern.masked.clashes(place, other.pattern.masked, candidate) { continue }
-    if signature.meets(other.signature_at(candidate)) { return candidate }
+    if clashes.distances.has(candidate - place) or clashes.places.has(candidate) { continue }
+    if @pattern.masked.clashes(place, other.pattern.masked, candidate) {
+      clashes.distances.add(candidate - place)
+    } else if not both.allows(other.pattern.masked, candidate) {
+      clashes.places.add(candidate)
+    } else {
+      // Only a number that's under both patterns could still refuse them.
+      if all_else is none { all_else = @signature_at(place).joined(other.fixed) }
+      if (try all_else).allows(other.pattern.masked, candidate) { return candidate }
+    }
   }
 
   none
@@ -446,6 +470,14 @@ spec fn Matcher.can_match_at(self, prefix: [u8], place: Int) -> Bool {
 spec fn Matcher.meets_at(self, place: Int, other: Matcher, other_place: Int) -> Bool {
   any stream: List<u8> {
     @accepts_at(stream, place) and other.accepts_at(stream, other_place)
+  }
+}
+
+spec fn Clashes.are_between(self, first: Matcher, second: Matcher) -> Bool {
+  every a in first.places {
+    every b in second.places {
+      if @places.has(b) or @distances.has(b - a) { not first.meets_at(a, second, b) }
+    }
   }
 }
 

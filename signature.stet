@@ -195,21 +195,28 @@ pub fn Signature.common_example(self, other: Signature) -> List<u8>? {
   }
 
   if plainly_disagree(@fields, other.fields) { return none }
-  search.lay_out(try @solve_with(other), max(@size, other.size))
+  search.lay_out(try search.solve(@fields_with(other)), max(@size, other.size))
 }
 
-// Whether some bytes match both signatures. Unlike an example, this takes no memory for an offset.
-pub fn Signature.meets(self, other: Signature) -> Bool {
-  claim result == any stream: List<u8> { @accepts(stream) and other.accepts(stream) }
+// A signature for the bytes that match both, or none if nothing does. Unlike an example, this takes
+// no memory for an offset.
+pub fn Signature.joined(self, other: Signature) -> Signature? {
+  claim (result is not none) == any stream: List<u8> { @accepts(stream) and other.accepts(stream) }
+  claim if result is some(both) {
+    every stream: List<u8> {
+      both.accepts(stream) == (@accepts(stream) and other.accepts(stream))
+    }
+  }
 
-  if plainly_disagree(@fields, other.fields) { return false }
-  patches = @solve_with(other) else return false
+  if plainly_disagree(@fields, other.fields) { return none }
+  fields = @fields_with(other)
+  patches = try search.solve(fields)
   proof some_stream_meets(self, other, patches)
-  true
+  Signature { size: max(@size, other.size), fields }
 }
 
-fn Signature.solve_with(self, other: Signature) -> List<search.Patch>? {
-  search.solve((@fields + other.fields).sorted_by(field => field.offset))
+fn Signature.fields_with(self, other: Signature) -> List<Field> {
+  (@fields + other.fields).sorted_by(field => field.offset)
 }
 
 // Most formats differ in a byte or a number that both have, and finding that takes no search. This
