@@ -10,6 +10,10 @@ pub data Field { offset: Size, size: Size, is_big_endian: Bool, mask: u8, low: I
 // The byte at this offset has these bits under the mask.
 pub fn Field.of_byte(offset: Size, bits: u8, mask: u8) -> Field {
   proved require offset < max_size
+  claim result.offset == offset and result.size == 1 and (mask != 0 or result.is_wildcard())
+  claim every stream: List<u8> {
+    result.fits(stream) == ((byte_at(stream, offset) & mask) == (bits & mask))
+  }
 
   Field { offset, size: 1, is_big_endian: true, mask, low: bits & mask, high: bits & mask }
 }
@@ -140,6 +144,10 @@ pub spec fn Field.fits(self, stream: [u8]) -> Bool {
 }
 
 pub spec fn Field.covers(self, at: Int) -> Bool { @offset <= at < @offset + @size }
+
+pub spec fn Field.is_inside(self, from: Int, to: Int) -> Bool { from <= @offset and @end() <= to }
+
+pub spec fn Field.is_outside(self, from: Int, to: Int) -> Bool { @end() <= from or to <= @offset }
 
 pub spec fn all_fit(fields: [Field], stream: [u8]) -> Bool {
   every field in fields { field.fits(stream) }

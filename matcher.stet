@@ -2,12 +2,13 @@
 // places would, but only makes those that it needs, so its size doesn't multiply by their number.
 part proofs/matcher
 
+import ./overlay { patched }
 import ./pattern { Miss, Pattern }
 import ./rule {
   Flaw, Masked, Roaming, Rule, all_allow, all_hold, are_ascending, are_plain, are_usable, can_hold,
-  end_in, end_of, is_due, max_size, placed, roams_again, rules_at,
+  end_in, end_of, is_checked_at, is_due, max_size, placed, roams_again, rules_at,
 }
-import ./signature { Rest, Signature, prefix_decides }
+import ./signature { Rest, Signature, prefix_decides, rest_can_follow }
 
 pub type Matcher {
   pub readonly priority: Int,
@@ -138,8 +139,10 @@ pub fn Matcher.extend_scan(self, edit scan: Scan, bytes: [u8]) {
 
   seen = scan.seen
   scan.alive.retain(place => @pattern.first_difference(bytes, place, seen) is none)
-  for place in @places[scan.reached..] {
-    if place >= bytes.size { break }
+  while @places.get(scan.reached) is some(place) and place < bytes.size {
+    invariant @can_trust(scan, bytes)
+    decreases @places.size - scan.reached
+
     if @pattern.first_difference(bytes, place, seen) is none { scan.alive.push(place) }
     scan.reached += 1
   }
@@ -153,6 +156,8 @@ pub fn Matcher.extend_scan(self, edit scan: Scan, bytes: [u8]) {
 
 // The places that are still worth trying, as two lists that follow each other.
 inline fn Matcher.places_left(self, scan: read Scan?) -> ([Size], [Size]) {
+  proved require if scan is some(known) { known.reached <= @places.size }
+
   if scan is some(known) { (known.alive, @places[known.reached..]) } else { ([], @places) }
 }
 
@@ -220,15 +225,49 @@ fn Matcher.next_size_by_place(self, prefix: [u8], scan: read Scan?) -> Size? {
   (alive, ahead) = @places_left(scan)
   among_alive = @next_size_among(alive, prefix, rest, none)
   soonest = @next_size_among(ahead, prefix, rest, among_alive)
-  proof open_by_places(self, prefix, soonest)
+  proof open_by_places(self, prefix, alive, ahead, soonest)
   soonest
 }
 
-// The least of these places' next sizes and the one that's been found so far.
+// The least of these places' next sizes and the one that earlier places gave.
 fn Matcher.next_size_among(self, places: [Size], prefix: [u8], rest: Rest, so_far: Size?) -> Size? {
+  proved require not @accepts(prefix) and @fixed.leaves(prefix, rest)
+  proved require are_ascending(places) and every place in places { @places.has(place) }
+  proved require if so_far is some(size) {
+    prefix.size < size
+      and @is_due_until(prefix, size)
+      and every place in places { size <= @end_at(place) }
+  }
+
+  claim if result is some(size) { prefix.size < size and @is_due_until(prefix, size) }
+  claim if so_far is some(before) { result is some(size) and size <= before }
+  claim if so_far is none and result is some(size) {
+    any place in places { size <= @end_at(place) }
+  }
+
+  claim every place in places {
+    if @can_match_at(prefix, place) { result is some(size) and size <= @end_at(place) }
+  }
+
   fixed_look = rest.next_look()
   var soonest = so_far, miss = Miss {}
-  for place in places {
+  for index, place in places {
+    // This is why no byte before `soonest` is asked for in vain.
+    invariant if soonest is some(size) { prefix.size < size and @is_due_until(prefix, size) }
+    invariant if soonest is some(size) {
+      every later in places[index..] { size <= @end_at(later) }
+    }
+
+    invariant if so_far is some(before) { soonest is some(size) and size <= before }
+    invariant if so_far is none and soonest is some(size) {
+      any earlier in places { size <= @end_at(earlier) }
+    }
+
+    // This is why the format can't match before `soonest`.
+    invariant every earlier in places[..index] {
+      if @can_match_at(prefix, earlier) { soonest is some(size) and size <= @end_at(earlier) }
+    }
+
     // Places where the pattern is whole all wait for the same fixed rules, so one of them will do.
     if soonest is not none and place + @pattern.size() <= prefix.size { continue }
 
@@ -239,8 +278,10 @@ fn Matcher.next_size_among(self, places: [Size], prefix: [u8], rest: Rest, so_fa
     }
 
     if not @pattern.agrees_so_far(prefix, place, edit miss) { continue }
+    proof can_match_there(self, place)
     if not rest.allows(@pattern.masked, place) { continue }
     next = @next_size_at(place, prefix.size, fixed_look)
+    proof place_is_due(self, prefix, rest, place, next)
     soonest = next
 
     // No later place looks at an earlier byte than the next one, or than a place that's yet to
@@ -380,8 +421,9 @@ fn Matcher.first_partner(
 
   // All of the rules but the other format's pattern. Few places get far enough to need it.
   var all_else: Signature? = none
-  for candidate in candidates {
+  for index, candidate in candidates {
     invariant clashes.are_between(self, other)
+    invariant every earlier in candidates[..index] { not @meets_at(place, other, earlier) }
     invariant if all_else is some(signature) {
       every stream: List<u8> {
         signature.accepts(stream) == (@accepts_at(stream, place) and other.fixed.accepts(stream))
@@ -490,6 +532,11 @@ spec fn is_usable_at(rules: [Rule], fixed: Signature, pattern: Masked, place: Si
     and are_plain(there)
     and can_hold(there)
     and end_of(there) == max(fixed.size, place + pattern.size())
+    and (every at: Int {
+      if fixed.looks_at(at) or (pattern.mask.get(at - place) is some(bits) and bits != 0) {
+        any rule in there { rule.looks_at(at) }
+      }
+    })
     and every stream: List<u8> {
       all_hold(there, stream) == (fixed.accepts(stream) and pattern.is_at(stream, place))
     }

@@ -2,40 +2,72 @@
 //
 // Fields that share bytes make a run, and one run's bytes don't matter to another. So this only
 // looks at the runs that the pattern touches, one at a time, however many fields there are.
-import ./field { Field, all_fit }
+part proofs/overlay
+
+import ./field { Field, all_fit, byte_at }
 import ./rule { Masked, max_size }
 import ./search
 
 // Whether some stream satisfies the fields, and has the pattern at this place.
 pub fn can_overlay(fields: [Field], pattern: Masked, place: Size) -> Bool {
   proved require search.is_in_order(fields) and any stream: List<u8> { all_fit(fields, stream) }
-  proved require pattern.mask.size == pattern.size() and place + pattern.size() <= max_size
-  claim result == any stream: List<u8> { all_fit(fields, stream) and pattern.is_at(stream, place) }
+  proved require is_placed(pattern, place)
+  claim result == can_hold_both(fields, pattern, place)
 
   start = run_start(fields, place)
-  var rest = fields[fields.partition_point(field => field.offset < start)..]
-  while not rest.is_empty() and rest[0].offset < place + pattern.size() {
-    decreases rest.size
+  var first = fields.partition_point(field => field.offset < start)
+  spec var done = start
+  while first < fields.size and fields[first].offset < place + pattern.size() {
+    invariant can_overlay_up_to(fields, pattern, place, done)
+    invariant first <= fields.size and every index, field in fields {
+      if index < first { field.end() <= done } else { field.offset >= done }
+    }
 
-    (count, end) = rest_of_run(rest, rest[0].end())
-    if not run_allows(rest[..count], end, pattern, place) { return false }
-    rest = rest[count..]
+    decreases fields.size - first
+
+    (count, end) = rest_of_run(fields[first..], fields[first].end())
+    run = fields[first..first + count]
+    if not run_allows(run, end, pattern, place) { return false }
+    proof passes_a_gap(fields, pattern, place, done, run[0].offset)
+    proof passes_a_run(fields, run, pattern, place, run[0].offset, end)
+    first += count
+    spec done = end
   }
 
+  proof passes_a_gap(fields, pattern, place, done, place + pattern.size())
+  proof passes_the_end(fields, pattern, place)
   true
 }
 
 // The same for fields that the pattern is known to agree with, once `cut` is put in front of them.
 // Those all start at one byte, so only their run is in doubt.
 pub fn can_overlay_cut(cut: [Field], later: [Field], pattern: Masked, place: Size) -> Bool {
+  proved require cut.size > 0 and search.all_start_at(cut, cut[0].offset)
+  proved require search.is_in_order(later)
+    and every field in later { field.offset >= cut[0].offset }
+  proved require is_placed(pattern, place) and can_hold_both(later, pattern, place)
+  claim result == any stream: List<u8> {
+    all_fit(cut, stream) and all_fit(later, stream) and pattern.is_at(stream, place)
+  }
+
   (count, end) = rest_of_run(later, cut[0].offset + 4)
-  search_run(cut + later[..count], end, pattern, place)
+  run = cut + later[..count]
+  if not search_run(run, end, pattern, place) { return false }
+  proof joins_a_cut(cut, later, run, pattern, place, cut[0].offset, end)
+  true
 }
 
 // Where the run that has this byte starts, or the byte's own offset if no run has it.
 fn run_start(fields: [Field], at: Size) -> Size {
+  proved require search.is_in_order(fields)
+  claim result <= at and every field in fields { field.offset >= result or field.end() <= result }
+
   var start = at
-  for field in reverse fields[..fields.partition_point(field => field.offset < at)] {
+  earlier = fields[..fields.partition_point(field => field.offset < at)]
+  for index, field in reverse earlier {
+    invariant start <= at and every left in earlier[..index] { left.offset <= start }
+    invariant every done in earlier[index..] { done.offset >= start or done.end() <= start }
+
     // No field has more than four bytes.
     if field.offset + 4 <= start { break }
     if field.end() > start { start = field.offset }
@@ -46,8 +78,15 @@ fn run_start(fields: [Field], at: Size) -> Size {
 
 // How many of the fields belong to a run that reaches at least this far, and where it ends.
 fn rest_of_run(fields: [Field], reach: Size) -> (Size, Size) {
+  proved require search.is_in_order(fields)
+  claim result.0 <= fields.size and result.1 >= reach and every index, field in fields {
+    if index < result.0 { field.end() <= result.1 } else { field.offset >= result.1 }
+  }
+
   var end = reach
   for index, field in fields {
+    invariant end >= reach and every done in fields[..index] { done.end() <= end }
+
     if field.offset >= end { return (index, end) }
     end = max(end, field.end())
   }
@@ -57,6 +96,12 @@ fn rest_of_run(fields: [Field], reach: Size) -> (Size, Size) {
 
 // Whether some bytes satisfy the run, and agree with the part of the pattern that's over it.
 inline fn run_allows(run: [Field], end: Size, pattern: Masked, place: Size) -> Bool {
+  proved require is_placed(pattern, place)
+    and run.size > 0
+    and run[0].offset < place + pattern.size()
+  proved require every field in run { field.is_inside(run[0].offset, end) }
+  claim result == can_share(run, pattern, place, run[0].offset, end)
+
   start = run[0].offset
   if end == start + 1 and start >= place {
     // Most runs are one byte, and the first guess at it saves a search.
@@ -64,18 +109,57 @@ inline fn run_allows(run: [Field], end: Size, pattern: Masked, place: Size) -> B
     var wanted: u8 = 0
     for field in run { wanted |= u8(field.low) }
     guess = (bits & mask) | (wanted & ~mask)
-    if run.all(field => field.low <= (guess & field.mask) <= field.high) { return true }
+    if run.all(field => field.low <= (guess & field.mask) <= field.high) {
+      proof byte_is_enough(run, pattern, place, start, guess)
+      return true
+    }
   }
 
   search_run(run, end, pattern, place)
 }
 
 fn search_run(run: [Field], end: Size, pattern: Masked, place: Size) -> Bool {
+  proved require is_placed(pattern, place) and run.size > 0
+  claim result == can_share(run, pattern, place, run[0].offset, end)
+
   var fields = copy run
-  for at in max(run[0].offset, place)..min(end, place + pattern.size()) {
+  from = max(run[0].offset, place)
+  for at in from..min(end, place + pattern.size()) {
+    invariant every stream: List<u8> {
+      all_fit(fields, stream)
+        == (all_fit(run, stream) and has_part(stream, pattern, place, from, at))
+    }
+
     fields.push(Field.of_byte(at, pattern.pattern[at - place], pattern.mask[at - place]))
   }
 
   fields.sort_by(field => field.offset)
-  search.solve(fields) is not none
+  patches = search.solve(fields) else return false
+  proof search.some_stream_has(patches)
+  true
+}
+
+// The claims are written in terms of these definitions.
+
+pub spec fn is_placed(pattern: Masked, place: Size) -> Bool {
+  pattern.mask.size == pattern.size() and place + pattern.size() <= max_size
+}
+
+pub spec fn can_hold_both(fields: [Field], pattern: Masked, place: Size) -> Bool {
+  any stream: List<u8> { all_fit(fields, stream) and pattern.is_at(stream, place) }
+}
+
+// The stream has those of the pattern's bytes that fall in `from..to`.
+spec fn has_part(stream: [u8], pattern: Masked, place: Size, from: Int, to: Int) -> Bool {
+  pattern.mask.size == pattern.size() and every i, mask in pattern.mask {
+    if from <= place + i < to {
+      (byte_at(stream, place + i) & mask) == (pattern.pattern[i] & mask)
+    }
+  }
+}
+
+spec fn can_share(run: [Field], pattern: Masked, place: Size, from: Int, to: Int) -> Bool {
+  any stream: List<u8> {
+    all_fit(run, stream) and has_part(stream, pattern, place, from, to)
+  }
 }

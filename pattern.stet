@@ -30,6 +30,14 @@ pub inline fn Pattern.size(self) -> Size { @masked.pattern.size }
 
 // The first byte from this offset on that the pattern looks at, if it's put at this place.
 pub fn Pattern.next_look(self, from: Size, place: Size) -> Int? {
+  claim if result is some(at) {
+    at >= from and @masked.mask.get(at - place) is some(bits) and bits != 0
+  }
+
+  claim every i, bits in @masked.mask {
+    if bits != 0 and place + i >= from { result is some(at) and at <= place + i }
+  }
+
   next = try @next_looks.get(max(from - place, 0))
   if next < @size() { place + next } else { none }
 }
@@ -56,6 +64,10 @@ pub inline fn Pattern.first_difference(self, bytes: [u8], place: Size, from: Siz
 
   var i = max(from - place, 0)
   while i < min(@size(), bytes.size - place) {
+    invariant if from == 0 {
+      every done in 0..i { not @differs(bytes, place, done) }
+    }
+
     decreases @size() - i
 
     if @masked.mask[i] == 0 { i = @next_looks[i] }

@@ -124,11 +124,14 @@ internal fn rules_at(rules: [Rule], place: Size) -> List<Rule> {
   })
 }
 
-// Whether two patterns, put at these places, disagree on a bit that both look at.
+// Whether two patterns, put at these places, disagree on a bit that both look at. They then do at
+// any two places that are as far apart.
 internal fn Masked.clashes(self, place: Size, other: Masked, other_place: Size) -> Bool {
   proved require @mask.size == @pattern.size and other.mask.size == other.pattern.size
   claim every stream: List<u8> {
-    not (result and @is_at(stream, place) and other.is_at(stream, other_place))
+    every start: Int {
+      not (result and @is_at(stream, start) and other.is_at(stream, start + other_place - place))
+    }
   }
 
   for at in max(place, other_place)..min(place + @size(), other_place + other.size()) {

@@ -4,6 +4,8 @@
 // leave open of the fields that have started, so it keeps one way of reaching each such state. It
 // never backtracks, and so a chain of overlapping fields doesn't take exponential time. It skips
 // each value of a byte that can do no better than a lower one.
+part proofs/search
+
 import ./field { Field, all_fit, byte_at }
 import ./rule { max_size }
 

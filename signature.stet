@@ -2,8 +2,11 @@
 part proofs/signature
 
 import ./field { Field, all_fit, byte_at }
-import ./overlay { can_overlay, can_overlay_cut }
-import ./rule { Masked, Rule, all_hold, are_plain, can_hold, end_of, is_checked_at, max_size }
+import ./overlay {
+  can_hold_both, can_overlay, can_overlay_cut, is_placed, passes_a_gap, passes_the_end,
+  patch_keeps_fields, patched,
+}
+import ./rule { Masked, Rule, all_hold, are_plain, can_hold, end_of, max_size }
 import ./search
 
 pub type Signature {
@@ -25,7 +28,7 @@ pub fn Signature.new(rules: [Rule]) -> Signature? {
 
   (fields, size) = break_down(rules)
   patches = try search.solve(fields)
-  proof some_stream_has(patches)
+  proof search.some_stream_has(patches)
   signature = Signature { size, fields }
   proof good_start_can_match(signature, [])
   signature
@@ -120,10 +123,18 @@ pub fn Signature.matches(self, bytes: [u8]) -> Bool {
 
 // Whether some stream matches, and also has the pattern at this place.
 pub inline fn Signature.allows(self, pattern: Masked, place: Size) -> Bool {
-  proved require pattern.mask.size == pattern.size() and place + pattern.size() <= max_size
+  proved require is_placed(pattern, place)
   claim result == any stream: List<u8> { @accepts(stream) and pattern.is_at(stream, place) }
 
-  place >= @size or can_overlay(@fields, pattern, place)
+  if place < @size {
+    if not can_overlay(@fields, pattern, place) { return false }
+  } else {
+    proof passes_a_gap(@fields, pattern, place, place, place + pattern.size())
+    proof passes_the_end(@fields, pattern, place)
+  }
+
+  proof some_stream_is_long_enough(self, pattern, place)
+  true
 }
 
 // If a stream that starts with `prefix` doesn't match yet but still could, this is how long it has
@@ -136,7 +147,11 @@ pub fn Signature.next_size(self, prefix: [u8]) -> Size? {
 
   if @size <= prefix.size { return none }
   rest = try @rest_after(prefix)
-  if rest.next_look() is some(at) { at + 1 } else { @size }
+  next = if rest.next_look() is some(at) { at + 1 } else { @size }
+
+  // Nothing looks at the bytes before that, so none of them can rule the signature out.
+  proof survives_a_gap(self, prefix, rest, next)
+  next
 }
 
 // What a prefix leaves to be checked: what's left of the numbers that it ends inside, and the
@@ -145,11 +160,19 @@ pub data Rest { cut: List<Field>, later: [Field] }
 
 // It's none if no stream that starts with the prefix matches.
 pub inline fn Signature.rest_after(self, prefix: [u8]) -> Rest? {
+  claim if result is some(rest) { @leaves(prefix, rest) }
+  claim (result is not none) == @can_match(prefix)
+
   var cut = List<Field>(), reached = @fields.size
   for index, field in @fields {
     invariant every stream: List<u8> {
       if appears_at(stream, prefix, 0) { all_fit(@fields[..index], stream) == all_fit(cut, stream) }
     }
+
+    // A number that the prefix ends inside looks at the very next byte.
+    invariant search.all_start_at(cut, prefix.size) and (cut.is_empty() or @looks_at(prefix.size))
+    invariant reached == @fields.size
+      and every done in @fields[..index] { done.offset < prefix.size }
 
     if field.offset >= prefix.size {
       reached = index
@@ -170,7 +193,9 @@ pub inline fn Signature.rest_after(self, prefix: [u8]) -> Rest? {
 
   // The fields that haven't started are known to agree with each other. But what's left of a number
   // that the prefix ends inside may disagree with them.
-  if not cut.is_empty() {
+  if cut.is_empty() {
+    proof good_start_can_match(self, prefix)
+  } else {
     run = try search.solve_run(@fields, cut, prefix.size)
     proof survives_by_run(self, prefix, cut, run)
   }
@@ -183,6 +208,10 @@ pub fn Rest.next_look(self) -> Size? { @cut.first()?.offset else @later.first()?
 
 // Whether the rest can still be satisfied with the pattern at a place that the signature allows.
 pub fn Rest.allows(self, pattern: Masked, place: Size) -> Bool {
+  proved require @is_in_order() and is_placed(pattern, place)
+  proved require can_hold_both(@later, pattern, place)
+  claim result == any stream: List<u8> { @fits(stream) and pattern.is_at(stream, place) }
+
   @cut.is_empty() or can_overlay_cut(@cut, @later, pattern, place)
 }
 
@@ -244,8 +273,10 @@ fn plainly_disagree(first: [Field], second: [Field]) -> Bool {
 pub spec fn Signature.stands_for(self, rules: [Rule]) -> Bool {
   @size == end_of(rules)
     and (every stream: List<u8> { @accepts(stream) == all_hold(rules, stream) })
-    and every size: Int {
-      if @stops_at(size) { is_checked_at(rules, size) }
+    and every at: Int {
+      if @looks_at(at) {
+        any rule in rules { rule.looks_at(at) }
+      }
     }
 }
 
@@ -265,6 +296,31 @@ pub spec fn Signature.survives_until(self, prefix: [u8], size: Int) -> Bool {
 }
 
 // A stream of this size has just reached the signature's end, or a byte of one of its fields.
-pub spec fn Signature.stops_at(self, size: Int) -> Bool {
-  size == @size or any field in @fields { field.covers(size - 1) }
+pub spec fn Signature.stops_at(self, size: Int) -> Bool { size == @size or @looks_at(size - 1) }
+
+pub spec fn Signature.looks_at(self, at: Int) -> Bool {
+  any field in @fields { field.covers(at) }
+}
+
+// After the prefix, the rest is all that has to fit.
+pub spec fn Signature.leaves(self, prefix: [u8], rest: Rest) -> Bool {
+  rest.is_in_order()
+    and search.all_start_at(rest.cut, prefix.size)
+    and (rest.cut.is_empty() or @looks_at(prefix.size))
+    and (every field in rest.later { field.offset >= prefix.size and @fields.has(field) })
+    and every stream: List<u8> {
+      if appears_at(stream, prefix, 0) { all_fit(@fields, stream) == rest.fits(stream) }
+    }
+}
+
+pub spec fn Rest.fits(self, stream: [u8]) -> Bool {
+  all_fit(@cut, stream) and all_fit(@later, stream)
+}
+
+pub spec fn Rest.is_in_order(self) -> Bool {
+  search.is_in_order(@later)
+    and if @cut.first() is some(first) {
+      search.all_start_at(@cut, first.offset)
+        and every field in @later { field.offset >= first.offset }
+    }
 }

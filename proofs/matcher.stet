@@ -26,6 +26,13 @@ proof fn splits_at(rules: [Rule], index: Size, others: [Rule], pattern: Masked, 
     all_hold(there, stream) == (all_hold(others, stream) and pattern.is_at(stream, place))
   }
 
+  claim there[index] == Rule { offset: place, test: :masked(pattern) }
+  claim every rule in others { there.has(rule) }
+
+  prove every at, rule in others {
+    there[if at < index { at } else { at + 1 }] == rule
+  }
+
   prove every at, rule in there {
     at == index or others[if at < index { at } else { at - 1 }] == rule
   }
@@ -50,10 +57,68 @@ proof fn ends_at_first_place(matcher: Matcher, bytes: [u8], first: Size) {
   prefix_decides(matcher.fixed, enough, bytes)
 }
 
-// Once a prefix has reached a signature's end without matching it, nothing can.
-proof fn too_late_to_match(signature: Signature, prefix: [u8]) {
-  claim if signature.size <= prefix.size and signature.can_match(prefix) {
-    signature.accepts(prefix)
+proof fn can_match_there(matcher: Matcher, place: Size) {
+  require matcher.places.has(place)
+  claim any stream: List<u8> { matcher.accepts_at(stream, place) }
+}
+
+// A place that can still match does so whatever comes before the next byte that's looked at.
+proof fn place_survives(matcher: Matcher, prefix: [u8], rest: Rest, place: Size, longer: [u8]) {
+  require is_alive(matcher, prefix, rest, place)
+  require appears_at(longer, prefix, 0) and longer.size <= max_size
+  require if rest.next_look() is some(at) { longer.size <= at }
+  require every i, bits in matcher.pattern.masked.mask {
+    if prefix.size <= place + i < longer.size { bits == 0 }
+  }
+
+  claim matcher.can_match_at(longer, place)
+
+  prove every tail: List<u8> {
+    if rest.fits(tail) and matcher.pattern.is_at(tail, place) {
+      matcher.can_match_at(longer, place)
+    }
+  } by {
+    rest_can_follow(matcher.fixed, prefix, rest, longer, tail)
+    prove matcher.pattern.is_at(patched(tail, longer, 0, longer.size), place)
+  }
+}
+
+spec fn is_alive(matcher: Matcher, prefix: [u8], rest: Rest, place: Size) -> Bool {
+  matcher.places.has(place)
+    and matcher.fixed.leaves(prefix, rest)
+    and matcher.pattern.agrees(prefix, place)
+    and any stream: List<u8> { rest.fits(stream) and matcher.pattern.is_at(stream, place) }
+}
+
+proof fn place_is_due(matcher: Matcher, prefix: [u8], rest: Rest, place: Size, size: Int) {
+  require prefix.size <= max_size
+    and not matcher.accepts(prefix)
+    and is_alive(matcher, prefix, rest, place)
+  require size == matcher.next_size_at(place, prefix.size, rest.next_look())
+  claim prefix.size < size and matcher.is_due_until(prefix, size)
+
+  place_survives(matcher, prefix, rest, place, prefix)
+  prove every stream: List<u8> {
+    if appears_at(stream, prefix, 0) and matcher.accepts_at(stream, place) {
+      prefix.size < matcher.end_at(place)
+    }
+  } by {
+    if matcher.end_at(place) <= prefix.size {
+      prefix_decides(matcher.fixed, prefix, stream)
+      prove matcher.accepts_at(prefix, place)
+    }
+  }
+
+  spec there = placed(matcher.rules, place)
+  prove is_usable_at(matcher.rules, matcher.fixed, matcher.pattern.masked, place)
+  prove is_checked_at(there, size) and size <= end_of(there)
+  prove every longer: List<u8> {
+    if appears_at(longer, prefix, 0) and longer.size < size {
+      matcher.can_match(longer) and matcher.waits_for(longer, size)
+    }
+  } by {
+    place_survives(matcher, prefix, rest, place, longer)
+    prove is_due(there, longer, size)
   }
 }
 
@@ -65,9 +130,22 @@ proof fn fixed_is_open(matcher: Matcher, prefix: [u8], size: Int) {
   prove placed(matcher.rules, 0) == matcher.rules
 }
 
-proof fn open_by_places(matcher: Matcher, prefix: [u8], soonest: Size?) {
+proof fn open_by_places(
+  matcher: Matcher,
+  prefix: [u8],
+  alive: [Size],
+  ahead: [Size],
+  soonest: Size?,
+) {
   require if soonest is some(size) { prefix.size < size and matcher.is_due_until(prefix, size) }
-  require every place in matcher.places {
+  require every stream: List<u8> {
+    if appears_at(stream, prefix, 0) and matcher.accepts(stream) {
+      (any place in alive { matcher.accepts_at(stream, place) })
+        or any place in ahead { matcher.accepts_at(stream, place) }
+    }
+  }
+
+  require every place in alive + ahead {
     if matcher.can_match_at(prefix, place) {
       soonest is some(size) and size <= matcher.end_at(place)
     }

@@ -1,23 +1,6 @@
 // Lemmas that build a stream, to show that a signature really can match.
 part of signature
 
-proof fn some_stream_has(patches: [search.Patch]) {
-  require search.are_apart(patches)
-  claim any stream: List<u8> { search.has_patches(stream, patches) }
-
-  prove search.has_patches(laid_out(patches), patches)
-}
-
-spec fn laid_out(patches: [search.Patch]) -> [u8] {
-  require search.are_apart(patches)
-  claim result.size == if patches.last() is some(last) { last.offset + last.bytes.size } else { 0 }
-  claim search.has_patches(result, patches)
-
-  last = patches.last() else return []
-  before = laid_out(patches[..patches.size - 1])
-  before + repeated_byte(0, last.offset - before.size) + last.bytes
-}
-
 // Whatever follows `head`, the fields that start inside it fit.
 spec fn is_good_start(fields: [Field], head: [u8]) -> Bool {
   every stream: List<u8> {
@@ -60,12 +43,40 @@ pub proof fn good_start_can_match(signature: Signature, head: [u8]) {
   }
 }
 
-proof fn survives_a_gap(signature: Signature, prefix: [u8], next: Int) {
-  require prefix.size < next <= max_size and is_good_start(signature.fields, prefix)
-  require every field in signature.fields { field.offset < prefix.size or field.offset >= next - 1 }
-  claim signature.can_match(prefix) and signature.survives_until(prefix, next)
+// What fits the rest can follow any bytes that stop short of it.
+pub proof fn rest_can_follow(
+  signature: Signature,
+  prefix: [u8],
+  rest: Rest,
+  head: [u8],
+  tail: [u8],
+) {
+  require signature.leaves(prefix, rest) and rest.fits(tail)
+  require appears_at(head, prefix, 0) and head.size <= max_size
+  require if rest.next_look() is some(at) { head.size <= at }
 
-  good_start_can_match(signature, prefix)
+  spec whole = patched(tail, head, 0, head.size)
+  claim appears_at(whole, head, 0) and signature.accepts(whole)
+
+  patch_keeps_fields(rest.cut, tail, head, 0, head.size)
+  patch_keeps_fields(rest.later, tail, head, 0, head.size)
+  prove appears_at(whole, prefix, 0)
+}
+
+proof fn survives_a_gap(signature: Signature, prefix: [u8], rest: Rest, next: Int) {
+  require signature.leaves(prefix, rest) and signature.can_match(prefix)
+  require if rest.next_look() is some(at) { next <= at + 1 }
+  claim signature.survives_until(prefix, next)
+
+  prove every tail: List<u8> {
+    every longer: List<u8> {
+      if rest.fits(tail) and appears_at(longer, prefix, 0) and longer.size < next {
+        signature.can_match(longer)
+      }
+    }
+  } by {
+    rest_can_follow(signature, prefix, rest, longer, tail)
+  }
 }
 
 proof fn survives_by_run(signature: Signature, prefix: [u8], cut: [Field], run: [u8]) {
@@ -77,7 +88,7 @@ proof fn survives_by_run(signature: Signature, prefix: [u8], cut: [Field], run: 
     }
   }
 
-  claim signature.can_match(prefix) and signature.survives_until(prefix, prefix.size + 1)
+  claim signature.can_match(prefix)
 
   good_start_can_match(signature, prefix + run)
 }
@@ -98,8 +109,23 @@ proof fn some_stream_meets(a: Signature, b: Signature, patches: [search.Patch]) 
 
   claim any stream: List<u8> { a.accepts(stream) and b.accepts(stream) }
 
-  spec head = laid_out(patches)
+  spec head = search.laid_out(patches)
   spec whole = spliced(head, [], max(a.size, b.size))
   prove search.has_patches(whole, patches)
   prove a.accepts(whole) and b.accepts(whole)
+}
+
+proof fn some_stream_is_long_enough(signature: Signature, pattern: Masked, place: Size) {
+  require is_placed(pattern, place) and can_hold_both(signature.fields, pattern, place)
+
+  spec goal = any stream: List<u8> { signature.accepts(stream) and pattern.is_at(stream, place) }
+  claim goal
+
+  prove every short: List<u8> {
+    if all_fit(signature.fields, short) and pattern.is_at(short, place) { goal }
+  } by {
+    spec whole = patched(short, [], 0, 0)
+    patch_keeps_fields(signature.fields, short, [], 0, 0)
+    prove signature.accepts(whole) and pattern.is_at(whole, place)
+  }
 }

@@ -1,0 +1,151 @@
+// Lemmas that piece a stream together, from others that each satisfy a part of it.
+part of overlay
+
+// The longest stream that has the bytes of `patch` in `from..to`, and those of `base` elsewhere.
+pub spec fn patched(base: [u8], patch: [u8], from: Int, to: Int) -> [u8] {
+  opaque
+
+  claim result.size == max_size
+  claim every at in 0..max_size {
+    result[at] == if from <= at < to { byte_at(patch, at) } else { byte_at(base, at) }
+  }
+
+  range_list(0, max_size).map(at => {
+    if from <= at < to { byte_at(patch, at) } else { byte_at(base, at) }
+  })
+}
+
+proof fn patch_keeps_field(field: Field, base: [u8], patch: [u8], from: Int, to: Int) {
+  spec whole = patched(base, patch, from, to)
+  claim if field.is_inside(from, to) { field.fits(whole) == field.fits(patch) }
+  claim if field.is_outside(from, to) { field.fits(whole) == field.fits(base) }
+}
+
+pub proof fn patch_keeps_fields(fields: [Field], base: [u8], patch: [u8], from: Int, to: Int) {
+  require every field in fields {
+    (field.is_inside(from, to) and field.fits(patch))
+      or (field.is_outside(from, to) and field.fits(base))
+  }
+
+  claim all_fit(fields, patched(base, patch, from, to))
+
+  prove every field in fields { field.fits(patched(base, patch, from, to)) } by {
+    patch_keeps_field(field, base, patch, from, to)
+  }
+}
+
+// Some stream satisfies all of the fields, and has the pattern's bytes before this offset.
+pub spec fn can_overlay_up_to(fields: [Field], pattern: Masked, place: Size, to: Int) -> Bool {
+  any stream: List<u8> {
+    all_fit(fields, stream) and has_part(stream, pattern, place, 0, to)
+  }
+}
+
+proof fn passes_a_run(
+  fields: [Field],
+  run: [Field],
+  pattern: Masked,
+  place: Size,
+  from: Int,
+  to: Int,
+) {
+  require is_placed(pattern, place) and can_overlay_up_to(fields, pattern, place, from)
+  require can_share(run, pattern, place, from, to)
+  require every field in fields {
+    field.is_outside(from, to) or (field.is_inside(from, to) and run.has(field))
+  }
+
+  claim can_overlay_up_to(fields, pattern, place, to)
+
+  prove every base: List<u8> {
+    every patch: List<u8> {
+      if all_fit(fields, base)
+          and has_part(base, pattern, place, 0, from)
+          and all_fit(run, patch)
+          and has_part(patch, pattern, place, from, to) {
+        can_overlay_up_to(fields, pattern, place, to)
+      }
+    }
+  } by {
+    patch_keeps_fields(fields, base, patch, from, to)
+    prove has_part(patched(base, patch, from, to), pattern, place, 0, to)
+  }
+}
+
+pub proof fn passes_a_gap(fields: [Field], pattern: Masked, place: Size, from: Int, to: Int) {
+  require is_placed(pattern, place) and can_overlay_up_to(fields, pattern, place, from)
+  require every field in fields { field.is_outside(from, to) }
+  claim can_overlay_up_to(fields, pattern, place, to)
+
+  prove has_part(repeated_byte(0, place) + pattern.pattern, pattern, place, from, to)
+
+  passes_a_run(fields, [], pattern, place, from, to)
+}
+
+pub proof fn passes_the_end(fields: [Field], pattern: Masked, place: Size) {
+  require is_placed(pattern, place)
+    and can_overlay_up_to(fields, pattern, place, place + pattern.size())
+  claim can_hold_both(fields, pattern, place)
+
+  prove every base: List<u8> {
+    if all_fit(fields, base) and has_part(base, pattern, place, 0, place + pattern.size()) {
+      can_hold_both(fields, pattern, place)
+    }
+  } by {
+    patch_keeps_fields(fields, base, [], 0, 0)
+    prove pattern.is_at(patched(base, [], 0, 0), place)
+  }
+}
+
+proof fn joins_a_cut(
+  cut: [Field],
+  later: [Field],
+  run: [Field],
+  pattern: Masked,
+  place: Size,
+  from: Int,
+  to: Int,
+) {
+  require is_placed(pattern, place) and can_share(run, pattern, place, from, to)
+  require can_hold_both(later, pattern, place)
+  require every field in cut { field.is_inside(from, to) and run.has(field) }
+  require every field in later {
+    field.is_outside(from, to) or (field.is_inside(from, to) and run.has(field))
+  }
+
+  spec goal = any stream: List<u8> {
+    all_fit(cut, stream) and all_fit(later, stream) and pattern.is_at(stream, place)
+  }
+
+  claim goal
+
+  prove every base: List<u8> {
+    every patch: List<u8> {
+      if all_fit(later, base)
+          and pattern.is_at(base, place)
+          and all_fit(run, patch)
+          and has_part(patch, pattern, place, from, to) {
+        goal
+      }
+    }
+  } by {
+    patch_keeps_fields(cut, base, patch, from, to)
+    patch_keeps_fields(later, base, patch, from, to)
+    prove pattern.is_at(patched(base, patch, from, to), place)
+  }
+}
+
+// One byte that passes the run and the pattern is all that it takes.
+proof fn byte_is_enough(run: [Field], pattern: Masked, place: Size, at: Size, byte: u8) {
+  require is_placed(pattern, place) and place <= at < place + pattern.size()
+  require every field in run {
+    field.is_inside(at, at + 1) and field.low <= (byte & field.mask) <= field.high
+  }
+
+  require (byte & pattern.mask[at - place])
+    == (pattern.pattern[at - place] & pattern.mask[at - place])
+  claim can_share(run, pattern, place, at, at + 1)
+
+  spec stream = repeated_byte(byte, at + 1)
+  prove all_fit(run, stream) and has_part(stream, pattern, place, at, at + 1)
+}
