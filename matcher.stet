@@ -345,7 +345,6 @@ fn Matcher.nearest_places(self, other: Matcher) -> (Size, Size)? {
 
   var best: (Size, Size)? = none, limit = max_size + 1, clashes = Clashes {}
   for index, place in @places {
-    invariant clashes.are_between(self, other)
     invariant if best is some((a, b)) {
       @places.has(a)
         and other.places.has(b)

@@ -18,6 +18,7 @@ pub fn can_overlay(fields: [Field], pattern: Masked, place: Size) -> Bool {
   var first = fields.partition_point(field => field.offset < start)
   spec var done = start
   while first < fields.size and fields[first].offset < place + pattern.size() {
+    // This is why the runs can be checked one at a time.
     invariant can_overlay_up_to(fields, pattern, place, done)
     invariant first <= fields.size and every index, field in fields {
       if index < first { field.end() <= done } else { field.offset >= done }
@@ -34,7 +35,6 @@ pub fn can_overlay(fields: [Field], pattern: Masked, place: Size) -> Bool {
     spec done = end
   }
 
-  proof passes_a_gap(fields, pattern, place, done, place + pattern.size())
   proof passes_the_end(fields, pattern, place)
   true
 }
@@ -63,11 +63,7 @@ fn run_start(fields: [Field], at: Size) -> Size {
   claim result <= at and every field in fields { field.offset >= result or field.end() <= result }
 
   var start = at
-  earlier = fields[..fields.partition_point(field => field.offset < at)]
-  for index, field in reverse earlier {
-    invariant start <= at and every left in earlier[..index] { left.offset <= start }
-    invariant every done in earlier[index..] { done.offset >= start or done.end() <= start }
-
+  for field in reverse fields[..fields.partition_point(field => field.offset < at)] {
     // No field has more than four bytes.
     if field.offset + 4 <= start { break }
     if field.end() > start { start = field.offset }
@@ -85,8 +81,6 @@ fn rest_of_run(fields: [Field], reach: Size) -> (Size, Size) {
 
   var end = reach
   for index, field in fields {
-    invariant end >= reach and every done in fields[..index] { done.end() <= end }
-
     if field.offset >= end { return (index, end) }
     end = max(end, field.end())
   }

@@ -17,7 +17,6 @@ pub fn Pattern.new(take masked: Masked) -> Pattern {
   var next_looks = List<Size>.filled(masked.size(), 0), next = masked.size()
   for i in reverse 0..masked.size() {
     invariant is_next_look(masked.mask, i, next)
-    invariant every from in i..masked.size() { is_next_look(masked.mask, from, next_looks[from]) }
 
     if masked.mask[i] != 0 { next = i }
     next_looks[i] = next

@@ -171,8 +171,6 @@ pub inline fn Signature.rest_after(self, prefix: [u8]) -> Rest? {
 
     // A number that the prefix ends inside looks at the very next byte.
     invariant search.all_start_at(cut, prefix.size) and (cut.is_empty() or @looks_at(prefix.size))
-    invariant reached == @fields.size
-      and every done in @fields[..index] { done.offset < prefix.size }
 
     if field.offset >= prefix.size {
       reached = index

@@ -102,11 +102,6 @@ proof fn place_is_due(matcher: Matcher, prefix: [u8], rest: Rest, place: Size, s
     if appears_at(stream, prefix, 0) and matcher.accepts_at(stream, place) {
       prefix.size < matcher.end_at(place)
     }
-  } by {
-    if matcher.end_at(place) <= prefix.size {
-      prefix_decides(matcher.fixed, prefix, stream)
-      prove matcher.accepts_at(prefix, place)
-    }
   }
 
   spec there = placed(matcher.rules, place)

@@ -15,12 +15,6 @@ pub spec fn patched(base: [u8], patch: [u8], from: Int, to: Int) -> [u8] {
   })
 }
 
-proof fn patch_keeps_field(field: Field, base: [u8], patch: [u8], from: Int, to: Int) {
-  spec whole = patched(base, patch, from, to)
-  claim if field.is_inside(from, to) { field.fits(whole) == field.fits(patch) }
-  claim if field.is_outside(from, to) { field.fits(whole) == field.fits(base) }
-}
-
 pub proof fn patch_keeps_fields(fields: [Field], base: [u8], patch: [u8], from: Int, to: Int) {
   require every field in fields {
     (field.is_inside(from, to) and field.fits(patch))
@@ -28,10 +22,6 @@ pub proof fn patch_keeps_fields(fields: [Field], base: [u8], patch: [u8], from: 
   }
 
   claim all_fit(fields, patched(base, patch, from, to))
-
-  prove every field in fields { field.fits(patched(base, patch, from, to)) } by {
-    patch_keeps_field(field, base, patch, from, to)
-  }
 }
 
 // Some stream satisfies all of the fields, and has the pattern's bytes before this offset.
@@ -68,7 +58,6 @@ proof fn passes_a_run(
     }
   } by {
     patch_keeps_fields(fields, base, patch, from, to)
-    prove has_part(patched(base, patch, from, to), pattern, place, 0, to)
   }
 }
 
@@ -93,7 +82,6 @@ pub proof fn passes_the_end(fields: [Field], pattern: Masked, place: Size) {
     }
   } by {
     patch_keeps_fields(fields, base, [], 0, 0)
-    prove pattern.is_at(patched(base, [], 0, 0), place)
   }
 }
 
@@ -129,9 +117,7 @@ proof fn joins_a_cut(
       }
     }
   } by {
-    patch_keeps_fields(cut, base, patch, from, to)
     patch_keeps_fields(later, base, patch, from, to)
-    prove pattern.is_at(patched(base, patch, from, to), place)
   }
 }
 

@@ -38,8 +38,6 @@ pub proof fn good_start_can_match(signature: Signature, head: [u8]) {
     } by {
       splice_keeps_field(field, head, tail, signature.size)
     }
-
-    prove signature.accepts(whole)
   }
 }
 
@@ -60,7 +58,6 @@ pub proof fn rest_can_follow(
 
   patch_keeps_fields(rest.cut, tail, head, 0, head.size)
   patch_keeps_fields(rest.later, tail, head, 0, head.size)
-  prove appears_at(whole, prefix, 0)
 }
 
 proof fn survives_a_gap(signature: Signature, prefix: [u8], rest: Rest, next: Int) {
