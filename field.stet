@@ -145,7 +145,9 @@ pub spec fn Field.fits(self, stream: [u8]) -> Bool {
 
 pub spec fn Field.covers(self, at: Int) -> Bool { @offset <= at < @offset + @size }
 
-pub spec fn Field.is_inside(self, from: Int, to: Int) -> Bool { from <= @offset and @end() <= to }
+pub spec fn Field.is_inside(self, from: Int, to: Int) -> Bool {
+  from <= @offset and @offset + @size <= to
+}
 
 pub spec fn Field.is_outside(self, from: Int, to: Int) -> Bool { @end() <= from or to <= @offset }
 

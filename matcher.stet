@@ -234,9 +234,9 @@ fn Matcher.next_size_among(self, places: [Size], prefix: [u8], rest: Rest, so_fa
   proved require not @accepts(prefix) and @fixed.leaves(prefix, rest)
   proved require are_ascending(places) and every place in places { @places.has(place) }
   proved require if so_far is some(size) {
-    prefix.size < size
-      and @is_due_until(prefix, size)
-      and every place in places { size <= @end_at(place) }
+    prefix.size < size and @is_due_until(prefix, size) and every place in places {
+      size <= max(@fixed.size, place + @pattern.masked.pattern.size)
+    }
   }
 
   claim if result is some(size) { prefix.size < size and @is_due_until(prefix, size) }

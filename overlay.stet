@@ -92,7 +92,7 @@ fn rest_of_run(fields: [Field], reach: Size) -> (Size, Size) {
 inline fn run_allows(run: [Field], end: Size, pattern: Masked, place: Size) -> Bool {
   proved require is_placed(pattern, place)
     and run.size > 0
-    and run[0].offset < place + pattern.size()
+    and run[0].offset < place + pattern.pattern.size
   proved require every field in run { field.is_inside(run[0].offset, end) }
   claim result == can_share(run, pattern, place, run[0].offset, end)
 
@@ -136,7 +136,7 @@ fn search_run(run: [Field], end: Size, pattern: Masked, place: Size) -> Bool {
 // The claims are written in terms of these definitions.
 
 pub spec fn is_placed(pattern: Masked, place: Size) -> Bool {
-  pattern.mask.size == pattern.size() and place + pattern.size() <= max_size
+  pattern.mask.size == pattern.pattern.size and place + pattern.pattern.size <= max_size
 }
 
 pub spec fn can_hold_both(fields: [Field], pattern: Masked, place: Size) -> Bool {

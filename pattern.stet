@@ -4,25 +4,25 @@ import ./rule { Masked }
 pub type Pattern {
   pub readonly masked: Masked,
 
-  // For each byte, the first one from there on whose mask isn't 0, or else the pattern's size.
-  next_looks: List<Size>,
+  // For each byte, how many in a row from there on have a mask of 0.
+  gaps: List<Size>,
 }
-  claim @masked.mask.size == @masked.size() and @next_looks.size == @masked.size()
-  claim every from, next in @next_looks { is_next_look(@masked.mask, from, next) }
+  claim @masked.mask.size == @masked.size() and @gaps.size == @masked.size()
+  claim every from, gap in @gaps { is_next_look(@masked.mask, from, from + gap) }
 
 pub fn Pattern.new(take masked: Masked) -> Pattern {
-  proved require masked.mask.size == masked.size()
+  proved require masked.mask.size == masked.pattern.size
   claim result.masked == masked
 
-  var next_looks = List<Size>.filled(masked.size(), 0), next = masked.size()
+  var gaps = List<Size>.filled(masked.size(), 0), next = masked.size()
   for i in reverse 0..masked.size() {
     invariant is_next_look(masked.mask, i, next)
 
     if masked.mask[i] != 0 { next = i }
-    next_looks[i] = next
+    gaps[i] = next - i
   }
 
-  Pattern { masked, next_looks }
+  Pattern { masked, gaps }
 }
 
 pub inline fn Pattern.size(self) -> Size { @masked.pattern.size }
@@ -37,7 +37,8 @@ pub fn Pattern.next_look(self, from: Size, place: Size) -> Int? {
     if bits != 0 and place + i >= from { result is some(at) and at <= place + i }
   }
 
-  next = try @next_looks.get(max(from - place, 0))
+  start = max(from - place, 0)
+  next = start + try @gaps.get(start)
   if next < @size() { place + next } else { none }
 }
 
@@ -69,7 +70,7 @@ pub inline fn Pattern.first_difference(self, bytes: [u8], place: Size, from: Siz
 
     decreases @size() - i
 
-    if @masked.mask[i] == 0 { i = @next_looks[i] }
+    if @masked.mask[i] == 0 { i += @gaps[i] }
     if @differs(bytes, place, i) { return i }
     i += 1
   }
