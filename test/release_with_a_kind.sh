@@ -35,6 +35,18 @@ fn main() {
 END
 }
 
+# A kind with no names isn't equal to itself. README.md has to give the words that its user sees.
+write_program ""
+if stet release > refusal 2>&1; then
+  echo "a kind that isn't equal to itself was released"
+  exit 1
+fi
+
+cat refusal
+words="It couldn't prove \`has_one_priority_per_kind("
+grep -F "$words" refusal
+grep -F "$words" "$package/README.md" || { echo "README.md doesn't explain that refusal"; exit 1; }
+
 write_program " where names.size > 0"
 stet release
 test "$(out/main)" = true
