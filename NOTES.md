@@ -60,7 +60,8 @@ Auditing:
 Limits:
 - An example has all of its bytes, however distant its offsets. So an audit runs out of memory on an
   overlap at an offset such as 2^47, which `Catalog.new` accepts.
-- A kind can't hold a float. Its program runs, but can't be released.
+- Every value that a kind's type allows has to be provably `==` to itself, which a NaN isn't.
+  Otherwise its program runs, but can't be released.
 - A pattern may be of any size, but a very long one is slow. One of tens of kilobytes takes seconds if
   its bytes come one at a time, or a minute or more if it roams.
 - A hint is cheap enough to give a different one for every file, and calls without one don't pay for it.

@@ -43,7 +43,7 @@ demo/main.stet is a program like this one:
     tmp/demo --audit                      # epub wins over zip on 504b0304…
 
 ## Declaring formats
-A stream matches a format if it satisfies all of the format's rules, and has every byte that they cover. Rules may overlap. A kind can be any value with `==`, except one that holds a float: NaN isn't equal to itself, so your release couldn't prove the package's claims. For a kind with several signatures, declare a format for each, with the same priority.
+A stream matches a format if it satisfies all of the format's rules, and has every byte that they cover. Rules may overlap. A kind can be of any type with `==` whose every value is [equal to itself](#a-kind-has-to-be-equal-to-itself). For a kind with several signatures, declare a format for each, with the same priority.
 
 | Rule | What it asks for |
 |-|-|
@@ -54,6 +54,19 @@ A stream matches a format if it satisfies all of the format's rules, and has eve
 | `masked_between(first, last, pattern, mask, step = 1)` | The pattern under the mask, starting at one of the rule's places. |
 
 The highest priority wins, and the default is 0. Between equal priorities the [hinted](#a-hint-to-settle-a-tie) kind wins, if there is one, then the format that ends first, and then the one that was declared first. So if one format is a special case of another, give it a higher priority.
+
+### A kind has to be equal to itself
+Your release has to prove that `kind == kind`, for every value that the kind's type allows, and not just for those that you declare. Variants, integers, texts, and records and collections of them all pass. A float doesn't, because of NaN, and nor may a type with its own `equals`. If two kinds are equal when they share a name, then one with no names isn't equal to itself.
+
+Such a program runs, but `stet release` fails in this package, with these words:
+
+    not proved: `Catalog.new` couldn't be proved to preserve it. …
+      It couldn't prove `has_one_priority_per_kind(@kinds.value, @matchers.value)`.
+
+That's about your kind's type, and not your priorities. Do one of these:
+- Rule out the odd values, as in `type Kind { names: List<Text> } where names.size > 0`, or `where not weight.is_nan()`.
+- Make `equals` hold for them too, as in `@names == other.names or …`, or have it compare a float's `bits()`.
+- Use an Int as the kind, and look up your own value by it.
 
 ### A pattern with no fixed offset
 `bytes_between` and `masked_between` make a *roaming* rule. Its places are `first` and each step after it, up to and including `last`, and there may be 4,096 of them. It holds if the whole pattern starts at one place or more, and the stream needn't reach the others.
