@@ -139,26 +139,27 @@ pub fn Matcher.extend_scan(self, edit scan: Scan, bytes: [u8]) {
 
   seen = scan.seen
   scan.alive.retain(place => @pattern.first_difference(bytes, place, seen) is none)
+  scan.seen = bytes.size
   while @places.get(scan.reached) is some(place) and place < bytes.size {
-    invariant @can_trust(scan, bytes)
+    invariant @can_trust(scan, bytes) and scan.seen == bytes.size
     decreases @places.size - scan.reached
 
-    if @pattern.first_difference(bytes, place, seen) is none { scan.alive.push(place) }
+    if @pattern.first_difference(bytes, place, 0) is none { scan.alive.push(place) }
     scan.reached += 1
   }
 
-  scan.seen = bytes.size
-
   // Once the pattern is whole at one place, it adds nothing to be whole at later ones.
-  first = @first_place_in(bytes, scan.alive) else return
+  first = @first_place_in(bytes, scan.alive, bytes.size) else return
   scan.alive.retain(place => place == first or place + @pattern.size() > bytes.size)
 }
 
-// The places that are still worth trying, as two lists that follow each other.
-inline fn Matcher.places_left(self, scan: read Scan?) -> ([Size], [Size]) {
+// The places that are still worth trying, as those that agree with the first so many bytes, and
+// those that are yet to be compared.
+inline fn Matcher.places_left(self, scan: read Scan?) -> ([Size], Size, [Size]) {
   proved require if scan is some(known) { known.reached <= @places.size }
 
-  if scan is some(known) { (known.alive, @places[known.reached..]) } else { ([], @places) }
+  known = scan else return ([], 0, @places)
+  (known.alive, known.seen, @places[known.reached..])
 }
 
 // How many of the bytes it takes to match, or none if they don't.
@@ -181,15 +182,15 @@ fn Matcher.match_end_by_place(self, bytes: [u8], scan: read Scan?) -> Size? {
   claim (result is not none) == @accepts(bytes)
   claim if result is some(end) { end == end_in(@rules, bytes) }
 
-  (alive, ahead) = @places_left(scan)
-  place = try (@first_place_in(bytes, alive) else @first_place_in(bytes, ahead))
+  (alive, seen, ahead) = @places_left(scan)
+  place = try (@first_place_in(bytes, alive, seen) else @first_place_in(bytes, ahead, 0))
   proof ends_at_first_place(self, bytes, place)
   @end_at(place)
 }
 
 // The first of these places where the bytes have the whole pattern.
-fn Matcher.first_place_in(self, bytes: [u8], places: [Size]) -> Size? {
-  proved require are_ascending(places)
+fn Matcher.first_place_in(self, bytes: [u8], places: [Size], seen: Size) -> Size? {
+  proved require are_ascending(places) and @all_agree(places, bytes, seen)
   claim if result is some(place) { places.has(place) and @pattern.is_at(bytes, place) }
   claim every place in places {
     if @pattern.is_at(bytes, place) { result is some(first) and first <= place }
@@ -198,7 +199,7 @@ fn Matcher.first_place_in(self, bytes: [u8], places: [Size]) -> Size? {
   var miss = Miss {}
   for place in places {
     if place + @pattern.size() > bytes.size { break }
-    if @pattern.agrees_so_far(bytes, place, edit miss) { return place }
+    if @pattern.agrees_so_far(bytes, place, seen, edit miss) { return place }
   }
 
   none
@@ -222,16 +223,24 @@ fn Matcher.next_size_by_place(self, prefix: [u8], scan: read Scan?) -> Size? {
   claim if result is some(size) { @is_open_until(prefix, size) } else { not @can_match(prefix) }
 
   rest = try @fixed.rest_after(prefix)
-  (alive, ahead) = @places_left(scan)
-  among_alive = @next_size_among(alive, prefix, rest, none)
-  soonest = @next_size_among(ahead, prefix, rest, among_alive)
+  (alive, seen, ahead) = @places_left(scan)
+  among_alive = @next_size_among(alive, prefix, seen, rest, none)
+  soonest = @next_size_among(ahead, prefix, 0, rest, among_alive)
   proof open_by_places(self, prefix, alive, ahead, soonest)
   soonest
 }
 
 // The least of these places' next sizes and the one that earlier places gave.
-fn Matcher.next_size_among(self, places: [Size], prefix: [u8], rest: Rest, so_far: Size?) -> Size? {
+fn Matcher.next_size_among(
+  self,
+  places: [Size],
+  prefix: [u8],
+  seen: Size,
+  rest: Rest,
+  so_far: Size?,
+) -> Size? {
   proved require not @accepts(prefix) and @fixed.leaves(prefix, rest)
+  proved require @all_agree(places, prefix, seen)
   proved require are_ascending(places) and every place in places { @places.has(place) }
   proved require if so_far is some(size) {
     prefix.size < size and @is_due_until(prefix, size) and every place in places {
@@ -271,13 +280,13 @@ fn Matcher.next_size_among(self, places: [Size], prefix: [u8], rest: Rest, so_fa
     // Places where the pattern is whole all wait for the same fixed rules, so one of them will do.
     if soonest is not none and place + @pattern.size() <= prefix.size { continue }
 
-    // A place that would ask for nothing sooner needn't be compared with the bytes.
+    // A place that would ask for nothing sooner needn't be checked.
     if soonest is some(size) and size <= @next_size_at(place, prefix.size, fixed_look) {
       if place >= prefix.size { break }
       continue
     }
 
-    if not @pattern.agrees_so_far(prefix, place, edit miss) { continue }
+    if not @pattern.agrees_so_far(prefix, place, seen, edit miss) { continue }
     proof can_match_there(self, place)
     if not rest.allows(@pattern.masked, place) { continue }
     next = @next_size_at(place, prefix.size, fixed_look)
@@ -490,6 +499,7 @@ pub spec fn Matcher.is_open_until(self, prefix: [u8], size: Int) -> Bool {
 pub spec fn Matcher.can_trust(self, scan: Scan, prefix: [u8]) -> Bool {
   scan.reached <= @places.size
     and are_ascending(scan.alive)
+    and @all_agree(scan.alive, prefix, scan.seen)
     and (every place in scan.alive { @places[..scan.reached].has(place) })
     and every stream: List<u8> {
       every place in @places[..scan.reached] {
@@ -498,6 +508,10 @@ pub spec fn Matcher.can_trust(self, scan: Scan, prefix: [u8]) -> Bool {
         }
       }
     }
+}
+
+pub spec fn Matcher.all_agree(self, places: [Size], prefix: [u8], seen: Int) -> Bool {
+  every place in places { @pattern.agrees_before(prefix, place, seen) }
 }
 
 spec fn Matcher.accepts_at(self, stream: [u8], place: Int) -> Bool {

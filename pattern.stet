@@ -45,14 +45,20 @@ pub fn Pattern.next_look(self, from: Size, place: Size) -> Int? {
 // Where the pattern last differed from the bytes, as a position in the pattern and in the bytes.
 pub data Miss { index: Size = 0, offset: Size = 0 }
 
-// Whether the pattern, put at this place, agrees with as much of it as the bytes reach. A place
-// usually fails where the one before it did, so that's tried first.
-pub inline fn Pattern.agrees_so_far(self, bytes: [u8], place: Size, edit last: Miss) -> Bool {
-  claim result == @agrees(bytes, place)
+// Whether the pattern, put at this place, agrees with as much of it as the bytes reach, given that
+// it does before `from`. A place usually fails where the one before it did, so that's tried first.
+pub inline fn Pattern.agrees_so_far(
+  self,
+  bytes: [u8],
+  place: Size,
+  from: Size,
+  edit last: Miss,
+) -> Bool {
+  claim if @agrees_before(bytes, place, from) { result == @agrees(bytes, place) }
 
   if @differs(bytes, place, last.index) { return false }
   if last.offset >= place and @differs(bytes, place, last.offset - place) { return false }
-  index = @first_difference(bytes, place, 0) else return true
+  index = @first_difference(bytes, place, from) else return true
   last = Miss { index, offset: place + index }
   false
 }
@@ -60,11 +66,11 @@ pub inline fn Pattern.agrees_so_far(self, bytes: [u8], place: Size, edit last: M
 // The position in the pattern of the first difference from the bytes that start at `from`.
 pub inline fn Pattern.first_difference(self, bytes: [u8], place: Size, from: Size) -> Size? {
   claim if result is some(index) { @differs(bytes, place, index) }
-  claim if result is none and from == 0 { @agrees(bytes, place) }
+  claim if result is none and @agrees_before(bytes, place, from) { @agrees(bytes, place) }
 
   var i = max(from - place, 0)
   while i < min(@size(), bytes.size - place) {
-    invariant if from == 0 {
+    invariant if @agrees_before(bytes, place, from) {
       every done in 0..i { not @differs(bytes, place, done) }
     }
 
@@ -89,8 +95,12 @@ inline fn Pattern.differs(self, bytes: [u8], place: Size, index: Size) -> Bool {
 pub spec fn Pattern.is_at(self, stream: [u8], place: Int) -> Bool { @masked.is_at(stream, place) }
 
 pub spec fn Pattern.agrees(self, prefix: [u8], place: Size) -> Bool {
-  every i, bits in @masked.mask {
-    if place + i < prefix.size { (prefix[place + i] & bits) == (@masked.pattern[i] & bits) }
+  @agrees_before(prefix, place, prefix.size)
+}
+
+pub spec fn Pattern.agrees_before(self, prefix: [u8], place: Size, end: Int) -> Bool {
+  end <= prefix.size and every i, bits in @masked.mask {
+    if place + i < end { (prefix[place + i] & bits) == (@masked.pattern[i] & bits) }
   }
 }
 

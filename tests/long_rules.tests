@@ -130,3 +130,11 @@ test "a pair that only overlaps at the last place is audited in under 2 s, in ei
     and overlap.winner.kind == 0
     and overlap.example.size == 4224
 }
+
+test "a place that's alive isn't compared again, however often it has the nearest byte" {
+  // Each place looks at its next byte a little sooner than the one before it.
+  step = 44
+  mask = List.filled_by(4096, i => if i < 2048 or i % (step + 1) == 0 { u8(0xff) } else { 0 })
+  rule = masked_between(0, 4095 * step, concat([run_of(0, 4096), "M"]), mask + [0xff], step)
+  expect followed(300ms, catalog_of(1, _ => [rule]), run_of(0, 8192)) == (:need(1), 8192)
+}
