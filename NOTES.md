@@ -62,8 +62,12 @@ Limits:
   overlap at an offset such as 2^47, which `Catalog.new` accepts.
 - Every value that a kind's type allows has to be provably `==` to itself, which a NaN isn't.
   Otherwise its program runs, but can't be released.
-- A pattern may be of any size, but a very long one is slow. One of tens of kilobytes takes seconds if
-  its bytes come one at a time, or a minute or more if it roams.
+- A pattern may be of any size, but a very long one is slow. One of tens of kilobytes, or a thousand
+  roaming formats, may take seconds.
+- A few formats of up to 4 KB and 4,096 places take under a second to make, and under 2 s to audit in
+  any order, or to follow any stream that's pushed to them. README.md gives the exceptions, which
+  all involve numbers.
+- `peek` remembers nothing, so calling it after each byte of a stream may take far longer than `push`.
 - A hint is cheap enough to give a different one for every file, and calls without one don't pay for it.
 - With a hundred realistic formats, ten of them roaming over 1,024 places, making the catalog,
   auditing it and following 2,000 bytes one at a time each take under a second.

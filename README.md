@@ -132,19 +132,35 @@ Names lie, so a hint does no more than that. It never beats a higher priority, a
 `:need(count)` means that there can't be a verdict before that many more bytes, unless the stream ends. You may push more or fewer. If you read exactly that many each time, you never read past the verdict.
 
 ## Time and memory
-If you stop at the verdict, a sniffer holds at most your longest signature, at its last place, and one chunk.
+These times are from an optimized native build.
+
+If you stop at the verdict, a sniffer holds at most your longest signature, at its last place, and one chunk. If its chunks are small, it also keeps a list for each roaming format, of 8 bytes for each place that partly matches.
 
 With a thousand formats, an answer takes from 10 to 250 µs. Auditing them takes under 0.2 s if each pair differs in a byte or a number at the same place. If most pairs overlap it takes about a second, or a few for long signatures.
 
 A hint compares each format's kind once, and takes a byte for each while its stream or call lasts. With a thousand formats that added 1 to 10 µs. Calls with no hint don't pay for it.
 
-With a hundred formats, ten of them roaming over 1,024 places, making the catalog, auditing it and following 2,000 bytes one at a time each took under 0.1 s.
+With a hundred formats, ten of them roaming over 1,024 places, making the catalog, auditing it and following 2,000 bytes one at a time each took about 0.01 s or less.
+
+**Making a catalog** compares a roaming pattern with the fixed bytes that it covers, at each of its places. A thousand short roaming formats took 0.02 s. Forty that each have a keyword roaming over 4 KB of ASCII took 0.06 s, and one with a pattern of 4 KB inside such text took 0.1 s.
+
+**The worst stream for a roaming pattern** nearly matches it at every place. A sniffer then compares each byte of the pattern about once for each place, however the stream is cut up, and each such format adds its own time. Pushed a byte at a time:
+
+| Formats | Stream | Time |
+|-|-|-|
+| MPEG-TS, as ten `G`s a packet apart, in three packet sizes | `G`s | 0.005 s |
+| 4,096 zeros and then `MARK`, at 4,096 places | 8,192 zeros | 0.05 s |
+| The same, 44 bytes apart, with gaps in its mask. This is the worst that we know of for 4 KB | 184,277 zeros | 0.08 s |
+| 65,536 zeros and then `MARK`, at 4,096 places | 69,632 zeros | 0.7 s |
+
+**`peek` remembers nothing, so follow a stranger's stream with a sniffer.** One `peek` or `identify` may take that whole pass. Calling `peek` after each of the 8,192 zeros took only 0.1 s, but a sender can do worse. For a pattern of 4 KB that looks for a zero at every other byte, zeros with two ones at 4,092 took 0.01 s for one `peek`, and 35 s for one after each byte. Pushing them took 0.02 s.
 
 These cost more:
-- **Many roaming rules.** Each answer goes over the places that the stream has reached. A thousand formats of 4,096 places took 7 s to audit, as they all overlap, and 12 s to follow 2,000 bytes one at a time.
+- **Many roaming rules.** A thousand formats of 4,096 places took 1.4 s to audit, as they all overlap, and 0.1 s to follow 2,000 bytes one at a time.
 - **Distant offsets, in an audit.** Each example is as long as the longer signature, offsets included. Ten formats at 32 to 70 KB, beside a thousand short ones, took 500 MB. An offset that's larger than your memory stops the program if its format overlaps another.
-- **Very long patterns.** Each answer checks the held bytes from the start. A pattern of 4 KB, fed a byte at a time, took 25 ms, and one of 64 KB took 7 s. Roaming ones took 0.2 s and about a minute, and auditing two of them over 4,096 places took 4 s and 76 s. One that nearly matches at every place, such as a long run of one byte, costs its length at each of them.
-- **Hundreds of numbers on the same few bytes of one format.** With 500 on 19 bytes, a stream took 0.6 s, and with 2,000 it took 30 s.
+- **Long fixed rules.** Each answer checks them from the start. A pattern of 4 KB, fed a byte at a time, took 0.02 s, and one of 64 KB took 4 s. The forty text formats above took 0.9 s to follow that way, and 2 s to audit, as they all overlap.
+- **Long roaming patterns, in an audit.** Two over 4,096 places each took up to 0.1 s at 4 KB, and 0.7 s at 64 KB. The worst pair that we know of has masks that each set some bits of the same number, and put it out of range together at every pair of places. With 1,024 bytes and places that took 3 s, with 2,048 it took 27 s, and with 4,096 it takes minutes.
+- **Hundreds of numbers in one format.** With 500 on 19 bytes, a stream took 0.6 s, and with 2,000 it took 30 s. A thousand side by side, under a roaming pattern of 4 KB, took 1.2 s to make and follow. If 4,096 overlap in a chain, with a keyword roaming over them, making the catalog takes 4 s.
 
 ## What's proved
 Declaring:
@@ -184,6 +200,7 @@ These are only tested:
 - That `push` gives the same count as `peek`, and a roaming rule the same count as a format for each place.
 - Which problem is named if a format has several, and the text of a refusal.
 - That streams on several cores can share a catalog.
-- Speed, for pairs of short random formats, for some catalogs of a hundred formats of which up to ten roam, and for a hint.
+- Speed, for pairs of short random formats, for random formats of 512 bytes and places, for some of 4,096, for some catalogs of a hundred formats of which up to ten roam, and for a hint.
+- That a program which uses the package can be released, and how that fails for a kind that isn't equal to itself (slow/refuse_a_kind.sh).
 
 The tests compare the answers, the refusals and the audit with a plain model, on a small world of streams of up to four bytes, and try every stream in it. The formats and hints are random, with shared kinds, roaming rules and patterns of any size that fits. For fixed rules they also put a gap of up to 70,000 bytes in those streams, and check the first answer at the furthest offset that's allowed. On longer streams, they compare roaming rules with a format for each place.
