@@ -5,7 +5,6 @@ pub module
 // The bytes come from strangers, so a release has to prove that nothing here can panic.
 must not panic
 
-import hint as optimizer
 import ./decision { Match, Scans }
 import ./matcher { Matcher }
 import ./rule {
@@ -326,9 +325,6 @@ fn Catalog.answer_again<Kind: Owned + Copy>(
 ) -> Answer<Kind> {
   proved require @marks_whole_kinds(hinted) and @can_trust(scans, held)
   claim @is_right_with(hinted, result, held) and @can_trust(scans, held)
-
-  // Most pushes only count down, and this keeps them small.
-  optimizer.no_inline()
 
   // Few chunks can each be a quarter of the stream so far, so those aren't worth remembering.
   if scans is none and chunk_size < held.size / 4 {
