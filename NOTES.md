@@ -65,8 +65,8 @@ Limits:
 - A pattern may be of any size, but a very long one is slow. One of tens of kilobytes, or a thousand
   roaming formats, may take seconds.
 - A few formats of up to 4 KB and 4,096 places take under a second to make, and under 2 s to audit in
-  any order, or to follow any stream that's pushed to them. README.md gives the exceptions, which
-  all involve numbers.
+  any order, or to follow any 8 KB that's pushed to them. README.md gives the exceptions, which all
+  involve numbers.
 - `peek` remembers nothing, so calling it after each byte of a stream may take far longer than `push`.
 - A hint is cheap enough to give a different one for every file, and calls without one don't pay for it.
 - With a hundred realistic formats, ten of them roaming over 1,024 places, making the catalog,

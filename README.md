@@ -144,7 +144,7 @@ With a hundred formats, ten of them roaming over 1,024 places, making the catalo
 
 **Making a catalog** compares a roaming pattern with the fixed bytes that it covers, at each of its places. A thousand short roaming formats took 0.02 s. Forty that each have a keyword roaming over 4 KB of ASCII took 0.06 s, and one with a pattern of 4 KB inside such text took 0.1 s.
 
-**The worst stream for a roaming pattern** nearly matches it at every place. A sniffer then compares each byte of the pattern about once for each place, however the stream is cut up, and each such format adds its own time. Pushed a byte at a time:
+**The worst stream for a roaming pattern** nearly matches it at every place. A sniffer then compares each byte of the pattern a few times at most for each place, however the stream is cut up, and each such format adds its own time. Pushed a byte at a time:
 
 | Formats | Stream | Time |
 |-|-|-|

@@ -50,6 +50,7 @@ pub fn can_overlay_cut(cut: [Field], later: [Field], pattern: Masked, place: Siz
     all_fit(cut, stream) and all_fit(later, stream) and pattern.is_at(stream, place)
   }
 
+  // No field has more than four bytes.
   (count, end) = rest_of_run(later, cut[0].offset + 4)
   run = cut + later[..count]
   if not search_run(run, end, pattern, place) { return false }
