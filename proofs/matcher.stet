@@ -98,11 +98,6 @@ proof fn place_is_due(matcher: Matcher, prefix: [u8], rest: Rest, place: Size, s
   claim prefix.size < size and matcher.is_due_until(prefix, size)
 
   place_survives(matcher, prefix, rest, place, prefix)
-  prove every stream: List<u8> {
-    if appears_at(stream, prefix, 0) and matcher.accepts_at(stream, place) {
-      prefix.size < matcher.end_at(place)
-    }
-  }
 
   spec there = placed(matcher.rules, place)
   prove is_usable_at(matcher.rules, matcher.fixed, matcher.pattern.masked, place)
