@@ -1,4 +1,5 @@
-import sniffer { Catalog, Declared, Format, Overlap, Rule, bytes_at, masked_at, number_at }
+import sniffer { Catalog, Declared, Format, Overlap, Rule }
+import sniffer { bytes_at, bytes_between, masked_at, number_at }
 import ./samples { Kind, epub_header, real_formats }
 
 fn common_example(first: Rule, second: Rule) -> List<u8>? {
@@ -34,6 +35,31 @@ test "a tie is marked, and two signatures of one kind aren't an overlap" {
       example: "cb".bytes,
     },
   ]
+}
+
+test "formats with no rules all overlap, on no bytes" {
+  catalog = Catalog<Int>.new([
+    Format { kind: 0, rules: [] },
+    Format { kind: 1, rules: [] },
+    Format { kind: 2, rules: [], priority: 1 },
+  ])
+
+  overlaps = catalog.audit()
+  expect overlaps.map(overlap => (overlap.winner.kind, overlap.loser.kind, overlap.is_tie))
+    == [(0, 1, true), (2, 0, false), (2, 1, false)]
+  expect overlaps.all(overlap => overlap.example.is_empty())
+}
+
+test "two roaming patterns aren't put where together they'd take a number out of range" {
+  catalog = Catalog<Int>.new([
+    Format { kind: 0, rules: [number_at(0, :be16, 0, 256), bytes_between(0, 4, [1], step: 4)] },
+    Format { kind: 1, rules: [bytes_between(1, 2, [5])] },
+  ])
+
+  expect catalog.audit() is [overlap]
+    and overlap.is_tie
+    and overlap.winner.kind == 0
+    and overlap.example == [1, 0, 5]
 }
 
 test "masks overlap unless they disagree on a bit" {

@@ -96,6 +96,16 @@ test "a kind has one priority" {
   expect Catalog<Int>.new(formats) fails BadFormat { index: 2, problem: :two_priorities(0) }
 }
 
+test "a second priority is named before a malformed rule of the same format" {
+  formats = [
+    Format { kind: 0, rules: [bytes_at(0, "a")] },
+    Format { kind: 0, rules: [bytes_at(-1, "a")], priority: 1 },
+  ]
+
+  expect Catalog<Int>.new(formats) fails refusal
+    and "{refusal}" == "formats 0 and 1 give one kind two priorities"
+}
+
 test "a refusal says where the problem is" {
   expect "{BadFormat { index: 3, problem: :bad_rule(1, :empty_range) }}"
     == "rule 1 of format 3 has a range that ends before it starts"

@@ -124,6 +124,18 @@ test "the end of the stream lets a match win that was waiting for the hinted kin
   expect stream.finish() == Sniffed { kind: :bmp, bytes: "BMW".bytes }
 }
 
+test "a stream that's waiting for its hinted kind can be abandoned" {
+  catalog = Catalog<Kind>.new([
+    Format { kind: :bmp, rules: [bytes_at(0, "BM")] },
+    Format { kind: :tar, rules: [bytes_at(257, "ustar")] },
+  ])
+
+  var stream = catalog.start_with_hint(:tar)
+  expect stream.push("BM") == :need(256)
+  expect stream.push("x".repeat(100)) == :need(156)
+  expect stream.abandon() == "BM".pad_end(102, 'x').bytes
+}
+
 test "a hint belongs to the one stream or call that it was given to" {
   catalog = Catalog<Text>.new([
     Format { kind: "docx", rules: [bytes_at(0, zip_magic)] },

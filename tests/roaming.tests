@@ -1,4 +1,4 @@
-import sniffer { Answer, BadFormat, Catalog, Format, Rule, Sniffed }
+import sniffer { Answer, BadFormat, Catalog, Format, Rule, Sniffed, Sniffer }
 import sniffer { bytes_at, bytes_between, masked_between }
 
 fn only(rules: [Rule]) -> Catalog<Text> { Catalog<Text>.new([Format { kind: "it", rules }]) }
@@ -134,6 +134,42 @@ test "a second roaming rule is refused" {
   ]) fails refusal
     and refusal == BadFormat { index: 0, problem: :second_roaming_rule(2) }
     and "{refusal}" == "rule 2 of format 0 is a second roaming rule"
+}
+
+test "a refusal names the first bad rule, and its flaw before its roaming" {
+  (step, reason) = each((1, "is a second roaming rule"), (0, "has a step that's below 1"))
+  rules = [bytes_between(0, 4, "A"), bytes_between(0, 4, "B", step), bytes_at(-1, "a")]
+  expect only(rules) fails refusal and "{refusal}" == "rule 1 of format 0 {reason}"
+}
+
+test "an empty pattern asks only that the stream reaches its first place" {
+  var stream = only([bytes_between(3, 9, "")]).start()
+  expect stream.answer == :need(3)
+  expect stream.push("x") == :need(2)
+  expect stream.push("x") == :need(1)
+  expect stream.push("x") == :matched("it")
+}
+
+// It has had the first byte of a PDF's pattern, at the last place but one.
+fn late_pdf() -> Sniffer<Text> {
+  var stream = only([bytes_between(0, 1023, "%PDF-")]).start()
+  expect stream.push("%".pad_start(1023)) == :need(1)
+  stream
+}
+
+test "a pattern is found at its last place, across large, small and empty chunks" {
+  var stream = late_pdf()
+  for chunk in ["%", "", "PD"] { expect stream.push(chunk) == :need(1) }
+  expect stream.push("F-".pad_end(5002, 'x')) == :matched("it")
+  sniffed = stream.finish()
+  expect sniffed.bytes.size == 6028
+  expect sniffed.bytes == concat([" ".repeat(1022), "%%PDF-", "x".repeat(5000)])
+}
+
+test "a pattern can't start again after its last place" {
+  var stream = late_pdf()
+  expect stream.push("P") == :need(1)
+  expect stream.push("%") == :no_match
 }
 
 test "distant places take no memory" {

@@ -16,6 +16,13 @@ test "a verdict stands, and the bytes that come after it are kept too" {
   expect sniffed.kind == :gif and sniffed.bytes == "GIF89a and more".bytes
 }
 
+test "no match stands too, even if the signature comes later" {
+  var stream = Catalog<Int>.new([Format { kind: 0, rules: [bytes_at(0, "GIF")] }]).start()
+  expect stream.push("GX") == :no_match
+  expect stream.push("GIF") == :no_match
+  expect stream.finish() == Sniffed { kind: none, bytes: "GXGIF".bytes }
+}
+
 test "the end of the stream lets a waiting match win" {
   var stream = real_formats().start()
   expect stream.push(zip_magic) == :need(27)
