@@ -1,7 +1,6 @@
 import sniffer { BadFormat, Catalog, Encoding, Format, Rule, bytes_at, masked_at, number_at }
-import ./samples { epub_header, padded, png_magic, real_formats, zip_magic }
-
-fn only(rules: [Rule]) -> Catalog<Int> { Catalog<Int>.new([Format { kind: 0, rules }]) }
+import ./helpers { only, padded }
+import ./samples { epub_header, png_magic, real_formats, zip_magic }
 
 fn matches(rule: Rule, input: [u8]) -> Bool { only([rule]).identify(input) == 0 }
 

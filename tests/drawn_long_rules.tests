@@ -1,7 +1,7 @@
 // The work that any format of long rules may take. The rules repeat themselves, since that's what
-// keeps the most places in the running for longest. A test counts CPU time in steps.
-import sniffer { BadFormat, Catalog, Encoding, Format, Rule, masked_at, masked_between, number_at }
-import ./samples { in_at_most }
+// keeps the most places in the running for longest.
+import sniffer { BadFormat, Catalog, Encoding, Rule, masked_at, masked_between, number_at }
+import ./helpers { family, in_at_most }
 
 // The size of a long rule, and the number of places.
 const long = 512
@@ -59,17 +59,18 @@ fn Fixed.rule(self) -> Rule {
 
 data Plan { fixed: FixedRules, first: Spot, pattern: Stripes }
 
-fn Plan.format(self, kind: Int) -> Format<Int> {
+fn Plan.rules(self) -> List<Rule> {
   cells = @pattern.cells()
   first = @first.offset
   roaming = masked_between(first, first + long - 1, bytes_of(cells), mask_of(cells))
-  Format { kind, rules: @fixed.map(fixed => fixed.rule()) + [roaming] }
+  @fixed.map(fixed => fixed.rule()) + [roaming]
 }
 
 // It's none if a format contradicts itself.
-fn catalog_of(plans: [Plan]) -> Catalog<Int>? {
-  formats = List.filled_by(plans.size, kind => plans[kind].format(kind))
-  Catalog<Int>.new(formats) catch BadFormat { problem: :contradiction, .. } { return none }
+fn catalog_if_usable(plans: [Plan]) -> Catalog<Int>? {
+  family(plans.size, kind => plans[kind].rules()) catch BadFormat { problem: :contradiction, .. } {
+    return none
+  }
 }
 
 // A glance at each byte of the pattern at each place, and a little for the place itself.
@@ -78,7 +79,7 @@ fn Plan.one_pass(self) -> Duration { (100us + 1us * @pattern.cells().size) * lon
 test "making a format takes one pass of its pattern, however long its fixed rules are" (
   plan: Plan,
 ) {
-  _ = in_at_most(plan.one_pass(), () => catalog_of([plan]))
+  _ = in_at_most(plan.one_pass(), () => catalog_if_usable([plan]))
 }
 
 type Offset = Int where 0 <= it < 3 * long
@@ -97,7 +98,7 @@ test "an answer only pays for the bytes that a pattern looks at" (
   changes: Changes,
   seen: Offset,
 ) {
-  catalog = catalog_of([plan]) else return
+  catalog = catalog_if_usable([plan]) else return
   prefix = plan.near_miss(changes)[..seen]
   looks = plan.pattern.cells().count(cell => cell != :anything)
   _ = in_at_most(1us * (40 + looks) * long / 20, () => catalog.peek(prefix))
@@ -109,7 +110,7 @@ test "a stream takes a few passes of its pattern, however it's cut up" (
   is_hinted: Bool,
   is_bytewise: Bool,
 ) {
-  catalog = catalog_of([plan]) else return
+  catalog = catalog_if_usable([plan]) else return
   input = plan.near_miss(changes)
 
   // Each answer goes over the fixed rules again.
@@ -126,7 +127,7 @@ test "a stream takes a few passes of its pattern, however it's cut up" (
 test "an audit takes a few passes of each pattern, in either order" (first: Plan, second: Plan) {
   var sizes = List<List<Int>>()
   for plans in [[first, second], [second, first]] {
-    catalog = catalog_of(plans) else return
+    catalog = catalog_if_usable(plans) else return
     overlaps = in_at_most(first.one_pass() + second.one_pass(), () => catalog.audit())
     sizes.push(overlaps.map(overlap => overlap.example.size))
   }

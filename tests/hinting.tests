@@ -1,6 +1,7 @@
 import cores
 import sniffer { Catalog, Format, Sniffed, bytes_at, bytes_between }
-import ./samples { padded, zip_magic }
+import ./helpers { padded, push_until_verdict }
+import ./samples { zip_magic }
 
 type Kind = bmp | tar | zip | epub | pdf | png
 
@@ -94,10 +95,10 @@ test "a hint never beats a higher priority, however near or far" {
   expect catalog.identify_with_hint("ab", "tied") == "tied"
 }
 
-// Pushes a byte at a time until there's a verdict, which `finish` has to agree with.
-fn verdict(input: [u8], hint: Kind) -> (Kind, Int) {
+// The kind that matches, and how many bytes that takes. `finish` has to agree.
+fn hinted_match(input: [u8], hint: Kind) -> (Kind, Int) {
   var stream = picker().start_with_hint(hint)
-  while stream.answer is :need(_) { _ = stream.push([input[stream.held.size]]) }
+  _ = push_until_verdict(edit stream, input)
   :matched(kind) = stream.answer else panic("no match")
   size = stream.held.size
   expect stream.finish() == Sniffed { kind, bytes: input[..size] }
@@ -105,17 +106,17 @@ fn verdict(input: [u8], hint: Kind) -> (Kind, Int) {
 }
 
 test "a hinted stream waits for a higher priority, as any other does" {
-  expect verdict(padded(zip_magic, 30, "mimetype"), :zip) == (:epub, 38)
-  expect verdict(padded(zip_magic, 44, ""), :epub) == (:zip, 31)
+  expect hinted_match(padded(zip_magic, 30, "mimetype"), :zip) == (:epub, 38)
+  expect hinted_match(padded(zip_magic, 44, ""), :epub) == (:zip, 31)
 }
 
 test "a hint that has won, or that the catalog doesn't have, keeps no stream waiting" {
-  expect verdict("BMW", each(Kind.bmp, :png)) == (:bmp, 2)
+  expect hinted_match("BMW", each(Kind.bmp, :png)) == (:bmp, 2)
 }
 
 test "a stream waits for its hinted kind" {
-  expect verdict(cars_tar(), :tar) == (:tar, 262)
-  expect verdict(padded("BM", 302, ""), :tar) == (:bmp, 258)
+  expect hinted_match(cars_tar(), :tar) == (:tar, 262)
+  expect hinted_match(padded("BM", 302, ""), :tar) == (:bmp, 258)
 }
 
 test "the end of the stream lets a match win that was waiting for the hinted kind" {

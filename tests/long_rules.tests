@@ -1,17 +1,11 @@
 // Small catalogs of long rules. Their work could multiply by the rules' sizes, the places and the
-// chunks, so each test limits it. A test counts CPU time in steps, whatever the machine.
+// chunks, so each test limits it.
 import sniffer { Answer, BadFormat, Catalog, Format, Overlap, Rule }
 import sniffer { bytes_at, bytes_between, masked_at, masked_between }
-import ./samples { in_at_most }
-
-fn run_of(byte: u8, count: Size) -> List<u8> { List.filled(count, byte) }
+import ./helpers { family, in_at_most, only, push_until_verdict, run_of }
 
 fn ascii(offset: Size, count: Size) -> Rule {
   masked_at(offset, run_of(0, count), run_of(0x80, count))
-}
-
-fn catalog_of(count: Size, rules_of: fn(Int) -> List<Rule>) -> Catalog<Int> {
-  Catalog<Int>.new(List.filled_by(count, kind => Format { kind, rules: rules_of(kind) }))
 }
 
 fn text_with_key(kind: Int, size: Size) -> List<Rule> {
@@ -19,14 +13,14 @@ fn text_with_key(kind: Int, size: Size) -> List<Rule> {
 }
 
 test "forty text formats with a keyword each are made in under a second" {
-  catalog = in_at_most(1s, () => catalog_of(40, kind => text_with_key(kind, 4096)))
+  catalog = in_at_most(1s, () => family(40, kind => text_with_key(kind, 4096)))
   var stream = catalog.start()
   expect stream.push(concat(["key7=", run_of(' ', 4090)])) == :need(1)
   expect stream.push(" ") == :matched(7)
 }
 
 test "ten text formats beside ninety short ones are made in under a second" {
-  catalog = in_at_most(1s, () => catalog_of(100, kind => {
+  catalog = in_at_most(1s, () => family(100, kind => {
     if kind < 10 { text_with_key(kind, 1024) } else { [bytes_at(0, "MAGIC{kind}")] }
   }))
 
@@ -34,7 +28,7 @@ test "ten text formats beside ninety short ones are made in under a second" {
 }
 
 fn text_with_0xff(first: Size) -> Catalog<Int> {
-  catalog_of(1, _ => [ascii(0, 4096), bytes_between(first, first + 4095, [0xff])])
+  only([ascii(0, 4096), bytes_between(first, first + 4095, [0xff])])
 }
 
 test "a byte that's not ASCII can only roam past the text" {
@@ -52,16 +46,13 @@ test "a byte that's not ASCII can only roam past the text" {
 fn followed(cpu: Duration, catalog: Catalog<Int>, input: [u8]) -> (Answer<Int>, Int) {
   in_at_most(cpu, () => {
     var stream = catalog.start()
-    for byte in input {
-      if stream.push([byte]) is not :need(_) { break }
-    }
-
+    _ = push_until_verdict(edit stream, input)
     (stream.answer, stream.held.size)
   })
 }
 
 fn mpeg_streams() -> Catalog<Int> {
-  catalog_of(3, kind => {
+  family(3, kind => {
     packet = [188, 192, 204][kind]
     mask = List.filled_by(9 * packet + 1, i => if i % packet == 0 { u8(0xff) } else { 0 })
     [masked_between(0, packet - 1, run_of('G', mask.size), mask)]
@@ -79,7 +70,7 @@ test "MPEG-TS matches at its tenth packet" {
 
 fn late_tags() -> Catalog<Int> {
   mask = run_of(0, 128) + run_of(0xff, 4)
-  catalog_of(10, kind => [masked_between(0, 1023, concat([run_of(0, 128), "TAG{kind}"]), mask)])
+  family(10, kind => [masked_between(0, 1023, concat([run_of(0, 128), "TAG{kind}"]), mask)])
 }
 
 test "plain text doesn't stall patterns that start under a mask of 0" {
@@ -88,7 +79,7 @@ test "plain text doesn't stall patterns that start under a mask of 0" {
 }
 
 fn zeros_and_mark() -> Catalog<Int> {
-  catalog_of(1, _ => [bytes_between(0, 4095, concat([run_of(0, 4096), "MARK"]))])
+  only([bytes_between(0, 4095, concat([run_of(0, 4096), "MARK"]))])
 }
 
 test "a run of zeros doesn't stall a pattern that starts with one" {
@@ -136,5 +127,5 @@ test "a place that's alive isn't compared again, however often it has the neares
   step = 44
   mask = List.filled_by(4096, i => if i < 2048 or i % (step + 1) == 0 { u8(0xff) } else { 0 })
   rule = masked_between(0, 4095 * step, concat([run_of(0, 4096), "M"]), mask + [0xff], step)
-  expect followed(300ms, catalog_of(1, _ => [rule]), run_of(0, 8192)) == (:need(1), 8192)
+  expect followed(300ms, only([rule]), run_of(0, 8192)) == (:need(1), 8192)
 }

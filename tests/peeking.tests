@@ -1,9 +1,8 @@
 import sniffer { Answer, Catalog, Format, Rule, bytes_at, masked_at, number_at }
-import ./samples { epub_header, padded, png_magic, real_formats, zip_magic }
+import ./helpers { only, padded }
+import ./samples { epub_header, png_magic, real_formats, zip_magic }
 
-fn peek(rules: [Rule], prefix: [u8]) -> Answer<Int> {
-  Catalog<Int>.new([Format { kind: 0, rules }]).peek(prefix)
-}
+fn peek(rules: [Rule], prefix: [u8]) -> Answer<Int> { only(rules).peek(prefix) }
 
 test "a match doesn't wait for a lower priority" {
   expect real_formats().peek(png_magic[..7]) == :need(1)

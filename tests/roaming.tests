@@ -1,7 +1,6 @@
 import sniffer { Answer, BadFormat, Catalog, Format, Rule, Sniffed, Sniffer }
 import sniffer { bytes_at, bytes_between, masked_between }
-
-fn only(rules: [Rule]) -> Catalog<Text> { Catalog<Text>.new([Format { kind: "it", rules }]) }
+import ./helpers { only, push_until_verdict, run_of }
 
 fn tied(first: Rule, second: Rule) -> Catalog<Text> {
   Catalog<Text>.new([
@@ -10,14 +9,12 @@ fn tied(first: Rule, second: Rule) -> Catalog<Text> {
   ])
 }
 
-fn zeros(count: Size) -> List<u8> { List.filled(count, u8(0)) }
-
 // The answer once there's a verdict or the input runs out, and how many bytes were pushed by then.
-fn verdict(catalog: Catalog<Text>, input: [u8]) -> (Answer<Text>, Int) {
+// `peek` and `identify` have to agree with the stream.
+fn verdict<Kind: Owned + Copy + Equal>(catalog: Catalog<Kind>, input: [u8]) -> (Answer<Kind>, Int) {
   var stream = catalog.start()
-  for byte in input {
-    if stream.answer is not :need(_) { break }
-    expect stream.push([byte]) == catalog.peek(stream.held)
+  for at, answer in push_until_verdict(edit stream, input) {
+    expect answer == catalog.peek(input[..at + 1])
   }
 
   if stream.answer is :matched(kind) { expect catalog.identify(input) == kind }
@@ -25,9 +22,10 @@ fn verdict(catalog: Catalog<Text>, input: [u8]) -> (Answer<Text>, Int) {
   (stream.answer, stream.held.size)
 }
 
-fn finished(catalog: Catalog<Text>, input: [u8]) -> Sniffed<Text> {
+// Ends a stream that has had no verdict.
+fn finished<Kind: Owned + Copy>(catalog: Catalog<Kind>, input: [u8]) -> Sniffed<Kind> {
   var stream = catalog.start()
-  for byte in input { expect stream.push([byte]) is :need(_) }
+  expect push_until_verdict(edit stream, input).count(answer => answer is :need(_)) == input.size
   stream.finish()
 }
 
@@ -39,13 +37,13 @@ fn audited(catalog: Catalog<Text>) -> List<(Text, Bool, Text)> {
 
 test "a PDF may start anywhere in the first 1,024 bytes" {
   pdf = only([bytes_between(0, 1023, "%PDF-")])
-  expect verdict(pdf, "%PDF-1.7") == (:matched("it"), 5)
-  expect verdict(pdf, concat([[0xef, 0xbb, 0xbf], "%PDF-1.7"])) == (:matched("it"), 8)
-  expect verdict(pdf, "%PD%PDF-1") == (:matched("it"), 8)
-  expect verdict(pdf, "{" ".repeat(1023)}%PDF-") == (:matched("it"), 1028)
+  expect verdict(pdf, "%PDF-1.7") == (:matched(0), 5)
+  expect verdict(pdf, concat([[0xef, 0xbb, 0xbf], "%PDF-1.7"])) == (:matched(0), 8)
+  expect verdict(pdf, "%PD%PDF-1") == (:matched(0), 8)
+  expect verdict(pdf, "{" ".repeat(1023)}%PDF-") == (:matched(0), 1028)
   expect verdict(pdf, " ".repeat(1024)) == (:no_match, 1024)
   expect verdict(pdf, "{" ".repeat(1023)}%PX") == (:no_match, 1026)
-  expect finished(pdf, "  %PD") == Sniffed<Text> { kind: none, bytes: "  %PD".bytes }
+  expect finished(pdf, "  %PD") == Sniffed<Int> { kind: none, bytes: "  %PD".bytes }
 }
 
 test "a lower priority waits until no place can work" {
@@ -55,9 +53,9 @@ test "a lower priority waits until no place can work" {
     Format { kind: "webm", priority: 1, rules: [bytes_at(0, magic), bytes_between(4, 63, "webm")] },
   ])
 
-  expect verdict(catalog, concat([magic, zeros(20), "webm"])) == (:matched("webm"), 28)
-  expect verdict(catalog, magic + zeros(80)) == (:matched("matroska"), 64)
-  expect finished(catalog, magic + zeros(6)).kind == "matroska"
+  expect verdict(catalog, concat([magic, run_of(0, 20), "webm"])) == (:matched("webm"), 28)
+  expect verdict(catalog, magic + run_of(0, 80)) == (:matched("matroska"), 64)
+  expect finished(catalog, magic + run_of(0, 6)).kind == "matroska"
   expect catalog.audit() is [overlap]
     and overlap.winner.kind == "webm"
     and not overlap.is_tie
@@ -66,16 +64,16 @@ test "a lower priority waits until no place can work" {
 
 test "the bytes between steps aren't looked at" {
   avif = only([bytes_at(4, "ftyp"), bytes_between(8, 30, "avif", step: 4)])
-  header = concat([[0, 0, 0, 0x20], "ftypmif1", zeros(4), "avif"])
+  header = concat([[0, 0, 0, 0x20], "ftypmif1", run_of(0, 4), "avif"])
   expect avif.start().answer == :need(5)
-  expect verdict(avif, header) == (:matched("it"), 20)
+  expect verdict(avif, header) == (:matched(0), 20)
   expect verdict(avif, header[..9]) == (:need(4), 9)
-  expect verdict(avif, concat([[0, 0, 0, 0x20], "ftypxxavif", zeros(30)])) == (:no_match, 29)
+  expect verdict(avif, concat([[0, 0, 0, 0x20], "ftypxxavif", run_of(0, 30)])) == (:no_match, 29)
 }
 
 test "a roaming pattern may have a mask" {
   html = only([masked_between(0, 8, "<html", [0xff, 0xdf, 0xdf, 0xdf, 0xdf])])
-  expect verdict(html, "\n <HtMl>") == (:matched("it"), 7)
+  expect verdict(html, "\n <HtMl>") == (:matched(0), 7)
   expect verdict(html, concat([[0x1c], "html", " ".repeat(10)])) == (:no_match, 9)
 }
 
@@ -96,8 +94,7 @@ test "an overlap has the shortest example, and the winner on that example" {
 }
 
 test "a format is a contradiction only if no place is left" {
-  expect verdict(only([bytes_at(0, "xy"), bytes_between(0, 2, "AB")]), "xyAB")
-    == (:matched("it"), 4)
+  expect verdict(only([bytes_at(0, "xy"), bytes_between(0, 2, "AB")]), "xyAB") == (:matched(0), 4)
   expect only([bytes_at(0, "xy"), bytes_between(0, 1, "AB")]) fails BadFormat {
     index: 0,
     problem: :contradiction,
@@ -147,11 +144,11 @@ test "an empty pattern asks only that the stream reaches its first place" {
   expect stream.answer == :need(3)
   expect stream.push("x") == :need(2)
   expect stream.push("x") == :need(1)
-  expect stream.push("x") == :matched("it")
+  expect stream.push("x") == :matched(0)
 }
 
 // It has had the first byte of a PDF's pattern, at the last place but one.
-fn late_pdf() -> Sniffer<Text> {
+fn late_pdf() -> Sniffer<Int> {
   var stream = only([bytes_between(0, 1023, "%PDF-")]).start()
   expect stream.push("%".pad_start(1023)) == :need(1)
   stream
@@ -160,7 +157,7 @@ fn late_pdf() -> Sniffer<Text> {
 test "a pattern is found at its last place, across large, small and empty chunks" {
   var stream = late_pdf()
   for chunk in ["%", "", "PD"] { expect stream.push(chunk) == :need(1) }
-  expect stream.push("F-".pad_end(5002, 'x')) == :matched("it")
+  expect stream.push("F-".pad_end(5002, 'x')) == :matched(0)
   sniffed = stream.finish()
   expect sniffed.bytes.size == 6028
   expect sniffed.bytes == concat([" ".repeat(1022), "%%PDF-", "x".repeat(5000)])

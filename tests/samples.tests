@@ -1,6 +1,6 @@
-// Real formats and helpers, for the tests to share.
+// Real formats, for the tests to share.
 import sniffer { Catalog, Format, bytes_at, masked_at, number_at }
-import tasks
+import ./helpers { padded }
 
 pub type Kind = png | gif | wave | zip | epub | tar | tls
 
@@ -32,14 +32,4 @@ pub fn real_formats() -> Catalog<Kind> {
   ])
 }
 
-// `start`, and then zeros up to `offset`, and then `rest`.
-pub fn padded(start: [u8], offset: Size, rest: [u8]) -> List<u8> {
-  concat([start, List.filled(offset - start.size, u8(0)), rest])
-}
-
 pub fn epub_header() -> List<u8> { padded(zip_magic, 30, "mimetypeapplication/epub+zip") }
-
-pub fn in_at_most<T: Owned + Copy, E: Owned + Copy>(cpu: Duration, work: fn() -> T fails E) -> T
-    fails E | tasks.StopReport {
-  tasks.isolated(limits: tasks.Limits { cpu: :total(cpu) }, () => work())
-}

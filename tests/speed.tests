@@ -1,14 +1,13 @@
-// A test counts CPU time in steps, so these limits mean the same on every machine.
+// Limits on the work of short rules, most of them in catalogs of many formats.
 import sniffer { Catalog, Encoding, Format, Rule, bytes_at, bytes_between, masked_at, number_at }
-import ./samples { in_at_most, zip_magic }
+import ./helpers { family, in_at_most }
+import ./samples { zip_magic }
 
-// A hundred formats, which make a hundredth of the pairs that a thousand do.
-fn family(rules_of: fn(Int) -> List<Rule>) -> Catalog<Int> {
-  Catalog<Int>.new(List.filled_by(100, id => Format { kind: id, rules: rules_of(id) }))
-}
+// A hundred formats make a hundredth of the pairs that a thousand do.
+const format_count = 100
 
 fn messages() -> Catalog<Int> {
-  family(id => [number_at(0, :le32, 16, 1_000_000), number_at(4, :le32, id, id)])
+  family(format_count, id => [number_at(0, :le32, 16, 1_000_000), number_at(4, :le32, id, id)])
 }
 
 test "messages with a length and a type are audited quickly" {
@@ -17,7 +16,7 @@ test "messages with a length and a type are audited quickly" {
 }
 
 test "documents with a long header in common are audited quickly" {
-  catalog = family(id => {
+  catalog = family(format_count, id => {
     [bytes_at(0, zip_magic), bytes_at(30, "mimetypeapplication/vnd.example.{id.zero_pad(2)}")]
   })
 
@@ -25,7 +24,7 @@ test "documents with a long header in common are audited quickly" {
 }
 
 test "formats that all overlap are audited quickly" {
-  catalog = family(id => [number_at(0, :le32, 16 + id, 1_000_000)])
+  catalog = family(format_count, id => [number_at(0, :le32, 16 + id, 1_000_000)])
   expect in_at_most(100ms, () => catalog.audit()).size == 4950
 }
 
@@ -84,7 +83,7 @@ test "formats that share any header are told apart by a tag at a glance" (
   is_number: Bool,
 ) {
   end = size_of(header)
-  catalog = family(id => {
+  catalog = family(format_count, id => {
     tag = if is_number {
       number_at(end, encoding, 2 * id, 2 * id + 1)
     } else {
@@ -144,7 +143,7 @@ fn Habit.rules(self, id: Int) -> List<Rule> {
 
 // Ten of the hundred roam over 1,024 places.
 fn with_roaming(habit: Habit) -> Catalog<Int> {
-  family(id => match id % 10 {
+  family(format_count, id => match id % 10 {
     0 => habit.rules(id)
     1 => [bytes_at(0, zip_magic), bytes_at(30, "mimetypeapplication/vnd.example.{id}")]
     2 => [bytes_at(257 + 30 * id, "ustar")]

@@ -1,5 +1,6 @@
 import cores
 import sniffer { Catalog, Format, Sniffed, bytes_at }
+import ./helpers { only }
 import ./model {
   Kind, Plans, RoamingPlans, alphabet, catalog_of, model_kind, usable, usable_roaming,
 }
@@ -17,7 +18,7 @@ test "a verdict stands, and the bytes that come after it are kept too" {
 }
 
 test "no match stands too, even if the signature comes later" {
-  var stream = Catalog<Int>.new([Format { kind: 0, rules: [bytes_at(0, "GIF")] }]).start()
+  var stream = only([bytes_at(0, "GIF")]).start()
   expect stream.push("GX") == :no_match
   expect stream.push("GIF") == :no_match
   expect stream.finish() == Sniffed { kind: none, bytes: "GXGIF".bytes }
