@@ -1,37 +1,23 @@
 // A roaming rule against a format for each of its places, on streams that are too long to try them
 // all. Patterns of few letters often repeat themselves and each other.
-import sniffer { BadFormat, Catalog, Encoding, Format, Rule, masked_at, masked_between, number_at }
+import sniffer { BadFormat, Catalog, Encoding, Format, Rule, masked_at, masked_between }
+import ./cells { Cell, bytes_of, mask_of, number_between }
 
-table Cell | byte: u8 | mask: u8 {
-  a        | 'a'      | 0xff
-  b        | 'b'      | 0xff
-  c        | 'c'      | 0xff
-  odd      | 1        | 1
-  anything | 0        | 0
-}
-
-type Cells = List<Cell> where it.size <= 6
+type Letter = Cell where it is :a | :b | :c | :odd | :anything
+type Cells = List<Letter> where it.size <= 6
 type Offset = Int where 0 <= it <= 12
 type Step = Int where 1 <= it <= 5
-type Fixed = masked(Offset, Cells) | number(Offset, Encoding, [Cell; 4], [Cell; 4])
+type Fixed = masked(Offset, Cells) | number(Offset, Encoding, [Letter; 4], [Letter; 4])
 type FixedRules = List<Fixed> where it.size <= 2
 data Roaming { first: Offset, span: Offset, step: Step, cells: Cells }
 data Plan { is_preferred: Bool, fixed: FixedRules, roaming: Roaming? }
 type Plans = List<Plan> where it.size <= 4
 type Position = Int where 0 <= it < 4
 
-fn bytes_of(cells: [Cell]) -> List<u8> { cells.map(cell => cell.byte) }
-fn mask_of(cells: [Cell]) -> List<u8> { cells.map(cell => cell.mask) }
-
 fn Fixed.rule(self) -> Rule {
   match self {
     :masked(offset, cells) => masked_at(offset, bytes_of(cells), mask_of(cells))
-    :number(offset, encoding, a, b) => {
-      bounds = [a, b].map(
-        cells => Int(bytes_of(cells).be32(0) else panic("four bytes")) >> (32 - 8 * encoding.size)
-      )
-      number_at(offset, encoding, min(bounds[0], bounds[1]), max(bounds[0], bounds[1]))
-    }
+    :number(offset, encoding, a, b) => number_between(offset, encoding, bytes_of(a), bytes_of(b))
   }
 }
 
@@ -80,7 +66,7 @@ fn catalogs(plans: [Plan]) -> (Catalog<Int>, Catalog<Int>) {
 
 test "every answer is the one that a format for each place gives" (
   plans: Plans,
-  noise: [Cell; 32],
+  noise: [Letter; 32],
   hint: Position,
 ) {
   (roaming, spelled_out) = catalogs(plans)
@@ -115,7 +101,7 @@ type ChunkSize = Int where 1 <= it <= 9
 
 test "what a stream remembers changes no answer, wherever its chunks end" (
   plans: Plans,
-  noise: [Cell; 32],
+  noise: [Letter; 32],
   sizes: [ChunkSize; 16],
 ) {
   (roaming, spelled_out) = catalogs(plans)

@@ -1,19 +1,13 @@
 // The work that any format of long rules may take. The rules repeat themselves, since that's what
 // keeps the most places in the running for longest.
-import sniffer { BadFormat, Catalog, Encoding, Rule, masked_at, masked_between, number_at }
+import sniffer { BadFormat, Catalog, Encoding, Rule, masked_at, masked_between }
+import ./cells { Cell, bytes_of, mask_of, number_between }
 import ./helpers { family, in_at_most }
 
 // The size of a long rule, and the number of places.
 const long = 512
 
-table Cell | byte: u8 | mask: u8 {
-  a        | 'a'      | 0xff
-  b        | 'b'      | 0xff
-  high     | 0xff     | 0xff
-  any_case | 'a'      | 0xdf
-  ascii    | 0        | 0x80
-  anything | 0        | 0
-}
+type Stripe = Cell where it is :a | :b | :high | :any_case | :ascii | :anything
 
 table Spot | offset: Size {
   start    | 0
@@ -22,8 +16,8 @@ table Spot | offset: Size {
   end      | 512
 }
 
-type Unit = List<Cell> where 1 <= it.size <= 3
-type Mark = List<Cell> where it.size <= 3
+type Unit = List<Stripe> where 1 <= it.size <= 3
+type Mark = List<Stripe> where it.size <= 3
 
 // The unit over and over, up to `end`, with the mark somewhere in it. If it's sparse, it only looks
 // at every 61st byte.
@@ -38,22 +32,14 @@ fn Stripes.cells(self) -> List<Cell> {
   cells[..at] + @mark + cells[at..]
 }
 
-fn bytes_of(cells: [Cell]) -> List<u8> { cells.map(cell => cell.byte) }
-fn mask_of(cells: [Cell]) -> List<u8> { cells.map(cell => cell.mask) }
-
-type Fixed = stripes(Spot, Stripes) | number(Spot, Encoding, [Cell; 4], [Cell; 4])
+type Fixed = stripes(Spot, Stripes) | number(Spot, Encoding, [Stripe; 4], [Stripe; 4])
 type FixedRules = List<Fixed> where it.size <= 3
 
 fn Fixed.rule(self) -> Rule {
   match self {
     :stripes(spot, stripes) =>
       masked_at(spot.offset, bytes_of(stripes.cells()), mask_of(stripes.cells()))
-    :number(spot, encoding, a, b) => {
-      bounds = [a, b].map(
-        cells => Int(bytes_of(cells).be32(0) else panic("four bytes")) >> (32 - 8 * encoding.size)
-      )
-      number_at(spot.offset, encoding, min(bounds[0], bounds[1]), max(bounds[0], bounds[1]))
-    }
+    :number(spot, encoding, a, b) => number_between(spot.offset, encoding, bytes_of(a), bytes_of(b))
   }
 }
 
@@ -83,7 +69,7 @@ test "making a format takes one pass of its pattern, however long its fixed rule
 }
 
 type Offset = Int where 0 <= it < 3 * long
-type Changes = List<(Offset, Cell)> where it.size <= 3
+type Changes = List<(Offset, Stripe)> where it.size <= 3
 
 // A stream that nearly has the pattern at every place.
 fn Plan.near_miss(self, changes: Changes) -> List<u8> {

@@ -1,5 +1,6 @@
 // Limits on the work of short rules, most of them in catalogs of many formats.
 import sniffer { Catalog, Encoding, Format, Rule, bytes_at, bytes_between, masked_at, number_at }
+import ./cells { number_between }
 import ./helpers { family, in_at_most }
 import ./samples { zip_magic }
 
@@ -61,12 +62,7 @@ fn Part.rule(self, offset: Int) -> Rule {
   match self {
     :exact(digits) => bytes_at(offset, digits)
     :masked(byte, mask) => masked_at(offset, [byte], [mask])
-    :number(encoding, a, b) => {
-      bounds = [a, b].map(
-        digits => Int(digits.be32(0) else panic("four bytes")) >> (32 - 8 * encoding.size)
-      )
-      number_at(offset, encoding, min(bounds[0], bounds[1]), max(bounds[0], bounds[1]))
-    }
+    :number(encoding, a, b) => number_between(offset, encoding, a, b)
   }
 }
 
