@@ -2,7 +2,7 @@
 // chunks, so each test limits it.
 import sniffer { Answer, BadFormat, Catalog, Format, Overlap, Rule }
 import sniffer { bytes_at, bytes_between, masked_at, masked_between }
-import ./helpers { family, in_at_most, only, push_until_verdict, run_of }
+import ../helpers { family, in_at_most, only, push_until_verdict, run_of }
 
 fn ascii(offset: Size, count: Size) -> Rule {
   masked_at(offset, run_of(0, count), run_of(0x80, count))

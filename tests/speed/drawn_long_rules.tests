@@ -1,8 +1,8 @@
 // The work that any format of long rules may take. The rules repeat themselves, since that's what
 // keeps the most places in the running for longest.
 import sniffer { BadFormat, Catalog, Encoding, Rule, masked_at, masked_between }
-import ./cells { Cell, bytes_of, mask_of, number_between }
-import ./helpers { family, in_at_most }
+import ../cells { Cell, bytes_of, mask_of, number_between }
+import ../helpers { family, in_at_most }
 
 // The size of a long rule, and the number of places.
 const long = 512

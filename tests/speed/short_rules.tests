@@ -1,8 +1,8 @@
 // Limits on the work of short rules, most of them in catalogs of many formats.
 import sniffer { Catalog, Encoding, Format, Rule, bytes_at, bytes_between, masked_at, number_at }
-import ./cells { number_between }
-import ./helpers { family, in_at_most }
-import ./samples { zip_magic }
+import ../cells { number_between }
+import ../helpers { family, in_at_most }
+import ../samples { zip_magic }
 
 // A hundred formats make a hundredth of the pairs that a thousand do.
 const format_count = 100
