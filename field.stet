@@ -2,10 +2,15 @@
 // deal with.
 import ./rule { max_size, value_count }
 
+// The size of the widest number.
+pub const max_field_size = 4
+
 // The `size` bytes at `offset`, each under `mask`, have to make a number from `low` to `high`. A
 // masked byte is a field of one byte whose range has one value.
 pub data Field { offset: Size, size: Size, is_big_endian: Bool, mask: u8, low: Int, high: Int }
-  where 1 <= size <= 4 and offset + size <= max_size and 0 <= low <= high < value_count(size)
+  where 1 <= size <= max_field_size
+    and offset + size <= max_size
+    and 0 <= low <= high < value_count(size)
 
 // The byte at this offset has these bits under the mask.
 pub fn Field.of_byte(offset: Size, bits: u8, mask: u8) -> Field {
@@ -58,7 +63,7 @@ pub type Outcome = refused | accepted | depends_on(Field)
 pub fn Field.after(self, byte: u8) -> Outcome {
   claim if result is :depends_on(rest) { rest.offset == @offset + 1 and rest.end() == @end() }
   claim every stream: List<u8> {
-    if byte_at(stream, @offset) == byte { @fits(stream) == result.allows(stream) }
+    if byte_at(stream, @offset) == byte { @fits(stream) == result.fits(stream) }
   }
 
   digit = Int(byte & @mask)
@@ -81,7 +86,7 @@ pub fn Field.after(self, byte: u8) -> Outcome {
 pub fn Field.next_to_try(self, byte: u8) -> Int {
   claim byte < result <= 256
   claim every stream: List<u8> {
-    if byte <= byte_at(stream, @offset) < result and @fits(stream) { @after(byte).allows(stream) }
+    if byte <= byte_at(stream, @offset) < result and @fits(stream) { @after(byte).fits(stream) }
   }
 
   if @after(byte) is :accepted { return 256 }
@@ -101,7 +106,7 @@ pub fn Field.after_prefix(self, prefix: [u8]) -> Outcome {
   require @offset <= prefix.size
   claim if result is :depends_on(rest) { rest.offset == prefix.size and rest.end() == @end() }
   claim every stream: List<u8> {
-    if appears_at(stream, prefix, 0) { @fits(stream) == result.allows(stream) }
+    if appears_at(stream, prefix, 0) { @fits(stream) == result.fits(stream) }
   }
 
   var rest = copy self
@@ -155,7 +160,7 @@ pub spec fn all_fit(fields: [Field], stream: [u8]) -> Bool {
   every field in fields { field.fits(stream) }
 }
 
-pub spec fn Outcome.allows(self, stream: [u8]) -> Bool {
+pub spec fn Outcome.fits(self, stream: [u8]) -> Bool {
   match self {
     :refused => false
     :accepted => true

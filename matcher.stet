@@ -100,7 +100,7 @@ fn with_roaming(rules: [Rule], index: Size, priority: Int) -> Matcher? {
     }
 
     proof splits_at(rules, index, others, pattern, place)
-    if fixed.allows(pattern, place) { places.push(place) }
+    if fixed.has_room_for(pattern, place) { places.push(place) }
   }
 
   prove has_every_place(rules, fixed, pattern, places)
@@ -288,7 +288,7 @@ fn Matcher.next_size_among(
 
     if not @pattern.agrees_so_far(prefix, place, seen, edit miss) { continue }
     proof can_match_there(self, place)
-    if not rest.allows(@pattern.masked, place) { continue }
+    if not rest.has_room_for(@pattern.masked, place) { continue }
     next = @next_size_at(place, prefix.size, fixed_look)
     proof place_is_due(self, prefix, rest, place, next)
     soonest = next
@@ -371,7 +371,7 @@ fn Matcher.nearest_places(self, other: Matcher) -> (Size, Size)? {
     }
 
     if @both_end_at(place, other, candidates[0]) >= limit { break }
-    if not both.allows(@pattern.masked, place) { continue }
+    if not both.has_room_for(@pattern.masked, place) { continue }
     other_place = @first_partner(place, other, both, candidates, limit, edit clashes) else continue
     best = (place, other_place)
     limit = @both_end_at(place, other, other_place)
@@ -391,7 +391,7 @@ fn Matcher.first_place_beside(self, fixed: Signature) -> Size? {
     }
   }
 
-  @places.find_where(place => fixed.allows(@pattern.masked, place))
+  @places.find_where(place => fixed.has_room_for(@pattern.masked, place))
 }
 
 // What an audit has found to be impossible for the second of two formats: places that contradict
@@ -442,12 +442,12 @@ fn Matcher.first_partner(
     if clashes.distances.has(candidate - place) or clashes.places.has(candidate) { continue }
     if @pattern.masked.clashes(place, other.pattern.masked, candidate) {
       clashes.distances.add(candidate - place)
-    } else if not both.allows(other.pattern.masked, candidate) {
+    } else if not both.has_room_for(other.pattern.masked, candidate) {
       clashes.places.add(candidate)
     } else {
       // Only a number that's under both patterns could still refuse them.
       if all_else is none { all_else = @signature_at(place).joined(other.fixed) }
-      if (try all_else).allows(other.pattern.masked, candidate) { return candidate }
+      if (try all_else).has_room_for(other.pattern.masked, candidate) { return candidate }
     }
   }
 

@@ -4,7 +4,7 @@
 // looks at the runs that the pattern touches, one at a time, however many fields there are.
 part proofs/overlay
 
-import ./field { Field, all_fit, byte_at }
+import ./field { Field, all_fit, byte_at, max_field_size }
 import ./rule { Masked, max_size }
 import ./search
 
@@ -28,7 +28,7 @@ pub fn can_overlay(fields: [Field], pattern: Masked, place: Size) -> Bool {
 
     (count, end) = rest_of_run(fields[first..], fields[first].end())
     run = fields[first..first + count]
-    if not run_allows(run, end, pattern, place) { return false }
+    if not run_has_room_for(run, end, pattern, place) { return false }
     proof passes_a_gap(fields, pattern, place, done, run[0].offset)
     proof passes_a_run(fields, run, pattern, place, run[0].offset, end)
     first += count
@@ -50,8 +50,7 @@ pub fn can_overlay_cut(cut: [Field], later: [Field], pattern: Masked, place: Siz
     all_fit(cut, stream) and all_fit(later, stream) and pattern.is_at(stream, place)
   }
 
-  // No field has more than four bytes.
-  (count, end) = rest_of_run(later, cut[0].offset + 4)
+  (count, end) = rest_of_run(later, cut[0].offset + max_field_size)
   run = cut + later[..count]
   if not search_run(run, end, pattern, place) { return false }
   proof joins_a_cut(cut, later, run, pattern, place, cut[0].offset, end)
@@ -65,8 +64,7 @@ fn run_start(fields: [Field], at: Size) -> Size {
 
   var start = at
   for field in reverse fields[..fields.partition_point(field => field.offset < at)] {
-    // No field has more than four bytes.
-    if field.offset + 4 <= start { break }
+    if field.offset + max_field_size <= start { break }
     if field.end() > start { start = field.offset }
   }
 
@@ -90,7 +88,7 @@ fn rest_of_run(fields: [Field], reach: Size) -> (Size, Size) {
 }
 
 // Whether some bytes satisfy the run, and agree with the part of the pattern that's over it.
-inline fn run_allows(run: [Field], end: Size, pattern: Masked, place: Size) -> Bool {
+inline fn run_has_room_for(run: [Field], end: Size, pattern: Masked, place: Size) -> Bool {
   proved require is_placed(pattern, place)
     and run.size > 0
     and run[0].offset < place + pattern.pattern.size

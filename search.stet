@@ -160,7 +160,7 @@ fn advance(fields: [Field], byte: u8) -> List<Field>? {
 
   claim every stream: List<u8> {
     (result is some(left) and all_fit(left, stream))
-      == every field in fields { field.after(byte).allows(stream) }
+      == every field in fields { field.after(byte).fits(stream) }
   }
 
   var open = List<Field>()

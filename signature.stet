@@ -122,7 +122,7 @@ pub fn Signature.matches(self, bytes: [u8]) -> Bool {
 }
 
 // Whether some stream matches, and also has the pattern at this place.
-pub inline fn Signature.allows(self, pattern: Masked, place: Size) -> Bool {
+pub inline fn Signature.has_room_for(self, pattern: Masked, place: Size) -> Bool {
   proved require is_placed(pattern, place)
   claim result == any stream: List<u8> { @accepts(stream) and pattern.is_at(stream, place) }
 
@@ -204,8 +204,9 @@ pub inline fn Signature.rest_after(self, prefix: [u8]) -> Rest? {
 // The next byte that's looked at.
 pub fn Rest.next_look(self) -> Size? { @cut.first()?.offset else @later.first()?.offset }
 
-// Whether the rest can still be satisfied with the pattern at a place that the signature allows.
-pub fn Rest.allows(self, pattern: Masked, place: Size) -> Bool {
+// Whether the rest can still be satisfied with the pattern at a place that the signature has room
+// for.
+pub fn Rest.has_room_for(self, pattern: Masked, place: Size) -> Bool {
   proved require @is_in_order() and is_placed(pattern, place)
   proved require can_hold_both(@later, pattern, place)
   claim result == any stream: List<u8> { @fits(stream) and pattern.is_at(stream, place) }
