@@ -81,32 +81,32 @@ fn with_roaming(rules: [Rule], index: Size, priority: Int) -> Matcher? {
   claim if result is some(matcher) { matcher.priority == priority and matcher.rules == rules }
   claim (result is not none) == can_hold(rules)
 
-  :roaming(Roaming { masked: pattern, .. }) = rules[index].test else panic("this rule roams")
+  :roaming(Roaming { masked, .. }) = rules[index].test else panic("this rule roams")
   others = rules[..index] + rules[index + 1..]
-  proof splits(rules, index, others, pattern)
+  proof splits(rules, index, others, masked)
   fixed = try Signature.new(others)
 
   var places = List<Size>()
   all = rules[index].places()
   for at, place in all {
     invariant every kept in places {
-      kept + pattern.size() <= max_size and is_usable_at(rules, fixed, pattern, kept)
+      kept + masked.pattern.size <= max_size and is_usable_at(rules, fixed, masked, kept)
     }
 
     invariant every tried in all[..at] {
       every stream: List<u8> {
-        if fixed.accepts(stream) and pattern.is_at(stream, tried) { places.has(tried) }
+        if fixed.accepts(stream) and masked.is_at(stream, tried) { places.has(tried) }
       }
     }
 
-    proof splits_at(rules, index, others, pattern, place)
-    if fixed.has_room_for(pattern, place) { places.push(place) }
+    proof splits_at(rules, index, others, masked, place)
+    if fixed.has_room_for(masked, place) { places.push(place) }
   }
 
-  prove has_every_place(rules, fixed, pattern, places)
+  prove has_every_place(rules, fixed, masked, places)
   if places.is_empty() { return none }
-  prove is_usable_at(rules, fixed, pattern, places[0])
-  Matcher { priority, rules, fixed, roams: true, pattern: Pattern.new(pattern), places }
+  prove is_usable_at(rules, fixed, masked, places[0])
+  Matcher { priority, rules, fixed, roams: true, pattern: Pattern.new(masked), places }
 }
 
 // Where the format ends if its pattern is at this place.
@@ -537,28 +537,28 @@ spec fn Clashes.are_between(self, first: Matcher, second: Matcher) -> Bool {
 }
 
 // The rules can hold at this place, and there they come to the fixed signature and the pattern.
-spec fn is_usable_at(rules: [Rule], fixed: Signature, pattern: Masked, place: Size) -> Bool {
+spec fn is_usable_at(rules: [Rule], fixed: Signature, masked: Masked, place: Size) -> Bool {
   opaque
 
   there = placed(rules, place)
   all_allow(rules, place)
     and are_plain(there)
     and can_hold(there)
-    and end_of(there) == max(fixed.size, place + pattern.size())
+    and end_of(there) == max(fixed.size, place + masked.pattern.size)
     and (every at: Int {
-      if fixed.looks_at(at) or (pattern.mask.get(at - place) is some(bits) and bits != 0) {
+      if fixed.looks_at(at) or (masked.mask.get(at - place) is some(bits) and bits != 0) {
         any rule in there { rule.looks_at(at) }
       }
     })
     and every stream: List<u8> {
-      all_hold(there, stream) == (fixed.accepts(stream) and pattern.is_at(stream, place))
+      all_hold(there, stream) == (fixed.accepts(stream) and masked.is_at(stream, place))
     }
 }
 
-spec fn has_every_place(rules: [Rule], fixed: Signature, pattern: Masked, places: [Size]) -> Bool {
+spec fn has_every_place(rules: [Rule], fixed: Signature, masked: Masked, places: [Size]) -> Bool {
   every stream: List<u8> {
     all_hold(rules, stream)
-      == (fixed.accepts(stream) and any place in places { pattern.is_at(stream, place) })
+      == (fixed.accepts(stream) and any place in places { masked.is_at(stream, place) })
   }
 }
 

@@ -7,15 +7,15 @@ pub type Pattern {
   // For each byte, how many in a row from there on have a mask of 0.
   gaps: List<Size>,
 }
-  claim @masked.mask.size == @masked.size() and @gaps.size == @masked.size()
+  claim @masked.mask.size == @masked.pattern.size and @gaps.size == @masked.pattern.size
   claim every from, gap in @gaps { is_next_look(@masked.mask, from, from + gap) }
 
 pub fn Pattern.new(take masked: Masked) -> Pattern {
   proved require masked.mask.size == masked.pattern.size
   claim result.masked == masked
 
-  var gaps = List<Size>.filled(masked.size(), 0), next = masked.size()
-  for i in reverse 0..masked.size() {
+  var gaps = List<Size>.filled(masked.pattern.size, 0), next = masked.pattern.size
+  for i in reverse 0..masked.pattern.size {
     invariant is_next_look(masked.mask, i, next)
 
     if masked.mask[i] != 0 { next = i }

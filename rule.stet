@@ -23,8 +23,13 @@ pub table Encoding | size: Int | is_big_endian: Bool {
 pub type Rule { internal offset: Int, internal test: Test }
 
 internal type Test = masked(Masked) | range(Range) | roaming(Roaming)
-internal data Masked { pattern: List<u8>, mask: List<u8> }
 internal data Range { encoding: Encoding, low: Int, high: Int }
+
+// A pattern, which is always just a list of bytes, and the mask that says which of its bits count.
+//
+// It has no `size()` on purpose, since many requirements need its size. If a `proved require` calls
+// anything but a spec function, this package is still proved, but its users' releases fail.
+internal data Masked { pattern: List<u8>, mask: List<u8> }
 
 // The pattern may start at the rule's offset, or at any step after it, up to and including `last`.
 internal data Roaming { masked: Masked, last: Int, step: Int }
@@ -47,8 +52,6 @@ pub table value_count(size: Int) -> Int {
   4    => 0x1_0000_0000
   else => 1
 }
-
-internal fn Masked.size(self) -> Size { @pattern.size }
 
 // How many bytes the rule covers.
 internal fn Rule.size(self) -> Size {
@@ -75,7 +78,7 @@ internal fn Rule.flaw(self) -> Flaw? {
 
   if @offset < 0 or furthest > max_size - @size() { return :bad_offset }
   match @test {
-    :masked(masked) | :roaming(Roaming { masked, .. }) if masked.mask.size != masked.size() =>
+    :masked(masked) | :roaming(Roaming { masked, .. }) if masked.mask.size != masked.pattern.size =>
       :wrong_mask_size
     :masked(_) | :roaming(_) => none
     :range(range) if range.low > range.high => :empty_range
@@ -134,7 +137,7 @@ internal fn Masked.clashes(self, place: Size, other: Masked, other_place: Size) 
     }
   }
 
-  for at in max(place, other_place)..min(place + @size(), other_place + other.size()) {
+  for at in max(place, other_place)..min(place + @pattern.size, other_place + other.pattern.size) {
     (i, j) = (at - place, at - other_place)
     if ((@pattern[i] ^ other.pattern[j]) & @mask[i] & other.mask[j]) != 0 { return true }
   }

@@ -122,18 +122,18 @@ pub fn Signature.matches(self, bytes: [u8]) -> Bool {
 }
 
 // Whether some stream matches, and also has the pattern at this place.
-pub inline fn Signature.has_room_for(self, pattern: Masked, place: Size) -> Bool {
-  proved require is_placed(pattern, place)
-  claim result == any stream: List<u8> { @accepts(stream) and pattern.is_at(stream, place) }
+pub inline fn Signature.has_room_for(self, masked: Masked, place: Size) -> Bool {
+  proved require is_placed(masked, place)
+  claim result == any stream: List<u8> { @accepts(stream) and masked.is_at(stream, place) }
 
   if place < @size {
-    if not can_overlay(@fields, pattern, place) { return false }
+    if not can_overlay(@fields, masked, place) { return false }
   } else {
-    proof passes_a_gap(@fields, pattern, place, place, place + pattern.size())
-    proof passes_the_end(@fields, pattern, place)
+    proof passes_a_gap(@fields, masked, place, place, place + masked.pattern.size)
+    proof passes_the_end(@fields, masked, place)
   }
 
-  proof some_stream_is_long_enough(self, pattern, place)
+  proof some_stream_is_long_enough(self, masked, place)
   true
 }
 
@@ -206,12 +206,12 @@ pub fn Rest.next_look(self) -> Size? { @cut.first()?.offset else @later.first()?
 
 // Whether the rest can still be satisfied with the pattern at a place that the signature has room
 // for.
-pub fn Rest.has_room_for(self, pattern: Masked, place: Size) -> Bool {
-  proved require @is_in_order() and is_placed(pattern, place)
-  proved require can_hold_both(@later, pattern, place)
-  claim result == any stream: List<u8> { @fits(stream) and pattern.is_at(stream, place) }
+pub fn Rest.has_room_for(self, masked: Masked, place: Size) -> Bool {
+  proved require @is_in_order() and is_placed(masked, place)
+  proved require can_hold_both(@later, masked, place)
+  claim result == any stream: List<u8> { @fits(stream) and masked.is_at(stream, place) }
 
-  @cut.is_empty() or can_overlay_cut(@cut, @later, pattern, place)
+  @cut.is_empty() or can_overlay_cut(@cut, @later, masked, place)
 }
 
 // The shortest bytes that match both signatures, or none if nothing does.

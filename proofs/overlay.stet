@@ -25,35 +25,35 @@ pub proof fn patch_keeps_fields(fields: [Field], base: [u8], patch: [u8], from: 
 }
 
 // Some stream satisfies all of the fields, and has the pattern's bytes before this offset.
-pub spec fn can_overlay_up_to(fields: [Field], pattern: Masked, place: Size, to: Int) -> Bool {
+pub spec fn can_overlay_up_to(fields: [Field], masked: Masked, place: Size, to: Int) -> Bool {
   any stream: List<u8> {
-    all_fit(fields, stream) and has_part(stream, pattern, place, 0, to)
+    all_fit(fields, stream) and has_part(stream, masked, place, 0, to)
   }
 }
 
 proof fn passes_a_run(
   fields: [Field],
   run: [Field],
-  pattern: Masked,
+  masked: Masked,
   place: Size,
   from: Int,
   to: Int,
 ) {
-  require is_placed(pattern, place) and can_overlay_up_to(fields, pattern, place, from)
-  require can_share(run, pattern, place, from, to)
+  require is_placed(masked, place) and can_overlay_up_to(fields, masked, place, from)
+  require can_share(run, masked, place, from, to)
   require every field in fields {
     field.is_outside(from, to) or (field.is_inside(from, to) and run.has(field))
   }
 
-  claim can_overlay_up_to(fields, pattern, place, to)
+  claim can_overlay_up_to(fields, masked, place, to)
 
   prove every base: List<u8> {
     every patch: List<u8> {
       if all_fit(fields, base)
-          and has_part(base, pattern, place, 0, from)
+          and has_part(base, masked, place, 0, from)
           and all_fit(run, patch)
-          and has_part(patch, pattern, place, from, to) {
-        can_overlay_up_to(fields, pattern, place, to)
+          and has_part(patch, masked, place, from, to) {
+        can_overlay_up_to(fields, masked, place, to)
       }
     }
   } by {
@@ -61,24 +61,24 @@ proof fn passes_a_run(
   }
 }
 
-pub proof fn passes_a_gap(fields: [Field], pattern: Masked, place: Size, from: Int, to: Int) {
-  require is_placed(pattern, place) and can_overlay_up_to(fields, pattern, place, from)
+pub proof fn passes_a_gap(fields: [Field], masked: Masked, place: Size, from: Int, to: Int) {
+  require is_placed(masked, place) and can_overlay_up_to(fields, masked, place, from)
   require every field in fields { field.is_outside(from, to) }
-  claim can_overlay_up_to(fields, pattern, place, to)
+  claim can_overlay_up_to(fields, masked, place, to)
 
-  prove has_part(repeated_byte(0, place) + pattern.pattern, pattern, place, from, to)
+  prove has_part(repeated_byte(0, place) + masked.pattern, masked, place, from, to)
 
-  passes_a_run(fields, [], pattern, place, from, to)
+  passes_a_run(fields, [], masked, place, from, to)
 }
 
-pub proof fn passes_the_end(fields: [Field], pattern: Masked, place: Size) {
-  require is_placed(pattern, place)
-    and can_overlay_up_to(fields, pattern, place, place + pattern.size())
-  claim can_hold_both(fields, pattern, place)
+pub proof fn passes_the_end(fields: [Field], masked: Masked, place: Size) {
+  require is_placed(masked, place)
+    and can_overlay_up_to(fields, masked, place, place + masked.pattern.size)
+  claim can_hold_both(fields, masked, place)
 
   prove every base: List<u8> {
-    if all_fit(fields, base) and has_part(base, pattern, place, 0, place + pattern.size()) {
-      can_hold_both(fields, pattern, place)
+    if all_fit(fields, base) and has_part(base, masked, place, 0, place + masked.pattern.size) {
+      can_hold_both(fields, masked, place)
     }
   } by {
     patch_keeps_fields(fields, base, [], 0, 0)
@@ -89,20 +89,20 @@ proof fn joins_a_cut(
   cut: [Field],
   later: [Field],
   run: [Field],
-  pattern: Masked,
+  masked: Masked,
   place: Size,
   from: Int,
   to: Int,
 ) {
-  require is_placed(pattern, place) and can_share(run, pattern, place, from, to)
-  require can_hold_both(later, pattern, place)
+  require is_placed(masked, place) and can_share(run, masked, place, from, to)
+  require can_hold_both(later, masked, place)
   require every field in cut { field.is_inside(from, to) and run.has(field) }
   require every field in later {
     field.is_outside(from, to) or (field.is_inside(from, to) and run.has(field))
   }
 
   spec goal = any stream: List<u8> {
-    all_fit(cut, stream) and all_fit(later, stream) and pattern.is_at(stream, place)
+    all_fit(cut, stream) and all_fit(later, stream) and masked.is_at(stream, place)
   }
 
   claim goal
@@ -110,9 +110,9 @@ proof fn joins_a_cut(
   prove every base: List<u8> {
     every patch: List<u8> {
       if all_fit(later, base)
-          and pattern.is_at(base, place)
+          and masked.is_at(base, place)
           and all_fit(run, patch)
-          and has_part(patch, pattern, place, from, to) {
+          and has_part(patch, masked, place, from, to) {
         goal
       }
     }
@@ -122,16 +122,15 @@ proof fn joins_a_cut(
 }
 
 // One byte that passes the run and the pattern is all that it takes.
-proof fn byte_is_enough(run: [Field], pattern: Masked, place: Size, at: Size, byte: u8) {
-  require is_placed(pattern, place) and place <= at < place + pattern.size()
+proof fn byte_is_enough(run: [Field], masked: Masked, place: Size, at: Size, byte: u8) {
+  require is_placed(masked, place) and place <= at < place + masked.pattern.size
   require every field in run {
     field.is_inside(at, at + 1) and field.low <= (byte & field.mask) <= field.high
   }
 
-  require (byte & pattern.mask[at - place])
-    == (pattern.pattern[at - place] & pattern.mask[at - place])
-  claim can_share(run, pattern, place, at, at + 1)
+  require (byte & masked.mask[at - place]) == (masked.pattern[at - place] & masked.mask[at - place])
+  claim can_share(run, masked, place, at, at + 1)
 
   spec stream = repeated_byte(byte, at + 1)
-  prove all_fit(run, stream) and has_part(stream, pattern, place, at, at + 1)
+  prove all_fit(run, stream) and has_part(stream, masked, place, at, at + 1)
 }

@@ -112,17 +112,17 @@ proof fn some_stream_meets(a: Signature, b: Signature, patches: [search.Patch]) 
   prove a.accepts(whole) and b.accepts(whole)
 }
 
-proof fn some_stream_is_long_enough(signature: Signature, pattern: Masked, place: Size) {
-  require is_placed(pattern, place) and can_hold_both(signature.fields, pattern, place)
+proof fn some_stream_is_long_enough(signature: Signature, masked: Masked, place: Size) {
+  require is_placed(masked, place) and can_hold_both(signature.fields, masked, place)
 
-  spec goal = any stream: List<u8> { signature.accepts(stream) and pattern.is_at(stream, place) }
+  spec goal = any stream: List<u8> { signature.accepts(stream) and masked.is_at(stream, place) }
   claim goal
 
   prove every short: List<u8> {
-    if all_fit(signature.fields, short) and pattern.is_at(short, place) { goal }
+    if all_fit(signature.fields, short) and masked.is_at(short, place) { goal }
   } by {
     spec whole = patched(short, [], 0, 0)
     patch_keeps_fields(signature.fields, short, [], 0, 0)
-    prove signature.accepts(whole) and pattern.is_at(whole, place)
+    prove signature.accepts(whole) and masked.is_at(whole, place)
   }
 }
