@@ -1,8 +1,9 @@
 // Chooses among formats, which it names by their positions. `hinted` says of each format whether
 // it's of the hinted kind, and is empty if there's no hint. The loops over the formats are inline,
 // with their callers, so that a call with no hint gets a copy that does no work for one.
-import ./matcher { Matcher, Scan }
+import ./matcher { Matcher }
 import ./rule { end_in, ends_alike }
+import ./scan { Scan }
 
 // A format that matches a stream, and how many of the stream's bytes that took.
 pub data Match { index: Size, priority: Int, is_hinted: Bool = false, end: Size }
@@ -36,7 +37,7 @@ pub fn extend_scans(matchers: [Matcher], edit scans: Scans, bytes: [u8]) {
   proved require can_trust(matchers, scans, bytes)
   claim can_trust(matchers, scans, bytes)
 
-  for index, edit scan in scans { matchers[index].extend_scan(edit scan, bytes) }
+  for index, edit scan in scans { scan.extend(matchers[index].roamer, bytes) }
 }
 
 inline fn scan_of(scans: Scans?, matcher: Matcher, index: Size) -> read Scan? {

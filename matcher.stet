@@ -3,11 +3,12 @@
 part proofs/matcher
 
 import ./overlay { patched }
-import ./pattern { Miss, Pattern }
+import ./roamer { Candidates, Miss, Roamer }
 import ./rule {
   Flaw, Masked, Roaming, Rule, all_allow, all_hold, are_ascending, are_plain, are_usable, can_hold,
   end_in, end_of, is_checked_at, is_due, max_size, placed, roams_again, rules_at,
 }
+import ./scan { Scan, places_left }
 import ./signature { Rest, Signature, prefix_decides, rest_can_follow }
 
 pub type Matcher {
@@ -20,15 +21,11 @@ pub type Matcher {
   // The roaming pattern, and the places that don't contradict the fixed rules, in order. A format
   // that doesn't roam has an empty pattern at 0, which every stream has.
   pub readonly roams: Bool,
-  pattern: Pattern,
-  places: List<Size>,
+  pub readonly roamer: Roamer,
 }
-  claim @places.size > 0 and are_ascending(@places)
   claim @roams or (are_plain(@rules) and @fixed.stands_for(@rules))
-  claim every place in @places {
-    place + @pattern.size() <= max_size and is_usable_at(@rules, @fixed, @pattern.masked, place)
-  }
-  claim has_every_place(@rules, @fixed, @pattern.masked, @places)
+  claim every place in @roamer.places { is_usable_at(@rules, @fixed, @roamer.masked, place) }
+  claim has_every_place(@rules, @fixed, @roamer.masked, @roamer.places)
 
 pub type Fault = bad_rule(Size, Flaw) | second_roaming_rule(Size) | contradiction
 
@@ -72,8 +69,8 @@ fn without_roaming(rules: [Rule], priority: Int) -> Matcher? {
   claim (result is not none) == can_hold(rules)
 
   fixed = try Signature.new(rules)
-  pattern = Pattern.new(Masked { pattern: [], mask: [] })
-  Matcher { priority, rules, fixed, roams: false, pattern, places: [0] }
+  roamer = Roamer.new(Masked { pattern: [], mask: [] }, [0])
+  Matcher { priority, rules, fixed, roams: false, roamer }
 }
 
 fn with_roaming(rules: [Rule], index: Size, priority: Int) -> Matcher? {
@@ -106,65 +103,31 @@ fn with_roaming(rules: [Rule], index: Size, priority: Int) -> Matcher? {
   prove has_every_place(rules, fixed, masked, places)
   if places.is_empty() { return none }
   prove is_usable_at(rules, fixed, masked, places[0])
-  Matcher { priority, rules, fixed, roams: true, pattern: Pattern.new(masked), places }
+  Matcher { priority, rules, fixed, roams: true, roamer: Roamer.new(masked, places) }
 }
 
 // Where the format ends if its pattern is at this place.
-fn Matcher.end_at(self, place: Size) -> Int { max(@fixed.size, place + @pattern.size()) }
+fn Matcher.end_at(self, place: Size) -> Int { max(@fixed.size, @roamer.end_at(place)) }
 
 fn Matcher.signature_at(self, place: Size) -> Signature {
-  proved require @places.has(place)
+  proved require @roamer.places.has(place)
   claim result.size == @end_at(place) and result.stands_for(placed(@rules, place))
   claim every stream: List<u8> { result.accepts(stream) == @accepts_at(stream, place) }
 
   Signature.of_usable(rules_at(@rules, place))
 }
 
-// What a stream remembers of a roaming format, so that it never goes back to a place that it has
-// ruled out. Its first `seen` bytes have reached this many places, and left these alive.
-pub type Scan { seen: Size, reached: Size, alive: List<Size> }
-
 // It's none if the fixed rules have ruled out every place.
 pub fn Matcher.start_scan(self, bytes: [u8]) -> Scan? {
-  claim if result is some(scan) { @can_trust(scan, bytes) }
+  claim @can_trust(result, bytes)
 
   if @fixed.rest_after(bytes) is none { return none }
-  Scan { seen: 0, reached: 0, alive: [] }
-}
-
-// Each byte is compared once for each place that's alive.
-pub fn Matcher.extend_scan(self, edit scan: Scan, bytes: [u8]) {
-  proved require @can_trust(scan, bytes)
-  claim @can_trust(scan, bytes)
-
-  seen = scan.seen
-  scan.alive.retain(place => @pattern.first_difference(bytes, place, seen) is none)
-  scan.seen = bytes.size
-  while @places.get(scan.reached) is some(place) and place < bytes.size {
-    invariant @can_trust(scan, bytes) and scan.seen == bytes.size
-    decreases @places.size - scan.reached
-
-    if @pattern.first_difference(bytes, place, 0) is none { scan.alive.push(place) }
-    scan.reached += 1
-  }
-
-  // Once the pattern is whole at one place, it adds nothing to be whole at later ones.
-  first = @first_place_in(bytes, scan.alive, bytes.size) else return
-  scan.alive.retain(place => place == first or place + @pattern.size() > bytes.size)
-}
-
-// The places that are still worth trying, as those that agree with the first so many bytes, and
-// those that are yet to be compared.
-inline fn Matcher.places_left(self, scan: read Scan?) -> ([Size], Size, [Size]) {
-  proved require if scan is some(known) { known.reached <= @places.size }
-
-  known = scan else return ([], 0, @places)
-  (known.alive, known.seen, @places[known.reached..])
+  Scan.new()
 }
 
 // How many of the bytes it takes to match, or none if they don't.
 pub inline fn Matcher.match_end(self, bytes: [u8], scan: read Scan?) -> Size? {
-  proved require if scan is some(known) { @can_trust(known, bytes) }
+  proved require @can_trust(scan, bytes)
   claim (result is not none) == @accepts(bytes)
   claim if result is some(end) { end == end_in(@rules, bytes) }
 
@@ -178,37 +141,20 @@ pub inline fn Matcher.match_end(self, bytes: [u8], scan: read Scan?) -> Size? {
 }
 
 fn Matcher.match_end_by_place(self, bytes: [u8], scan: read Scan?) -> Size? {
-  proved require @fixed.accepts(bytes) and if scan is some(known) { @can_trust(known, bytes) }
+  proved require @fixed.accepts(bytes) and @can_trust(scan, bytes)
   claim (result is not none) == @accepts(bytes)
   claim if result is some(end) { end == end_in(@rules, bytes) }
 
-  (alive, seen, ahead) = @places_left(scan)
-  place = try (@first_place_in(bytes, alive, seen) else @first_place_in(bytes, ahead, 0))
+  left = places_left(@roamer, scan)
+  place = try (@roamer.first_whole(bytes, left.alive) else @roamer.first_whole(bytes, left.ahead))
   proof ends_at_first_place(self, bytes, place)
   @end_at(place)
-}
-
-// The first of these places where the bytes have the whole pattern.
-fn Matcher.first_place_in(self, bytes: [u8], places: [Size], seen: Size) -> Size? {
-  proved require are_ascending(places) and @all_agree(places, bytes, seen)
-  claim if result is some(place) { places.has(place) and @pattern.is_at(bytes, place) }
-  claim every place in places {
-    if @pattern.is_at(bytes, place) { result is some(first) and first <= place }
-  }
-
-  var miss = Miss {}
-  for place in places {
-    if place + @pattern.size() > bytes.size { break }
-    if @pattern.agrees_so_far(bytes, place, seen, edit miss) { return place }
-  }
-
-  none
 }
 
 // For a prefix that doesn't match, how long the stream has to get before the format could match or
 // be ruled out. It's none if the format is out already.
 pub inline fn Matcher.next_size(self, prefix: [u8], scan: read Scan?) -> Size? {
-  proved require not @accepts(prefix) and if scan is some(known) { @can_trust(known, prefix) }
+  proved require not @accepts(prefix) and @can_trust(scan, prefix)
   claim if result is some(size) { @is_open_until(prefix, size) } else { not @can_match(prefix) }
 
   if @roams { return @next_size_by_place(prefix, scan) }
@@ -219,66 +165,64 @@ pub inline fn Matcher.next_size(self, prefix: [u8], scan: read Scan?) -> Size? {
 
 // The least of the places' next sizes.
 fn Matcher.next_size_by_place(self, prefix: [u8], scan: read Scan?) -> Size? {
-  proved require not @accepts(prefix) and if scan is some(known) { @can_trust(known, prefix) }
+  proved require not @accepts(prefix) and @can_trust(scan, prefix)
   claim if result is some(size) { @is_open_until(prefix, size) } else { not @can_match(prefix) }
 
   rest = try @fixed.rest_after(prefix)
-  (alive, seen, ahead) = @places_left(scan)
-  among_alive = @next_size_among(alive, prefix, seen, rest, none)
-  soonest = @next_size_among(ahead, prefix, 0, rest, among_alive)
-  proof open_by_places(self, prefix, alive, ahead, soonest)
+  left = places_left(@roamer, scan)
+  among_alive = @next_size_among(left.alive, prefix, rest, none)
+  soonest = @next_size_among(left.ahead, prefix, rest, among_alive)
+  proof open_by_places(self, prefix, left.alive.places, left.ahead.places, soonest)
   soonest
 }
 
 // The least of these places' next sizes and the one that earlier places gave.
 fn Matcher.next_size_among(
   self,
-  places: [Size],
+  candidates: Candidates,
   prefix: [u8],
-  seen: Size,
   rest: Rest,
   so_far: Size?,
 ) -> Size? {
   proved require not @accepts(prefix) and @fixed.leaves(prefix, rest)
-  proved require @all_agree(places, prefix, seen)
-  proved require are_ascending(places) and every place in places { @places.has(place) }
+  proved require @roamer.has_candidates(candidates, prefix)
   proved require if so_far is some(size) {
-    prefix.size < size and @is_due_until(prefix, size) and every place in places {
-      size <= max(@fixed.size, place + @pattern.masked.pattern.size)
+    prefix.size < size and @is_due_until(prefix, size) and every place in candidates.places {
+      size <= max(@fixed.size, place + @roamer.masked.pattern.size)
     }
   }
 
   claim if result is some(size) { prefix.size < size and @is_due_until(prefix, size) }
   claim if so_far is some(before) { result is some(size) and size <= before }
   claim if so_far is none and result is some(size) {
-    any place in places { size <= @end_at(place) }
+    any place in candidates.places { size <= @end_at(place) }
   }
 
-  claim every place in places {
+  claim every place in candidates.places {
     if @can_match_at(prefix, place) { result is some(size) and size <= @end_at(place) }
   }
 
   fixed_look = rest.next_look()
   var soonest = so_far, miss = Miss {}
-  for index, place in places {
+  for index, place in candidates.places {
     // This is why no byte before `soonest` is asked for in vain.
     invariant if soonest is some(size) { prefix.size < size and @is_due_until(prefix, size) }
     invariant if soonest is some(size) {
-      every later in places[index..] { size <= @end_at(later) }
+      every later in candidates.places[index..] { size <= @end_at(later) }
     }
 
     invariant if so_far is some(before) { soonest is some(size) and size <= before }
     invariant if so_far is none and soonest is some(size) {
-      any earlier in places { size <= @end_at(earlier) }
+      any earlier in candidates.places { size <= @end_at(earlier) }
     }
 
     // This is why the format can't match before `soonest`.
-    invariant every earlier in places[..index] {
+    invariant every earlier in candidates.places[..index] {
       if @can_match_at(prefix, earlier) { soonest is some(size) and size <= @end_at(earlier) }
     }
 
     // Places where the pattern is whole all wait for the same fixed rules, so one of them will do.
-    if soonest is not none and place + @pattern.size() <= prefix.size { continue }
+    if soonest is not none and @roamer.end_at(place) <= prefix.size { continue }
 
     // A place that would ask for nothing sooner needn't be checked.
     if soonest is some(size) and size <= @next_size_at(place, prefix.size, fixed_look) {
@@ -286,9 +230,9 @@ fn Matcher.next_size_among(
       continue
     }
 
-    if not @pattern.agrees_so_far(prefix, place, seen, edit miss) { continue }
+    if not @roamer.agrees_so_far(prefix, place, candidates.compared, edit miss) { continue }
     proof can_match_there(self, place)
-    if not rest.has_room_for(@pattern.masked, place) { continue }
+    if not rest.has_room_for(@roamer.masked, place) { continue }
     next = @next_size_at(place, prefix.size, fixed_look)
     proof place_is_due(self, prefix, rest, place, next)
     soonest = next
@@ -302,10 +246,10 @@ fn Matcher.next_size_among(
 }
 
 // The size that takes in the next byte that's looked at with the pattern here, or else the end.
-fn Matcher.next_size_at(self, place: Size, seen: Size, fixed_look: Size?) -> Int {
+fn Matcher.next_size_at(self, place: Size, prefix_size: Size, fixed_look: Size?) -> Int {
   var next = @end_at(place)
   if fixed_look is some(at) { next = min(next, at + 1) }
-  if @pattern.next_look(seen, place) is some(at) { next = min(next, at + 1) }
+  if @roamer.next_look(prefix_size, place) is some(at) { next = min(next, at + 1) }
   next
 }
 
@@ -338,11 +282,11 @@ fn Matcher.example_by_place(self, other: Matcher) -> List<u8>? {
 // format that are near it, or with the fixed rules, and each such clash is only worked out once.
 fn Matcher.nearest_places(self, other: Matcher) -> (Size, Size)? {
   claim if result is some((a, b)) {
-    @places.has(a) and other.places.has(b) and @meets_at(a, other, b)
+    @roamer.places.has(a) and other.roamer.places.has(b) and @meets_at(a, other, b)
   }
 
-  claim every a in @places {
-    every b in other.places {
+  claim every a in @roamer.places {
+    every b in other.roamer.places {
       if @meets_at(a, other, b) {
         result is some(best) and @both_end_at(best.0, other, best.1) <= @both_end_at(a, other, b)
       }
@@ -350,13 +294,13 @@ fn Matcher.nearest_places(self, other: Matcher) -> (Size, Size)? {
   }
 
   both = try @fixed.joined(other.fixed)
-  candidates = other.places[try other.first_place_beside(both)..]
+  candidates = other.roamer.places[try other.first_place_beside(both)..]
 
   var best: (Size, Size)? = none, limit = max_size + 1, clashes = Clashes {}
-  for index, place in @places {
+  for index, place in @roamer.places {
     invariant if best is some((a, b)) {
-      @places.has(a)
-        and other.places.has(b)
+      @roamer.places.has(a)
+        and other.roamer.places.has(b)
         and @meets_at(a, other, b)
         and limit == @both_end_at(a, other, b)
     } else {
@@ -364,14 +308,14 @@ fn Matcher.nearest_places(self, other: Matcher) -> (Size, Size)? {
     }
 
     // This is why the example is the shortest.
-    invariant every a in @places[..index] {
+    invariant every a in @roamer.places[..index] {
       every b in candidates {
         if @meets_at(a, other, b) { limit <= @both_end_at(a, other, b) }
       }
     }
 
     if @both_end_at(place, other, candidates[0]) >= limit { break }
-    if not both.has_room_for(@pattern.masked, place) { continue }
+    if not both.has_room_for(@roamer.masked, place) { continue }
     other_place = @first_partner(place, other, both, candidates, limit, edit clashes) else continue
     best = (place, other_place)
     limit = @both_end_at(place, other, other_place)
@@ -382,8 +326,8 @@ fn Matcher.nearest_places(self, other: Matcher) -> (Size, Size)? {
 
 // The position of the first place that agrees with these fixed rules.
 fn Matcher.first_place_beside(self, fixed: Signature) -> Size? {
-  claim if result is some(first) { first < @places.size }
-  claim every index, place in @places {
+  claim if result is some(first) { first < @roamer.places.size }
+  claim every index, place in @roamer.places {
     every stream: List<u8> {
       if @accepts_at(stream, place) and fixed.accepts(stream) {
         result is some(first) and first <= index
@@ -391,7 +335,7 @@ fn Matcher.first_place_beside(self, fixed: Signature) -> Size? {
     }
   }
 
-  @places.find_where(place => fixed.has_room_for(@pattern.masked, place))
+  @roamer.places.find_where(place => fixed.has_room_for(@roamer.masked, place))
 }
 
 // What an audit has found to be impossible for the second of two formats: places that contradict
@@ -413,9 +357,9 @@ fn Matcher.first_partner(
     if @fixed.accepts(stream) and other.fixed.accepts(stream) { both.accepts(stream) }
   }
 
-  proved require @places.has(place)
+  proved require @roamer.places.has(place)
     and are_ascending(candidates)
-    and every b in candidates { other.places.has(b) }
+    and every b in candidates { other.roamer.places.has(b) }
   claim clashes.are_between(self, other)
   claim if result is some(b) {
     candidates.has(b) and @meets_at(place, other, b) and @both_end_at(place, other, b) < limit
@@ -440,14 +384,14 @@ fn Matcher.first_partner(
 
     if @both_end_at(place, other, candidate) >= limit { break }
     if clashes.distances.has(candidate - place) or clashes.places.has(candidate) { continue }
-    if @pattern.masked.clashes(place, other.pattern.masked, candidate) {
+    if @roamer.masked.clashes(place, other.roamer.masked, candidate) {
       clashes.distances.add(candidate - place)
-    } else if not both.has_room_for(other.pattern.masked, candidate) {
+    } else if not both.has_room_for(other.roamer.masked, candidate) {
       clashes.places.add(candidate)
     } else {
       // Only a number that's under both patterns could still refuse them.
       if all_else is none { all_else = @signature_at(place).joined(other.fixed) }
-      if (try all_else).has_room_for(other.pattern.masked, candidate) { return candidate }
+      if (try all_else).has_room_for(other.roamer.masked, candidate) { return candidate }
     }
   }
 
@@ -495,27 +439,12 @@ pub spec fn Matcher.is_open_until(self, prefix: [u8], size: Int) -> Bool {
   prefix.size < size and @is_due_until(prefix, size) and @cannot_match_before(prefix, size)
 }
 
-// Whatever follows the prefix, the scan hasn't dropped the first place that has the pattern.
-pub spec fn Matcher.can_trust(self, scan: Scan, prefix: [u8]) -> Bool {
-  scan.reached <= @places.size
-    and are_ascending(scan.alive)
-    and @all_agree(scan.alive, prefix, scan.seen)
-    and (every place in scan.alive { @places[..scan.reached].has(place) })
-    and every stream: List<u8> {
-      every place in @places[..scan.reached] {
-        if appears_at(stream, prefix, 0) and @pattern.is_at(stream, place) {
-          any kept in scan.alive { kept <= place and @pattern.is_at(stream, kept) }
-        }
-      }
-    }
-}
-
-pub spec fn Matcher.all_agree(self, places: [Size], prefix: [u8], seen: Int) -> Bool {
-  every place in places { @pattern.agrees_before(prefix, place, seen) }
+pub spec fn Matcher.can_trust(self, scan: Scan?, prefix: [u8]) -> Bool {
+  if scan is some(known) { known.is_true_to(@roamer, prefix) }
 }
 
 spec fn Matcher.accepts_at(self, stream: [u8], place: Int) -> Bool {
-  @fixed.accepts(stream) and @pattern.is_at(stream, place)
+  @fixed.accepts(stream) and @roamer.is_at(stream, place)
 }
 
 spec fn Matcher.can_match_at(self, prefix: [u8], place: Int) -> Bool {
@@ -529,8 +458,8 @@ spec fn Matcher.meets_at(self, place: Int, other: Matcher, other_place: Int) -> 
 }
 
 spec fn Clashes.are_between(self, first: Matcher, second: Matcher) -> Bool {
-  every a in first.places {
-    every b in second.places {
+  every a in first.roamer.places {
+    every b in second.roamer.places {
       if @places.has(b) or @distances.has(b - a) { not first.meets_at(a, second, b) }
     }
   }

@@ -46,9 +46,11 @@ proof fn ends_where_fixed(matcher: Matcher, bytes: [u8]) {
 }
 
 proof fn ends_at_first_place(matcher: Matcher, bytes: [u8], first: Size) {
-  require matcher.places.has(first) and matcher.accepts_at(bytes, first) and bytes.size <= max_size
-  require every place in matcher.places {
-    if matcher.pattern.is_at(bytes, place) { first <= place }
+  require matcher.roamer.places.has(first)
+    and matcher.accepts_at(bytes, first)
+    and bytes.size <= max_size
+  require every place in matcher.roamer.places {
+    if matcher.roamer.is_at(bytes, place) { first <= place }
   }
 
   claim matcher.accepts(bytes) and end_in(matcher.rules, bytes) == matcher.end_at(first)
@@ -58,7 +60,7 @@ proof fn ends_at_first_place(matcher: Matcher, bytes: [u8], first: Size) {
 }
 
 proof fn can_match_there(matcher: Matcher, place: Size) {
-  require matcher.places.has(place)
+  require matcher.roamer.places.has(place)
   claim any stream: List<u8> { matcher.accepts_at(stream, place) }
 }
 
@@ -67,27 +69,25 @@ proof fn place_survives(matcher: Matcher, prefix: [u8], rest: Rest, place: Size,
   require is_alive(matcher, prefix, rest, place)
   require appears_at(longer, prefix, 0) and longer.size <= max_size
   require if rest.next_look() is some(at) { longer.size <= at }
-  require every i, bits in matcher.pattern.masked.mask {
+  require every i, bits in matcher.roamer.masked.mask {
     if prefix.size <= place + i < longer.size { bits == 0 }
   }
 
   claim matcher.can_match_at(longer, place)
 
   prove every tail: List<u8> {
-    if rest.fits(tail) and matcher.pattern.is_at(tail, place) {
-      matcher.can_match_at(longer, place)
-    }
+    if rest.fits(tail) and matcher.roamer.is_at(tail, place) { matcher.can_match_at(longer, place) }
   } by {
     rest_can_follow(matcher.fixed, prefix, rest, longer, tail)
-    prove matcher.pattern.is_at(patched(tail, longer, 0, longer.size), place)
+    prove matcher.roamer.is_at(patched(tail, longer, 0, longer.size), place)
   }
 }
 
 spec fn is_alive(matcher: Matcher, prefix: [u8], rest: Rest, place: Size) -> Bool {
-  matcher.places.has(place)
+  matcher.roamer.places.has(place)
     and matcher.fixed.leaves(prefix, rest)
-    and matcher.pattern.agrees(prefix, place)
-    and any stream: List<u8> { rest.fits(stream) and matcher.pattern.is_at(stream, place) }
+    and matcher.roamer.agrees(prefix, place)
+    and any stream: List<u8> { rest.fits(stream) and matcher.roamer.is_at(stream, place) }
 }
 
 proof fn place_is_due(matcher: Matcher, prefix: [u8], rest: Rest, place: Size, size: Int) {
@@ -100,7 +100,7 @@ proof fn place_is_due(matcher: Matcher, prefix: [u8], rest: Rest, place: Size, s
   place_survives(matcher, prefix, rest, place, prefix)
 
   spec there = placed(matcher.rules, place)
-  prove is_usable_at(matcher.rules, matcher.fixed, matcher.pattern.masked, place)
+  prove is_usable_at(matcher.rules, matcher.fixed, matcher.roamer.masked, place)
   prove is_checked_at(there, size) and size <= end_of(there)
   prove every longer: List<u8> {
     if appears_at(longer, prefix, 0) and longer.size < size {
