@@ -6,7 +6,7 @@ import ./overlay { patched }
 import ./roamer { Candidates, Miss, Roamer }
 import ./rule {
   Flaw, Masked, Roaming, Rule, all_allow, all_hold, are_ascending, are_plain, are_usable, can_hold,
-  end_in, end_of, is_checked_at, is_due, max_size, placed, roams_again, rules_at,
+  end_in, end_of, is_checked_at, is_due, max_size, placed, roams_again,
 }
 import ./scan { Scan, places_left }
 import ./signature { Rest, Signature, prefix_decides, rest_can_follow }
@@ -108,14 +108,6 @@ fn with_roaming(rules: [Rule], index: Size, priority: Int) -> Matcher? {
 
 // Where the format ends if its pattern is at this place.
 fn Matcher.end_at(self, place: Size) -> Int { max(@fixed.size, @roamer.end_at(place)) }
-
-fn Matcher.signature_at(self, place: Size) -> Signature {
-  proved require @roamer.places.has(place)
-  claim result.size == @end_at(place) and result.stands_for(placed(@rules, place))
-  claim every stream: List<u8> { result.accepts(stream) == @accepts_at(stream, place) }
-
-  Signature.of_usable(rules_at(@rules, place))
-}
 
 // It's none if the fixed rules have ruled out every place.
 pub fn Matcher.start_scan(self, bytes: [u8]) -> Scan? {
@@ -253,155 +245,6 @@ fn Matcher.next_size_at(self, place: Size, prefix_size: Size, fixed_look: Size?)
   next
 }
 
-// The shortest bytes that match both formats, or none if nothing does.
-pub fn Matcher.common_example(self, other: Matcher) -> List<u8>? {
-  claim if result is some(example) { @accepts(example) and other.accepts(example) }
-  claim every stream: List<u8> {
-    if @accepts(stream) and other.accepts(stream) {
-      result is some(example) and example.size <= stream.size
-    }
-  }
-
-  if @roams or other.roams { @example_by_place(other) } else { @fixed.common_example(other.fixed) }
-}
-
-fn Matcher.example_by_place(self, other: Matcher) -> List<u8>? {
-  claim if result is some(example) { @accepts(example) and other.accepts(example) }
-  claim every stream: List<u8> {
-    if @accepts(stream) and other.accepts(stream) {
-      result is some(example) and example.size <= stream.size
-    }
-  }
-
-  (place, other_place) = try @nearest_places(other)
-  @signature_at(place).common_example(other.signature_at(other_place))
-}
-
-// A place for each format, such that one stream can match both, and no shorter stream can at any
-// other two. There may be millions of pairs, but a place can only clash with those of the other
-// format that are near it, or with the fixed rules, and each such clash is only worked out once.
-fn Matcher.nearest_places(self, other: Matcher) -> (Size, Size)? {
-  claim if result is some((a, b)) {
-    @roamer.places.has(a) and other.roamer.places.has(b) and @meets_at(a, other, b)
-  }
-
-  claim every a in @roamer.places {
-    every b in other.roamer.places {
-      if @meets_at(a, other, b) {
-        result is some(best) and @both_end_at(best.0, other, best.1) <= @both_end_at(a, other, b)
-      }
-    }
-  }
-
-  both = try @fixed.joined(other.fixed)
-  candidates = other.roamer.places[try other.first_place_beside(both)..]
-
-  var best: (Size, Size)? = none, limit = max_size + 1, clashes = Clashes {}
-  for index, place in @roamer.places {
-    invariant if best is some((a, b)) {
-      @roamer.places.has(a)
-        and other.roamer.places.has(b)
-        and @meets_at(a, other, b)
-        and limit == @both_end_at(a, other, b)
-    } else {
-      limit > max_size
-    }
-
-    // This is why the example is the shortest.
-    invariant every a in @roamer.places[..index] {
-      every b in candidates {
-        if @meets_at(a, other, b) { limit <= @both_end_at(a, other, b) }
-      }
-    }
-
-    if @both_end_at(place, other, candidates[0]) >= limit { break }
-    if not both.has_room_for(@roamer.masked, place) { continue }
-    other_place = @first_partner(place, other, both, candidates, limit, edit clashes) else continue
-    best = (place, other_place)
-    limit = @both_end_at(place, other, other_place)
-  }
-
-  best
-}
-
-// The position of the first place that agrees with these fixed rules.
-fn Matcher.first_place_beside(self, fixed: Signature) -> Size? {
-  claim if result is some(first) { first < @roamer.places.size }
-  claim every index, place in @roamer.places {
-    every stream: List<u8> {
-      if @accepts_at(stream, place) and fixed.accepts(stream) {
-        result is some(first) and first <= index
-      }
-    }
-  }
-
-  @roamer.places.find_where(place => fixed.has_room_for(@roamer.masked, place))
-}
-
-// What an audit has found to be impossible for the second of two formats: places that contradict
-// the fixed rules, and distances from the first one's place at which their patterns disagree.
-type Clashes { places: Set<Size> = Set(), distances: Set<Int> = Set() }
-
-// The first of the other format's candidates that can match along with this place, in fewer bytes
-// than the limit.
-fn Matcher.first_partner(
-  self,
-  place: Size,
-  other: Matcher,
-  both: Signature,
-  candidates: [Size],
-  limit: Int,
-  edit clashes: Clashes,
-) -> Size? {
-  proved require clashes.are_between(self, other) and every stream: List<u8> {
-    if @fixed.accepts(stream) and other.fixed.accepts(stream) { both.accepts(stream) }
-  }
-
-  proved require @roamer.places.has(place)
-    and are_ascending(candidates)
-    and every b in candidates { other.roamer.places.has(b) }
-  claim clashes.are_between(self, other)
-  claim if result is some(b) {
-    candidates.has(b) and @meets_at(place, other, b) and @both_end_at(place, other, b) < limit
-  }
-
-  claim every b in candidates {
-    if @meets_at(place, other, b) and @both_end_at(place, other, b) < limit {
-      result is some(first) and first <= b
-    }
-  }
-
-  // All of the rules but the other format's pattern. Few places get far enough to need it.
-  var all_else: Signature? = none
-  for index, candidate in candidates {
-    invariant clashes.are_between(self, other)
-    invariant every earlier in candidates[..index] { not @meets_at(place, other, earlier) }
-    invariant if all_else is some(signature) {
-      every stream: List<u8> {
-        signature.accepts(stream) == (@accepts_at(stream, place) and other.fixed.accepts(stream))
-      }
-    }
-
-    if @both_end_at(place, other, candidate) >= limit { break }
-    if clashes.distances.has(candidate - place) or clashes.places.has(candidate) { continue }
-    if @roamer.masked.clashes(place, other.roamer.masked, candidate) {
-      clashes.distances.add(candidate - place)
-    } else if not both.has_room_for(other.roamer.masked, candidate) {
-      clashes.places.add(candidate)
-    } else {
-      // Only a number that's under both patterns could still refuse them.
-      if all_else is none { all_else = @signature_at(place).joined(other.fixed) }
-      if (try all_else).has_room_for(other.roamer.masked, candidate) { return candidate }
-    }
-  }
-
-  none
-}
-
-fn Matcher.both_end_at(self, place: Size, other: Matcher, other_place: Size) -> Int {
-  max(@end_at(place), other.end_at(other_place))
-}
-
 // The claims are written in terms of these definitions.
 
 pub spec fn Matcher.accepts(self, stream: [u8]) -> Bool { all_hold(@rules, stream) }
@@ -449,20 +292,6 @@ spec fn Matcher.accepts_at(self, stream: [u8], place: Int) -> Bool {
 
 spec fn Matcher.can_match_at(self, prefix: [u8], place: Int) -> Bool {
   any stream: List<u8> { appears_at(stream, prefix, 0) and @accepts_at(stream, place) }
-}
-
-spec fn Matcher.meets_at(self, place: Int, other: Matcher, other_place: Int) -> Bool {
-  any stream: List<u8> {
-    @accepts_at(stream, place) and other.accepts_at(stream, other_place)
-  }
-}
-
-spec fn Clashes.are_between(self, first: Matcher, second: Matcher) -> Bool {
-  every a in first.roamer.places {
-    every b in second.roamer.places {
-      if @places.has(b) or @distances.has(b - a) { not first.meets_at(a, second, b) }
-    }
-  }
 }
 
 // The rules can hold at this place, and there they come to the fixed signature and the pattern.

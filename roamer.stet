@@ -125,6 +125,10 @@ pub spec fn are_places_for(masked: Masked, places: [Size]) -> Bool {
 
 pub spec fn Roamer.is_at(self, stream: [u8], place: Int) -> Bool { @masked.is_at(stream, place) }
 
+pub spec fn Roamer.is_in(self, stream: [u8]) -> Bool {
+  any place in @places { @is_at(stream, place) }
+}
+
 pub spec fn Roamer.agrees(self, prefix: [u8], place: Size) -> Bool {
   @agrees_before(prefix, place, prefix.size)
 }

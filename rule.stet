@@ -117,16 +117,6 @@ internal fn Rule.places(self) -> List<Size> {
   }
 }
 
-// The fixed rules that these come to, if the roaming one is put at this place.
-internal fn rules_at(rules: [Rule], place: Size) -> List<Rule> {
-  claim result == placed(rules, place)
-
-  rules.map(rule => match rule.test {
-    :roaming(roaming) => Rule { offset: place, test: :masked(roaming.masked) }
-    :masked(_) | :range(_) => rule
-  })
-}
-
 // Whether two patterns, put at these places, disagree on a bit that both look at. They then do at
 // any two places that are as far apart.
 internal fn Masked.clashes(self, place: Size, other: Masked, other_place: Size) -> Bool {

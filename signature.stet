@@ -34,13 +34,18 @@ pub fn Signature.new(rules: [Rule]) -> Signature? {
   signature
 }
 
-// The same with no search, for rules that are known to agree.
-pub fn Signature.of_usable(rules: [Rule]) -> Signature {
-  proved require are_plain(rules) and can_hold(rules)
-  claim result.stands_for(rules)
+// The signature with one more rule, which is the pattern at a place that it has room for. That
+// takes no search.
+pub fn Signature.with_pattern(self, masked: Masked, place: Size) -> Signature {
+  proved require is_placed(masked, place)
+  proved require any stream: List<u8> { @accepts(stream) and masked.is_at(stream, place) }
+  claim result.size == max(@size, place + masked.pattern.size)
+  claim every stream: List<u8> {
+    result.accepts(stream) == (@accepts(stream) and masked.is_at(stream, place))
+  }
 
-  (fields, size) = break_down(rules)
-  Signature { size, fields }
+  (fields, size) = break_down([Rule { offset: place, test: :masked(masked) }])
+  Signature { size: max(@size, size), fields: merged(@fields, fields) }
 }
 
 // The fields and the size of the rules' signature.
@@ -214,6 +219,14 @@ pub fn Rest.has_room_for(self, masked: Masked, place: Size) -> Bool {
   @cut.is_empty() or can_overlay_cut(@cut, @later, masked, place)
 }
 
+// The shortest bytes that match.
+pub fn Signature.example(self) -> List<u8> {
+  claim @accepts(result) and result.size == @size
+
+  patches = search.solve(@fields) else panic("a signature's fields agree with each other")
+  search.lay_out(patches, @size)
+}
+
 // The shortest bytes that match both signatures, or none if nothing does.
 pub fn Signature.common_example(self, other: Signature) -> List<u8>? {
   claim if result is some(example) { @accepts(example) and other.accepts(example) }
@@ -223,7 +236,7 @@ pub fn Signature.common_example(self, other: Signature) -> List<u8>? {
   }
 
   if plainly_disagree(@fields, other.fields) { return none }
-  search.lay_out(try search.solve(@fields_with(other)), max(@size, other.size))
+  search.lay_out(try search.solve(merged(@fields, other.fields)), max(@size, other.size))
 }
 
 // A signature for the bytes that match both, or none if nothing does. Unlike an example, this takes
@@ -237,14 +250,14 @@ pub fn Signature.joined(self, other: Signature) -> Signature? {
   }
 
   if plainly_disagree(@fields, other.fields) { return none }
-  fields = @fields_with(other)
+  fields = merged(@fields, other.fields)
   patches = try search.solve(fields)
   proof some_stream_meets(self, other, patches)
   Signature { size: max(@size, other.size), fields }
 }
 
-fn Signature.fields_with(self, other: Signature) -> List<Field> {
-  (@fields + other.fields).sorted_by(field => field.offset)
+fn merged(first: [Field], second: [Field]) -> List<Field> {
+  (first + second).sorted_by(field => field.offset)
 }
 
 // Most formats differ in a byte or a number that both have, and finding that takes no search. This

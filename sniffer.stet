@@ -6,6 +6,7 @@ pub module
 must not panic
 
 import ./decision { Match, Scans }
+import ./example { shortest_example }
 import ./matcher { Matcher }
 import ./rule {
   Masked, Range, Roaming, all_hold, are_usable, is_place, is_within_reach, largest_number,
@@ -418,7 +419,7 @@ fn Catalog.overlap<Kind: Owned + Copy + Equal>(self, a: Size, b: Size) -> Overla
   matchers = @matchers.value
   if kinds[a] == kinds[b] { return none }
 
-  example = try matchers[a].common_example(matchers[b])
+  example = try shortest_example(matchers[a], matchers[b])
   (first, second) = (@match_in(a, example), @match_in(b, example))
   (winner, loser) = if first.outranks(second) { (a, b) } else { (b, a) }
   Overlap {
