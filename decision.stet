@@ -2,6 +2,7 @@
 // it's of the hinted kind, and is empty if there's no hint. The loops over the formats are inline,
 // with their callers, so that a call with no hint gets a copy that does no work for one.
 import ./matcher { Matcher }
+import ./progress
 import ./rule { end_in, ends_alike }
 import ./scan { Scan }
 
@@ -27,7 +28,8 @@ pub fn start_scans(matchers: [Matcher], bytes: [u8]) -> Scans {
 
   var scans = Scans()
   for index, matcher in matchers {
-    if matcher.roams and matcher.start_scan(bytes) is some(scan) { scans[index] = scan }
+    // There's nothing to remember once the fixed rules have ruled out every place.
+    if matcher.roams and matcher.fixed.rest_after(bytes) is not none { scans[index] = Scan.new() }
   }
 
   scans
@@ -74,7 +76,7 @@ pub inline fn winner(matchers: [Matcher], hinted: [Bool], scans: Scans?, bytes: 
 
     if best is some(leader) and leader.outranks(at_best) { continue }
 
-    end = matcher.match_end(bytes, scan_of(scans, matcher, index)) else continue
+    end = progress.match_end(matcher, bytes, scan_of(scans, matcher, index)) else continue
     found = Match { ..at_best, end }
     if best is some(leader) and leader.outranks(found) { continue }
     best = found
@@ -139,7 +141,7 @@ pub inline fn next_size(
       if not (is_favored and matcher.priority == matchers[best].priority) { continue }
     }
 
-    next = matcher.next_size(prefix, scan_of(scans, matcher, index)) else continue
+    next = progress.next_size(matcher, prefix, scan_of(scans, matcher, index)) else continue
     soonest = min(next, soonest else next)
   }
 
@@ -210,7 +212,7 @@ pub spec fn is_winner(matchers: [Matcher], hinted: [Bool], choice: Size?, stream
 
 pub spec fn can_trust(matchers: [Matcher], scans: Scans, prefix: [u8]) -> Bool {
   every index, scan in scans {
-    index < matchers.size and matchers[index].can_trust(scan, prefix)
+    index < matchers.size and scan.is_true_to(matchers[index].roamer, prefix)
   }
 }
 

@@ -2,14 +2,12 @@
 // places would, but only makes those that it needs, so its size doesn't multiply by their number.
 part proofs/matcher
 
-import ./overlay { patched }
-import ./roamer { Candidates, Miss, Roamer }
+import ./roamer { Roamer }
 import ./rule {
-  Flaw, Masked, Roaming, Rule, all_allow, all_hold, are_ascending, are_plain, are_usable, can_hold,
-  end_in, end_of, is_checked_at, is_due, max_size, placed, roams_again,
+  Flaw, Masked, Roaming, Rule, all_allow, all_hold, are_plain, are_usable, can_hold, end_of, is_due,
+  max_size, placed, roams_again,
 }
-import ./scan { Scan, places_left }
-import ./signature { Rest, Signature, prefix_decides, rest_can_follow }
+import ./signature { Signature }
 
 pub type Matcher {
   pub readonly priority: Int,
@@ -106,145 +104,6 @@ fn with_roaming(rules: [Rule], index: Size, priority: Int) -> Matcher? {
   Matcher { priority, rules, fixed, roams: true, roamer: Roamer.new(masked, places) }
 }
 
-// Where the format ends if its pattern is at this place.
-fn Matcher.end_at(self, place: Size) -> Int { max(@fixed.size, @roamer.end_at(place)) }
-
-// It's none if the fixed rules have ruled out every place.
-pub fn Matcher.start_scan(self, bytes: [u8]) -> Scan? {
-  claim @can_trust(result, bytes)
-
-  if @fixed.rest_after(bytes) is none { return none }
-  Scan.new()
-}
-
-// How many of the bytes it takes to match, or none if they don't.
-pub inline fn Matcher.match_end(self, bytes: [u8], scan: read Scan?) -> Size? {
-  proved require @can_trust(scan, bytes)
-  claim (result is not none) == @accepts(bytes)
-  claim if result is some(end) { end == end_in(@rules, bytes) }
-
-  if not @fixed.matches(bytes) { return none }
-  if not @roams {
-    proof ends_where_fixed(self, bytes)
-    return @fixed.size
-  }
-
-  @match_end_by_place(bytes, scan)
-}
-
-fn Matcher.match_end_by_place(self, bytes: [u8], scan: read Scan?) -> Size? {
-  proved require @fixed.accepts(bytes) and @can_trust(scan, bytes)
-  claim (result is not none) == @accepts(bytes)
-  claim if result is some(end) { end == end_in(@rules, bytes) }
-
-  left = places_left(@roamer, scan)
-  place = try (@roamer.first_whole(bytes, left.alive) else @roamer.first_whole(bytes, left.ahead))
-  proof ends_at_first_place(self, bytes, place)
-  @end_at(place)
-}
-
-// For a prefix that doesn't match, how long the stream has to get before the format could match or
-// be ruled out. It's none if the format is out already.
-pub inline fn Matcher.next_size(self, prefix: [u8], scan: read Scan?) -> Size? {
-  proved require not @accepts(prefix) and @can_trust(scan, prefix)
-  claim if result is some(size) { @is_open_until(prefix, size) } else { not @can_match(prefix) }
-
-  if @roams { return @next_size_by_place(prefix, scan) }
-  size = try @fixed.next_size(prefix)
-  proof fixed_is_open(self, prefix, size)
-  size
-}
-
-// The least of the places' next sizes.
-fn Matcher.next_size_by_place(self, prefix: [u8], scan: read Scan?) -> Size? {
-  proved require not @accepts(prefix) and @can_trust(scan, prefix)
-  claim if result is some(size) { @is_open_until(prefix, size) } else { not @can_match(prefix) }
-
-  rest = try @fixed.rest_after(prefix)
-  left = places_left(@roamer, scan)
-  among_alive = @next_size_among(left.alive, prefix, rest, none)
-  soonest = @next_size_among(left.ahead, prefix, rest, among_alive)
-  proof open_by_places(self, prefix, left.alive.places, left.ahead.places, soonest)
-  soonest
-}
-
-// The least of these places' next sizes and the one that earlier places gave.
-fn Matcher.next_size_among(
-  self,
-  candidates: Candidates,
-  prefix: [u8],
-  rest: Rest,
-  so_far: Size?,
-) -> Size? {
-  proved require not @accepts(prefix) and @fixed.leaves(prefix, rest)
-  proved require @roamer.has_candidates(candidates, prefix)
-  proved require if so_far is some(size) {
-    prefix.size < size and @is_due_until(prefix, size) and every place in candidates.places {
-      size <= max(@fixed.size, place + @roamer.masked.pattern.size)
-    }
-  }
-
-  claim if result is some(size) { prefix.size < size and @is_due_until(prefix, size) }
-  claim if so_far is some(before) { result is some(size) and size <= before }
-  claim if so_far is none and result is some(size) {
-    any place in candidates.places { size <= @end_at(place) }
-  }
-
-  claim every place in candidates.places {
-    if @can_match_at(prefix, place) { result is some(size) and size <= @end_at(place) }
-  }
-
-  fixed_look = rest.next_look()
-  var soonest = so_far, miss = Miss {}
-  for index, place in candidates.places {
-    // This is why no byte before `soonest` is asked for in vain.
-    invariant if soonest is some(size) { prefix.size < size and @is_due_until(prefix, size) }
-    invariant if soonest is some(size) {
-      every later in candidates.places[index..] { size <= @end_at(later) }
-    }
-
-    invariant if so_far is some(before) { soonest is some(size) and size <= before }
-    invariant if so_far is none and soonest is some(size) {
-      any earlier in candidates.places { size <= @end_at(earlier) }
-    }
-
-    // This is why the format can't match before `soonest`.
-    invariant every earlier in candidates.places[..index] {
-      if @can_match_at(prefix, earlier) { soonest is some(size) and size <= @end_at(earlier) }
-    }
-
-    // Places where the pattern is whole all wait for the same fixed rules, so one of them will do.
-    if soonest is not none and @roamer.end_at(place) <= prefix.size { continue }
-
-    // A place that would ask for nothing sooner needn't be checked.
-    if soonest is some(size) and size <= @next_size_at(place, prefix.size, fixed_look) {
-      if place >= prefix.size { break }
-      continue
-    }
-
-    if not @roamer.agrees_so_far(prefix, place, candidates.compared, edit miss) { continue }
-    proof can_match_there(self, place)
-    if not rest.has_room_for(@roamer.masked, place) { continue }
-    next = @next_size_at(place, prefix.size, fixed_look)
-    proof place_is_due(self, prefix, rest, place, next)
-    soonest = next
-
-    // No later place looks at an earlier byte than the next one, or than a place that's yet to
-    // start.
-    if next == prefix.size + 1 or place >= prefix.size { break }
-  }
-
-  soonest
-}
-
-// The size that takes in the next byte that's looked at with the pattern here, or else the end.
-fn Matcher.next_size_at(self, place: Size, prefix_size: Size, fixed_look: Size?) -> Int {
-  var next = @end_at(place)
-  if fixed_look is some(at) { next = min(next, at + 1) }
-  if @roamer.next_look(prefix_size, place) is some(at) { next = min(next, at + 1) }
-  next
-}
-
 // The claims are written in terms of these definitions.
 
 pub spec fn Matcher.accepts(self, stream: [u8]) -> Bool { all_hold(@rules, stream) }
@@ -282,20 +141,10 @@ pub spec fn Matcher.is_open_until(self, prefix: [u8], size: Int) -> Bool {
   prefix.size < size and @is_due_until(prefix, size) and @cannot_match_before(prefix, size)
 }
 
-pub spec fn Matcher.can_trust(self, scan: Scan?, prefix: [u8]) -> Bool {
-  if scan is some(known) { known.is_true_to(@roamer, prefix) }
-}
-
-spec fn Matcher.accepts_at(self, stream: [u8], place: Int) -> Bool {
-  @fixed.accepts(stream) and @roamer.is_at(stream, place)
-}
-
-spec fn Matcher.can_match_at(self, prefix: [u8], place: Int) -> Bool {
-  any stream: List<u8> { appears_at(stream, prefix, 0) and @accepts_at(stream, place) }
-}
+pub spec fn Matcher.roams_by(self, roamer: Roamer) -> Bool { @roams and identical(@roamer, roamer) }
 
 // The rules can hold at this place, and there they come to the fixed signature and the pattern.
-spec fn is_usable_at(rules: [Rule], fixed: Signature, masked: Masked, place: Size) -> Bool {
+pub spec fn is_usable_at(rules: [Rule], fixed: Signature, masked: Masked, place: Size) -> Bool {
   opaque
 
   there = placed(rules, place)

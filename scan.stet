@@ -48,6 +48,13 @@ pub inline fn places_left(roamer: Roamer, scan: read Scan?) -> PlacesLeft {
   }
 }
 
+// The claims are written in terms of these definitions.
+
+// The scan, if there is one, is true to the prefix.
+pub spec fn can_trust(scan: Scan?, roamer: Roamer, prefix: [u8]) -> Bool {
+  if scan is some(known) { known.is_true_to(roamer, prefix) }
+}
+
 // Whatever follows the prefix, the scan hasn't dropped the first place that has the pattern.
 pub spec fn Scan.is_true_to(self, roamer: Roamer, prefix: [u8]) -> Bool {
   @reached <= roamer.places.size

@@ -8,6 +8,7 @@ must not panic
 import ./decision { Match, Scans }
 import ./example { shortest_example }
 import ./matcher { Matcher }
+import ./progress
 import ./rule {
   Masked, Range, Roaming, all_hold, are_usable, is_place, is_within_reach, largest_number,
   number_in, roams_again, width,
@@ -434,7 +435,8 @@ fn Catalog.match_in(self, index: Size, example: [u8]) -> Match {
   proved require @matches(index, example)
 
   matcher = @matchers.value[index]
-  end = matcher.match_end(example, none) else panic("an example matches both of its formats")
+  end = progress.match_end(matcher, example, none)
+    else panic("an example matches both of its formats")
   Match { index, priority: matcher.priority, end }
 }
 
