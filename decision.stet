@@ -29,7 +29,9 @@ pub fn start_scans(matchers: [Matcher], bytes: [u8]) -> Scans {
   var scans = Scans()
   for index, matcher in matchers {
     // There's nothing to remember once the fixed rules have ruled out every place.
-    if matcher.roams and matcher.fixed.rest_after(bytes) is not none { scans[index] = Scan.new() }
+    if matcher.roamer is not none and matcher.fixed.rest_after(bytes) is not none {
+      scans[index] = Scan.new()
+    }
   }
 
   scans
@@ -39,11 +41,14 @@ pub fn extend_scans(matchers: [Matcher], edit scans: Scans, bytes: [u8]) {
   proved require can_trust(matchers, scans, bytes)
   claim can_trust(matchers, scans, bytes)
 
-  for index, edit scan in scans { scan.extend(matchers[index].roamer, bytes) }
+  for index, edit scan in scans {
+    roamer = matchers[index].roamer else panic("only a format that roams has a scan")
+    scan.extend(roamer, bytes)
+  }
 }
 
 inline fn scan_of(scans: Scans?, matcher: Matcher, index: Size) -> read Scan? {
-  if scans is some(known) and matcher.roams { known.get(index) } else { none }
+  if scans is some(known) and matcher.roamer is not none { known.get(index) } else { none }
 }
 
 // The format that wins if the stream ends after these bytes.
@@ -212,7 +217,9 @@ pub spec fn is_winner(matchers: [Matcher], hinted: [Bool], choice: Size?, stream
 
 pub spec fn can_trust(matchers: [Matcher], scans: Scans, prefix: [u8]) -> Bool {
   every index, scan in scans {
-    index < matchers.size and scan.is_true_to(matchers[index].roamer, prefix)
+    index < matchers.size
+      and matchers[index].roamer is some(roamer)
+      and scan.is_true_to(roamer, prefix)
   }
 }
 

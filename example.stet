@@ -13,12 +13,12 @@ pub fn shortest_example(first: Matcher, second: Matcher) -> List<u8>? {
     }
   }
 
-  if first.roams and second.roams {
-    example_with_both(try first.fixed.joined(second.fixed), first.roamer, second.roamer)
-  } else if first.roams {
-    example_with(try first.fixed.joined(second.fixed), first.roamer)
-  } else if second.roams {
-    example_with(try first.fixed.joined(second.fixed), second.roamer)
+  if first.roamer is some(roamer) {
+    fixed = try first.fixed.joined(second.fixed)
+    other = second.roamer else return example_with(fixed, roamer)
+    example_with_both(fixed, roamer, other)
+  } else if second.roamer is some(roamer) {
+    example_with(try first.fixed.joined(second.fixed), roamer)
   } else {
     first.fixed.common_example(second.fixed)
   }

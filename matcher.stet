@@ -1,5 +1,5 @@
-// A declared format, checked and ready to be matched. It answers as a signature for each of its
-// places would, but only makes those that it needs, so its size doesn't multiply by their number.
+// Checks a declared format, and puts it in the form that's used to match it. A roaming pattern is
+// kept apart from the fixed rules, so a matcher's size doesn't multiply by the number of places.
 part proofs/matcher
 
 import ./roamer { Roamer }
@@ -16,14 +16,16 @@ pub type Matcher {
   // The rules that don't roam, which every place shares.
   pub readonly fixed: Signature,
 
-  // The roaming pattern, and the places that don't contradict the fixed rules, in order. A format
-  // that doesn't roam has an empty pattern at 0, which every stream has.
-  pub readonly roams: Bool,
-  pub readonly roamer: Roamer,
+  // The rule that roams, if one does, with just the places that don't contradict the fixed rules.
+  pub readonly roamer: Roamer?,
 }
-  claim @roams or (are_plain(@rules) and @fixed.stands_for(@rules))
-  claim every place in @roamer.places { is_usable_at(@rules, @fixed, @roamer.masked, place) }
-  claim has_every_place(@rules, @fixed, @roamer.masked, @roamer.places)
+  claim @roamer is not none or (are_plain(@rules) and @fixed.stands_for(@rules))
+  claim if @roamer is some(roamer) {
+    every place in roamer.places { is_usable_at(@rules, @fixed, roamer.masked, place) }
+  }
+  claim if @roamer is some(roamer) {
+    has_every_place(@rules, @fixed, roamer.masked, roamer.places)
+  }
 
 pub type Fault = bad_rule(Size, Flaw) | second_roaming_rule(Size) | contradiction
 
@@ -67,8 +69,7 @@ fn without_roaming(rules: [Rule], priority: Int) -> Matcher? {
   claim (result is not none) == can_hold(rules)
 
   fixed = try Signature.new(rules)
-  roamer = Roamer.new(Masked { pattern: [], mask: [] }, [0])
-  Matcher { priority, rules, fixed, roams: false, roamer }
+  Matcher { priority, rules, fixed, roamer: none }
 }
 
 fn with_roaming(rules: [Rule], index: Size, priority: Int) -> Matcher? {
@@ -101,7 +102,7 @@ fn with_roaming(rules: [Rule], index: Size, priority: Int) -> Matcher? {
   prove has_every_place(rules, fixed, masked, places)
   if places.is_empty() { return none }
   prove is_usable_at(rules, fixed, masked, places[0])
-  Matcher { priority, rules, fixed, roams: true, roamer: Roamer.new(masked, places) }
+  Matcher { priority, rules, fixed, roamer: Roamer.new(masked, places) }
 }
 
 // The claims are written in terms of these definitions.
@@ -141,7 +142,7 @@ pub spec fn Matcher.is_open_until(self, prefix: [u8], size: Int) -> Bool {
   prefix.size < size and @is_due_until(prefix, size) and @cannot_match_before(prefix, size)
 }
 
-pub spec fn Matcher.roams_by(self, roamer: Roamer) -> Bool { @roams and identical(@roamer, roamer) }
+pub spec fn Matcher.roams_by(self, roamer: Roamer) -> Bool { @roamer == roamer }
 
 // The rules can hold at this place, and there they come to the fixed signature and the pattern.
 pub spec fn is_usable_at(rules: [Rule], fixed: Signature, masked: Masked, place: Size) -> Bool {

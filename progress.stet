@@ -16,12 +16,11 @@ pub inline fn match_end(matcher: Matcher, bytes: [u8], scan: read Scan?) -> Size
   claim if result is some(end) { end == end_in(matcher.rules, bytes) }
 
   if not matcher.fixed.matches(bytes) { return none }
-  if not matcher.roams {
+  roamer = matcher.roamer else {
     proof ends_where_fixed(matcher, bytes)
     return matcher.fixed.size
   }
 
-  roamer = matcher.roamer
   place = try first_place(roamer, bytes, scan)
   proof ends_at_first_place(matcher, roamer, bytes, place)
   max(matcher.fixed.size, roamer.end_at(place))
@@ -49,9 +48,7 @@ pub inline fn next_size(matcher: Matcher, prefix: [u8], scan: read Scan?) -> Siz
     not matcher.can_match(prefix)
   }
 
-  if matcher.roams {
-    return next_size_by_place(matcher, matcher.roamer, prefix, scan)
-  }
+  if matcher.roamer is some(roamer) { return next_size_by_place(matcher, roamer, prefix, scan) }
 
   size = try matcher.fixed.next_size(prefix)
   proof fixed_is_open(matcher, prefix, size)

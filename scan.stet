@@ -50,9 +50,11 @@ pub inline fn places_left(roamer: Roamer, scan: read Scan?) -> PlacesLeft {
 
 // The claims are written in terms of these definitions.
 
-// The scan, if there is one, is true to the prefix.
-pub spec fn can_trust(scan: Scan?, roamer: Roamer, prefix: [u8]) -> Bool {
-  if scan is some(known) { known.is_true_to(roamer, prefix) }
+// The scan, if there is one, is for a format that roams, and is true to the prefix.
+pub spec fn can_trust(scan: Scan?, roamer: Roamer?, prefix: [u8]) -> Bool {
+  if scan is some(known) {
+    roamer is some(scanned) and known.is_true_to(scanned, prefix)
+  }
 }
 
 // Whatever follows the prefix, the scan hasn't dropped the first place that has the pattern.

@@ -2,7 +2,7 @@
 part of progress
 
 proof fn ends_where_fixed(matcher: Matcher, bytes: [u8]) {
-  require not matcher.roams and matcher.fixed.accepts(bytes) and bytes.size <= max_size
+  require matcher.roamer is none and matcher.fixed.accepts(bytes) and bytes.size <= max_size
   claim end_in(matcher.rules, bytes) == matcher.fixed.size
 
   prefix_decides(matcher.fixed, bytes[..matcher.fixed.size], bytes)
@@ -72,7 +72,7 @@ proof fn place_is_due(outlook: Outlook, place: Size) {
 }
 
 proof fn fixed_is_open(matcher: Matcher, prefix: [u8], size: Int) {
-  require not matcher.roams and prefix.size < size <= matcher.fixed.size
+  require matcher.roamer is none and prefix.size < size <= matcher.fixed.size
   require matcher.fixed.survives_until(prefix, size) and matcher.fixed.stops_at(size)
   claim matcher.is_open_until(prefix, size)
 
