@@ -1,10 +1,10 @@
-// Chooses among formats, which it names by their positions. `hinted` says of each format whether
-// it's of the hinted kind, and is empty if there's no hint. The loops over the formats are inline,
-// with their callers, so that a call with no hint gets a copy that does no work for one.
+// Chooses among formats, which it names by their positions. The loops over the formats are inline,
+// with their callers, so that a call with an empty context gets a copy that does no work for a hint
+// or a scan.
+import ./context { Context }
 import ./matcher { Matcher }
 import ./progress
 import ./rule { end_in, ends_alike }
-import ./scan { Scan }
 
 // A format that matches a stream, and how many of the stream's bytes that took.
 pub data Match { index: Size, priority: Int, is_hinted: Bool = false, end: Size }
@@ -18,42 +18,11 @@ pub fn Match.outranks(self, other: Match) -> Bool {
   @index < other.index
 }
 
-fn is_hinted(hinted: [Bool], index: Size) -> Bool { index < hinted.size and hinted[index] }
-
-// A stream's scans, by their formats' positions. They save work, and never change an answer.
-pub type Scans = Map<Size, Scan>
-
-pub fn start_scans(matchers: [Matcher], bytes: [u8]) -> Scans {
-  claim can_trust(matchers, result, bytes)
-
-  var scans = Scans()
-  for index, matcher in matchers {
-    // There's nothing to remember once the fixed rules have ruled out every place.
-    if matcher.roamer is not none and matcher.fixed.rest_after(bytes) is not none {
-      scans[index] = Scan.new()
-    }
-  }
-
-  scans
-}
-
-pub fn extend_scans(matchers: [Matcher], edit scans: Scans, bytes: [u8]) {
-  proved require can_trust(matchers, scans, bytes)
-  claim can_trust(matchers, scans, bytes)
-
-  for index, edit scan in scans {
-    roamer = matchers[index].roamer else panic("only a format that roams has a scan")
-    scan.extend(roamer, bytes)
-  }
-}
-
-inline fn scan_of(scans: Scans?, matcher: Matcher, index: Size) -> read Scan? {
-  if scans is some(known) and matcher.roamer is not none { known.get(index) } else { none }
-}
-
 // The format that wins if the stream ends after these bytes.
-pub inline fn winner(matchers: [Matcher], hinted: [Bool], scans: Scans?, bytes: [u8]) -> Size? {
-  proved require if scans is some(known) { can_trust(matchers, known, bytes) }
+pub inline fn winner(matchers: [Matcher], context: Context, bytes: [u8]) -> Size? {
+  spec hinted = context.hinted
+
+  proved require context.can_be_trusted(matchers, bytes)
   claim is_winner(matchers, hinted, result, bytes)
 
   var best: Match? = none
@@ -62,7 +31,7 @@ pub inline fn winner(matchers: [Matcher], hinted: [Bool], scans: Scans?, bytes: 
       leader.index < index
         and matchers[leader.index].accepts(bytes)
         and leader.priority == matchers[leader.index].priority
-        and leader.is_hinted == is_hinted(hinted, leader.index)
+        and leader.is_hinted == context.is_hinted(leader.index)
         and leader.end == end_in(matchers[leader.index].rules, bytes)
     }
 
@@ -75,13 +44,13 @@ pub inline fn winner(matchers: [Matcher], hinted: [Bool], scans: Scans?, bytes: 
     at_best = Match {
       index,
       priority: matcher.priority,
-      is_hinted: is_hinted(hinted, index),
+      is_hinted: context.is_hinted(index),
       end: matcher.fixed.size,
     }
 
     if best is some(leader) and leader.outranks(at_best) { continue }
 
-    end = progress.match_end(matcher, bytes, scan_of(scans, matcher, index)) else continue
+    end = progress.match_end(matcher, bytes, context.scan_of(matcher, index)) else continue
     found = Match { ..at_best, end }
     if best is some(leader) and leader.outranks(found) { continue }
     best = found
@@ -94,12 +63,13 @@ pub inline fn winner(matchers: [Matcher], hinted: [Bool], scans: Scans?, bytes: 
 // beat it can change. It's none if nothing could, which makes the leader final.
 pub inline fn next_size(
   matchers: [Matcher],
-  hinted: [Bool],
-  scans: Scans?,
+  context: Context,
   leader: Size?,
   prefix: [u8],
 ) -> Size? {
-  proved require if scans is some(known) { can_trust(matchers, known, prefix) }
+  spec hinted = context.hinted
+
+  proved require context.can_be_trusted(matchers, prefix)
   proved require is_winner(matchers, hinted, leader, prefix)
   claim if result is none {
     every stream: List<u8> {
@@ -142,11 +112,11 @@ pub inline fn next_size(
     // A format that hasn't matched yet would end after the leader, and so lose a tie that the hint
     // doesn't give it.
     if leader is some(best) and matcher.priority <= matchers[best].priority {
-      is_favored = is_hinted(hinted, index) and not is_hinted(hinted, best)
+      is_favored = context.is_hinted(index) and not context.is_hinted(best)
       if not (is_favored and matcher.priority == matchers[best].priority) { continue }
     }
 
-    next = progress.next_size(matcher, prefix, scan_of(scans, matcher, index)) else continue
+    next = progress.next_size(matcher, prefix, context.scan_of(matcher, index)) else continue
     soonest = min(next, soonest else next)
   }
 
@@ -213,14 +183,6 @@ pub spec fn is_winner(matchers: [Matcher], hinted: [Bool], choice: Size?, stream
     and every rival, matcher in matchers {
       not (would_beat(matchers, hinted, rival, choice, stream) and matcher.accepts(stream))
     }
-}
-
-pub spec fn can_trust(matchers: [Matcher], scans: Scans, prefix: [u8]) -> Bool {
-  every index, scan in scans {
-    index < matchers.size
-      and matchers[index].roamer is some(roamer)
-      and scan.is_true_to(roamer, prefix)
-  }
 }
 
 pub spec fn is_marked(hinted: [Bool], index: Int) -> Bool { hinted.get(index) == true }

@@ -5,7 +5,8 @@ pub module
 // The bytes come from strangers, so a release has to prove that nothing here can panic.
 must not panic
 
-import ./decision { Match, Scans }
+import ./context { Context }
+import ./decision { Match }
 import ./example { shortest_example }
 import ./matcher { Matcher }
 import ./progress
@@ -185,7 +186,7 @@ pub fn Catalog.new<Kind: Owned + Copy + Equal>(formats: [Format<Kind>]) -> Catal
 pub fn Catalog.identify<Kind: Owned + Copy>(self, input: [u8]) -> Kind? {
   claim @gives(input, result)
 
-  @kind_of([], input)
+  @kind_of(Context.empty(), input)
 }
 
 // As `identify`, but the hinted kind wins between equal priorities. A hint of none, or of a kind
@@ -197,22 +198,22 @@ pub fn Catalog.identify_with_hint<Kind: Owned + Copy + Equal>(
 ) -> Kind? {
   claim @gives_with(@marks(hint), input, result)
 
-  @kind_of(@hinted_by(hint), input)
+  @kind_of(@context_for(hint), input)
 }
 
-// Which formats are of the hinted kind. Only this compares kinds, so the calls that take no hint
-// still serve a generic caller that can't.
-fn Catalog.hinted_by<Kind: Owned + Equal>(self, hint: Kind?) -> List<Bool> {
-  claim result == @marks(hint) and @marks_whole_kinds(result)
+// Only this compares kinds, so the calls that take no hint still serve a generic caller that can't.
+fn Catalog.context_for<Kind: Owned + Equal>(self, hint: Kind?) -> Context {
+  claim result.hinted == @marks(hint) and every prefix: List<u8> { @can_use(result, prefix) }
 
-  wanted = hint else return []
-  @kinds.value.map(kind => kind == wanted)
+  wanted = hint else return Context.empty()
+  Context.with_hint(@kinds.value.map(kind => kind == wanted))
 }
 
-inline fn Catalog.kind_of<Kind: Owned + Copy>(self, hinted: [Bool], input: [u8]) -> Kind? {
-  claim @gives_with(hinted, input, result)
+inline fn Catalog.kind_of<Kind: Owned + Copy>(self, context: Context, input: [u8]) -> Kind? {
+  proved require @can_use(context, input)
+  claim @gives_with(context.hinted, input, result)
 
-  @kinds.value[try decision.winner(@matchers.value, hinted, none, input)]
+  @kinds.value[try decision.winner(@matchers.value, context, input)]
 }
 
 pub type Answer<Kind: Owned> =
@@ -227,7 +228,7 @@ pub fn Catalog.peek<Kind: Owned + Copy>(self, prefix: [u8]) -> Answer<Kind> {
   claim @is_right(result, prefix)
   claim terminates
 
-  @answer_to([], none, prefix)
+  @answer_to(Context.empty(), prefix)
 }
 
 // As `peek`, but with a hint. A match then also waits while the hinted kind could still tie with
@@ -240,20 +241,19 @@ pub fn Catalog.peek_with_hint<Kind: Owned + Copy + Equal>(
   claim @is_right_with(@marks(hint), result, prefix)
   claim terminates
 
-  @answer_to(@hinted_by(hint), none, prefix)
+  @answer_to(@context_for(hint), prefix)
 }
 
 inline fn Catalog.answer_to<Kind: Owned + Copy>(
   self,
-  hinted: [Bool],
-  scans: Scans?,
+  context: Context,
   prefix: [u8],
 ) -> Answer<Kind> {
-  proved require @marks_whole_kinds(hinted) and @can_trust(scans, prefix)
-  claim @is_right_with(hinted, result, prefix)
+  proved require @can_use(context, prefix)
+  claim @is_right_with(context.hinted, result, prefix)
 
-  leader = decision.winner(@matchers.value, hinted, scans, prefix)
-  if decision.next_size(@matchers.value, hinted, scans, leader, prefix) is some(size) {
+  leader = decision.winner(@matchers.value, context, prefix)
+  if decision.next_size(@matchers.value, context, leader, prefix) is some(size) {
     return :need(size - prefix.size)
   }
 
@@ -269,14 +269,10 @@ pub unique type Sniffer<Kind: Owned> {
   // The latest answer. There's one before any bytes have come.
   pub readonly answer: Answer<Kind>,
 
-  // Which of the catalog's formats are of this stream's hinted kind.
-  hinted: List<Bool>,
-
-  // Which places are left, once the stream has started to come in small chunks.
-  scans: Scans? = none,
+  context: Context,
 }
-  claim @catalog.marks_whole_kinds(@hinted) and @catalog.is_right_with(@hinted, @answer, @held)
-  claim @catalog.can_trust(@scans, @held)
+  claim @catalog.is_right_with(@context.hinted, @answer, @held)
+  claim @catalog.can_use(@context, @held)
 
 // A stream's kind, or none if no format matches, and every byte that was pushed.
 pub data Sniffed<Kind: Owned> { kind: Kind?, bytes: List<u8> }
@@ -284,7 +280,7 @@ pub data Sniffed<Kind: Owned> { kind: Kind?, bytes: List<u8> }
 pub fn Catalog.start<Kind: Owned + Copy>(self) -> Sniffer<Kind> {
   claim identical(result.catalog, self) and result.held.is_empty() and result.marks().is_empty()
 
-  Sniffer { catalog: self, held: [], answer: @peek([]), hinted: [] }
+  Sniffer { catalog: self, held: [], answer: @peek([]), context: Context.empty() }
 }
 
 // As `start`, but with a hint, which holds for this stream's answers and for its `finish`.
@@ -293,8 +289,8 @@ pub fn Catalog.start_with_hint<Kind: Owned + Copy + Equal>(self, hint: Kind?) ->
     and result.held.is_empty()
     and result.marks() == @marks(hint)
 
-  hinted = @hinted_by(hint)
-  Sniffer { catalog: self, held: [], answer: @answer_to(hinted, none, []), hinted }
+  context = @context_for(hint)
+  Sniffer { catalog: self, held: [], answer: @answer_to(context, []), context }
 }
 
 // Adds the stream's next bytes. A chunk may be of any size, whatever was asked for, and it's kept
@@ -310,7 +306,7 @@ pub fn Sniffer.push<Kind: Owned + Copy>(edit self, chunk: [u8]) -> Answer<Kind> 
     @answer = if chunk.size < count {
       :need(count - chunk.size)
     } else {
-      @catalog.answer_again(@hinted, edit @scans, @held, chunk.size)
+      @catalog.answer_again(edit @context, @held, chunk.size)
     }
   }
 
@@ -320,27 +316,18 @@ pub fn Sniffer.push<Kind: Owned + Copy>(edit self, chunk: [u8]) -> Answer<Kind> 
 // Answers for a stream that has just grown by a chunk of this size.
 fn Catalog.answer_again<Kind: Owned + Copy>(
   self,
-  hinted: [Bool],
-  edit scans: Scans?,
+  edit context: Context,
   held: [u8],
   chunk_size: Size,
 ) -> Answer<Kind> {
-  proved require @marks_whole_kinds(hinted) and @can_trust(scans, held)
-  claim @is_right_with(hinted, result, held) and @can_trust(scans, held)
+  proved require @can_use(context, held)
+  claim @can_use(context, held) and context.hinted == old context.hinted
+  claim @is_right_with(context.hinted, result, held)
 
-  // Few chunks can each be a quarter of the stream so far, so those aren't worth remembering.
-  if scans is none and chunk_size < held.size / 4 {
-    scans = decision.start_scans(@matchers.value, held)
-  }
+  context.catch_up(@matchers.value, held, chunk_size)
 
-  if edit scans is some(started) and not started.is_empty() {
-    decision.extend_scans(@matchers.value, edit started, held)
-  } else if hinted.is_empty() {
-    // The same answer as below, from code that does no work for a hint or a scan.
-    return @peek(held)
-  }
-
-  @answer_to(hinted, scans, held)
+  // Both give the same answer, but `peek` is faster, as its code does no work for a hint or a scan.
+  if context.is_empty() { @peek(held) } else { @answer_to(context, held) }
 }
 
 // Call this once there's a verdict or the stream has ended. A format that still needed bytes is
@@ -349,10 +336,11 @@ pub fn Sniffer.finish<Kind: Owned + Copy>(take self) -> Sniffed<Kind> {
   claim result.bytes == old @held
   claim (old @catalog).gives_with((old self).marks(), result.bytes, result.kind)
 
-  kind = if @hinted.is_empty() {
+  // Both give the same kind, but `identify` is faster, as its code does no work for a hint.
+  kind = if @context.hinted.is_empty() {
     @catalog.identify(@held)
   } else {
-    @catalog.kind_of(@hinted, @held)
+    @catalog.kind_of(@context, @held)
   }
 
   Sniffed { kind, bytes: take @held }
@@ -471,7 +459,7 @@ pub spec fn Catalog.marks<Kind: Owned + Equal>(self, hint: Kind?) -> [Bool] {
   if hint is some(wanted) { @kinds.value.map(kind => kind == wanted) } else { [] }
 }
 
-pub spec fn Sniffer.marks(self) -> [Bool] { @hinted }
+pub spec fn Sniffer.marks(self) -> [Bool] { @context.hinted }
 
 // If the stream ends here, this is its kind.
 pub spec fn Catalog.gives(self, stream: [u8], kind: Kind?) -> Bool { @gives_with([], stream, kind) }
@@ -596,8 +584,9 @@ spec fn has_one_priority_per_kind<Kind: Owned>(kinds: [Kind], matchers: [Matcher
   }
 }
 
-spec fn Catalog.can_trust(self, scans: Scans?, prefix: [u8]) -> Bool {
-  if scans is some(known) { decision.can_trust(@matchers.value, known, prefix) }
+// The context's hint is for this catalog's kinds, and its scans are true to the prefix.
+spec fn Catalog.can_use(self, context: Context, prefix: [u8]) -> Bool {
+  @marks_whole_kinds(context.hinted) and context.can_be_trusted(@matchers.value, prefix)
 }
 
 // All of a kind's formats are hinted, or none is. Otherwise a kind could be kept waiting for
