@@ -158,6 +158,9 @@ proof fn stays_ahead(
 
 // The claims are written in terms of these definitions.
 
+// They take a list, `hinted`, that says of each format whether it's of the hinted kind.
+pub const no_hint: List<Bool> = []
+
 // Whether the format at `rival` comes before `leader` in the order of priority, the hint, where
 // this stream first matches them, and position. Anything comes before no leader.
 pub spec fn would_beat(
@@ -173,7 +176,7 @@ pub spec fn would_beat(
   (a_end, b_end) = (end_in(a.rules, stream), end_in(b.rules, stream))
   if is_above(matchers, hinted, rival, best) { return true }
   a.priority == b.priority
-    and is_marked(hinted, rival) == is_marked(hinted, best)
+    and is_of_hinted_kind(hinted, rival) == is_of_hinted_kind(hinted, best)
     and (a_end < b_end or (a_end == b_end and rival < best))
 }
 
@@ -185,7 +188,7 @@ pub spec fn is_winner(matchers: [Matcher], hinted: [Bool], choice: Size?, stream
     }
 }
 
-pub spec fn is_marked(hinted: [Bool], index: Int) -> Bool { hinted.get(index) == true }
+pub spec fn is_of_hinted_kind(hinted: [Bool], index: Int) -> Bool { hinted.get(index) == true }
 
 // The rival has a higher priority than the leader, or the same one and only the rival is hinted.
 // Anything is above no leader.
@@ -194,7 +197,9 @@ spec fn is_above(matchers: [Matcher], hinted: [Bool], rival: Int, leader: Size?)
   a = matchers.get(rival) else return false
   b = matchers.get(best) else return false
   a.priority > b.priority
-    or (a.priority == b.priority and is_marked(hinted, rival) and not is_marked(hinted, best))
+    or (a.priority == b.priority
+      and is_of_hinted_kind(hinted, rival)
+      and not is_of_hinted_kind(hinted, best))
 }
 
 // Something that would beat the leader can still match.

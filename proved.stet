@@ -2,6 +2,7 @@
 // make. This file has no "pub module" line, so the package's users can't import it.
 part proofs/proved
 
+import ./decision { no_hint }
 import ./rule {
   all_allow, all_hold, can_hold, end_in, end_of, ends_alike, fixed_rules_end, is_due, placed,
 }
@@ -161,14 +162,14 @@ pub fn roaming_is_a_format_per_place(
 
   prove every input: List<u8> {
     every kind: Int? {
-      catalog.gives(input, kind) == spelled_catalog.gives(input, kind)
+      catalog.gives(input, kind, no_hint) == spelled_catalog.gives(input, kind, no_hint)
     }
   } by {
     give_alike(formats, catalog, spelled, spelled_catalog, origins, input)
   }
 
   (answer, other) = (catalog.peek(stream), spelled_catalog.peek(stream))
-  proof verdicts_agree(catalog, [], spelled_catalog, [], stream, answer, other)
+  proof verdicts_agree(catalog, no_hint, spelled_catalog, no_hint, stream, answer, other)
   proof has_one_kind(catalog, stream)
   catalog.identify(stream) == spelled_catalog.identify(stream)
     and (answer == other or (answer is :need(_) and other is :need(_)))
@@ -192,7 +193,7 @@ pub fn no_byte_is_asked_for_in_vain(
 
   answer = catalog.peek(prefix)
   prove every stream: List<u8> {
-    has_kind(formats, stream, verdict) == catalog.gives(stream, verdict)
+    has_kind(formats, stream, verdict) == catalog.gives(stream, verdict, no_hint)
   }
 
   answer
@@ -312,7 +313,7 @@ pub fn no_hinted_byte_is_asked_for_in_vain(
 
   prove every stream: List<u8> {
     has_hinted_kind(formats, hint, stream, verdict)
-      == catalog.gives_with(catalog.marks(hint), stream, verdict)
+      == catalog.gives(stream, verdict, catalog.hinted(hint))
   } by {
     gives_the_hinted_kind(formats, catalog, hint, stream)
   }
@@ -376,12 +377,11 @@ pub fn hinted_roaming_is_a_format_per_place(
   proved require spells_out(formats, spelled, origins)
   claim result
 
-  spec marks = catalog.marks(hint)
-  spec spelled_marks = spelled_catalog.marks(hint)
+  spec hinted = catalog.hinted(hint)
+  spec spelled_hinted = spelled_catalog.hinted(hint)
   prove every input: List<u8> {
     every kind: Int? {
-      catalog.gives_with(marks, input, kind)
-        == spelled_catalog.gives_with(spelled_marks, input, kind)
+      catalog.gives(input, kind, hinted) == spelled_catalog.gives(input, kind, spelled_hinted)
     }
   } by {
     give_alike_with_hint(formats, catalog, spelled, spelled_catalog, origins, hint, input)
@@ -389,7 +389,7 @@ pub fn hinted_roaming_is_a_format_per_place(
 
   answer = catalog.peek_with_hint(stream, hint)
   other = spelled_catalog.peek_with_hint(stream, hint)
-  proof verdicts_agree(catalog, marks, spelled_catalog, spelled_marks, stream, answer, other)
+  proof verdicts_agree(catalog, hinted, spelled_catalog, spelled_hinted, stream, answer, other)
   catalog.identify_with_hint(stream, hint) == spelled_catalog.identify_with_hint(stream, hint)
     and (answer == other or (answer is :need(_) and other is :need(_)))
 }
@@ -405,7 +405,7 @@ pub fn an_unknown_hint_is_ignored(
   claim result
 
   (answer, other) = (catalog.peek_with_hint(stream, hint), catalog.peek(stream))
-  proof verdicts_agree(catalog, catalog.marks(hint), catalog, [], stream, answer, other)
+  proof verdicts_agree(catalog, catalog.hinted(hint), catalog, no_hint, stream, answer, other)
   catalog.identify_with_hint(stream, hint) == catalog.identify(stream)
     and (answer == other or (answer is :need(_) and other is :need(_)))
 }

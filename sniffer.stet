@@ -6,7 +6,7 @@ pub module
 must not panic
 
 import ./context { Context }
-import ./decision { Match }
+import ./decision { Match, no_hint }
 import ./example { shortest_example }
 import ./matcher { Matcher }
 import ./progress
@@ -184,7 +184,7 @@ pub fn Catalog.new<Kind: Owned + Copy + Equal>(formats: [Format<Kind>]) -> Catal
 
 // The kind of a whole input, or none if no format matches it.
 pub fn Catalog.identify<Kind: Owned + Copy>(self, input: [u8]) -> Kind? {
-  claim @gives(input, result)
+  claim @gives(input, result, no_hint)
 
   @kind_of(Context.empty(), input)
 }
@@ -196,14 +196,14 @@ pub fn Catalog.identify_with_hint<Kind: Owned + Copy + Equal>(
   input: [u8],
   hint: Kind?,
 ) -> Kind? {
-  claim @gives_with(@marks(hint), input, result)
+  claim @gives(input, result, @hinted(hint))
 
   @kind_of(@context_for(hint), input)
 }
 
 // Only this compares kinds, so the calls that take no hint still serve a generic caller that can't.
 fn Catalog.context_for<Kind: Owned + Equal>(self, hint: Kind?) -> Context {
-  claim result.hinted == @marks(hint) and every prefix: List<u8> { @can_use(result, prefix) }
+  claim result.hinted == @hinted(hint) and every prefix: List<u8> { @can_use(result, prefix) }
 
   wanted = hint else return Context.empty()
   Context.with_hint(@kinds.value.map(kind => kind == wanted))
@@ -211,7 +211,7 @@ fn Catalog.context_for<Kind: Owned + Equal>(self, hint: Kind?) -> Context {
 
 inline fn Catalog.kind_of<Kind: Owned + Copy>(self, context: Context, input: [u8]) -> Kind? {
   proved require @can_use(context, input)
-  claim @gives_with(context.hinted, input, result)
+  claim @gives(input, result, context.hinted)
 
   @kinds.value[try decision.winner(@matchers.value, context, input)]
 }
@@ -225,7 +225,7 @@ pub type Answer<Kind: Owned> =
 
 // Answers for a stream that starts with these bytes, for a caller who keeps its own buffer.
 pub fn Catalog.peek<Kind: Owned + Copy>(self, prefix: [u8]) -> Answer<Kind> {
-  claim @is_right(result, prefix)
+  claim @is_right(result, prefix, no_hint)
   claim terminates
 
   @answer_to(Context.empty(), prefix)
@@ -238,7 +238,7 @@ pub fn Catalog.peek_with_hint<Kind: Owned + Copy + Equal>(
   prefix: [u8],
   hint: Kind?,
 ) -> Answer<Kind> {
-  claim @is_right_with(@marks(hint), result, prefix)
+  claim @is_right(result, prefix, @hinted(hint))
   claim terminates
 
   @answer_to(@context_for(hint), prefix)
@@ -250,7 +250,7 @@ inline fn Catalog.answer_to<Kind: Owned + Copy>(
   prefix: [u8],
 ) -> Answer<Kind> {
   proved require @can_use(context, prefix)
-  claim @is_right_with(context.hinted, result, prefix)
+  claim @is_right(result, prefix, context.hinted)
 
   leader = decision.winner(@matchers.value, context, prefix)
   if decision.next_size(@matchers.value, context, leader, prefix) is some(size) {
@@ -271,14 +271,14 @@ pub unique type Sniffer<Kind: Owned> {
 
   context: Context,
 }
-  claim @catalog.is_right_with(@context.hinted, @answer, @held)
+  claim @catalog.is_right(@answer, @held, @context.hinted)
   claim @catalog.can_use(@context, @held)
 
 // A stream's kind, or none if no format matches, and every byte that was pushed.
 pub data Sniffed<Kind: Owned> { kind: Kind?, bytes: List<u8> }
 
 pub fn Catalog.start<Kind: Owned + Copy>(self) -> Sniffer<Kind> {
-  claim identical(result.catalog, self) and result.held.is_empty() and result.marks().is_empty()
+  claim identical(result.catalog, self) and result.held.is_empty() and result.hinted().is_empty()
 
   Sniffer { catalog: self, held: [], answer: @peek([]), context: Context.empty() }
 }
@@ -287,7 +287,7 @@ pub fn Catalog.start<Kind: Owned + Copy>(self) -> Sniffer<Kind> {
 pub fn Catalog.start_with_hint<Kind: Owned + Copy + Equal>(self, hint: Kind?) -> Sniffer<Kind> {
   claim identical(result.catalog, self)
     and result.held.is_empty()
-    and result.marks() == @marks(hint)
+    and result.hinted() == @hinted(hint)
 
   context = @context_for(hint)
   Sniffer { catalog: self, held: [], answer: @answer_to(context, []), context }
@@ -298,7 +298,7 @@ pub fn Catalog.start_with_hint<Kind: Owned + Copy + Equal>(self, hint: Kind?) ->
 pub fn Sniffer.push<Kind: Owned + Copy>(edit self, chunk: [u8]) -> Answer<Kind> {
   claim @held == old @held + chunk
   claim identical(result, @answer) and identical(@catalog, old @catalog)
-  claim @marks() == (old self).marks()
+  claim @hinted() == (old self).hinted()
   claim if old @answer is not :need(_) { identical(result, old @answer) }
 
   @held.extend(chunk)
@@ -322,7 +322,7 @@ fn Catalog.answer_again<Kind: Owned + Copy>(
 ) -> Answer<Kind> {
   proved require @can_use(context, held)
   claim @can_use(context, held) and context.hinted == old context.hinted
-  claim @is_right_with(context.hinted, result, held)
+  claim @is_right(result, held, context.hinted)
 
   context.catch_up(@matchers.value, held, chunk_size)
 
@@ -334,7 +334,7 @@ fn Catalog.answer_again<Kind: Owned + Copy>(
 // then out, so a match that was waiting for it wins.
 pub fn Sniffer.finish<Kind: Owned + Copy>(take self) -> Sniffed<Kind> {
   claim result.bytes == old @held
-  claim (old @catalog).gives_with((old self).marks(), result.bytes, result.kind)
+  claim (old @catalog).gives(result.bytes, result.kind, (old self).hinted())
 
   // Both give the same kind, but `identify` is faster, as its code does no work for a hint.
   kind = if @context.hinted.is_empty() {
@@ -453,18 +453,15 @@ pub spec fn Catalog.is_made_from(self, formats: [Format<Kind>]) -> Bool {
     }
 }
 
-// For each format, whether it's of the hinted kind. A definition that ends in `_with` takes this as
-// `hinted`, and the one without is about a call with no hint.
-pub spec fn Catalog.marks<Kind: Owned + Equal>(self, hint: Kind?) -> [Bool] {
-  if hint is some(wanted) { @kinds.value.map(kind => kind == wanted) } else { [] }
+// For each format, whether it's of the hinted kind. The definitions below take this as `hinted`.
+pub spec fn Catalog.hinted<Kind: Owned + Equal>(self, hint: Kind?) -> [Bool] {
+  if hint is some(wanted) { @kinds.value.map(kind => kind == wanted) } else { no_hint }
 }
 
-pub spec fn Sniffer.marks(self) -> [Bool] { @context.hinted }
+pub spec fn Sniffer.hinted(self) -> [Bool] { @context.hinted }
 
 // If the stream ends here, this is its kind.
-pub spec fn Catalog.gives(self, stream: [u8], kind: Kind?) -> Bool { @gives_with([], stream, kind) }
-
-pub spec fn Catalog.gives_with(self, hinted: [Bool], stream: [u8], kind: Kind?) -> Bool {
+pub spec fn Catalog.gives(self, stream: [u8], kind: Kind?, hinted: [Bool]) -> Bool {
   if kind is none {
     return decision.is_winner(@matchers.value, hinted, none, stream)
   }
@@ -475,34 +472,21 @@ pub spec fn Catalog.gives_with(self, hinted: [Bool], stream: [u8], kind: Kind?) 
 }
 
 // Every stream that starts with the prefix has this kind.
-pub spec fn Catalog.is_final(self, prefix: [u8], kind: Kind?) -> Bool {
-  @is_final_with([], prefix, kind)
-}
-
-pub spec fn Catalog.is_final_with(self, hinted: [Bool], prefix: [u8], kind: Kind?) -> Bool {
+pub spec fn Catalog.is_final(self, prefix: [u8], kind: Kind?, hinted: [Bool]) -> Bool {
   every stream: List<u8> {
-    if appears_at(stream, prefix, 0) { @gives_with(hinted, stream, kind) }
+    if appears_at(stream, prefix, 0) { @gives(stream, kind, hinted) }
   }
 }
 
 // A verdict is final. A need is for bytes that no verdict could do without, and it reaches all the
 // way to where some format that's still in the running has something to check.
-pub spec fn Catalog.is_right(self, answer: Answer<Kind>, prefix: [u8]) -> Bool {
-  @is_right_with([], answer, prefix)
-}
-
-pub spec fn Catalog.is_right_with(
-  self,
-  hinted: [Bool],
-  answer: Answer<Kind>,
-  prefix: [u8],
-) -> Bool {
+pub spec fn Catalog.is_right(self, answer: Answer<Kind>, prefix: [u8], hinted: [Bool]) -> Bool {
   match answer {
-    :matched(kind) => @is_final_with(hinted, prefix, some(kind))
-    :no_match => @is_final_with(hinted, prefix, none)
+    :matched(kind) => @is_final(prefix, some(kind), hinted)
+    :no_match => @is_final(prefix, none, hinted)
     :need(count) => count > 0 and every longer: List<u8> {
       if appears_at(longer, prefix, 0) and longer.size < prefix.size + count {
-        @is_open_with(hinted, longer)
+        @is_open(longer, hinted)
           and decision.waits_for(@matchers.value, hinted, longer, prefix.size + count)
       }
     }
@@ -510,10 +494,8 @@ pub spec fn Catalog.is_right_with(
 }
 
 // No verdict would be right for every stream that starts with the prefix.
-pub spec fn Catalog.is_open(self, prefix: [u8]) -> Bool { @is_open_with([], prefix) }
-
-pub spec fn Catalog.is_open_with(self, hinted: [Bool], prefix: [u8]) -> Bool {
-  every kind: Kind? { not @is_final_with(hinted, prefix, kind) }
+pub spec fn Catalog.is_open(self, prefix: [u8], hinted: [Bool]) -> Bool {
+  every kind: Kind? { not @is_final(prefix, kind, hinted) }
 }
 
 // The format at this position matches the stream.
@@ -530,7 +512,7 @@ pub spec fn Catalog.is_real<Kind: Owned + Equal>(self, overlap: Overlap<Kind>) -
     and identical(@kinds.value.get(winner.index), some(winner.kind))
     and identical(@kinds.value.get(loser.index), some(loser.kind))
     and winner.kind != loser.kind
-    and decision.would_beat(@matchers.value, [], winner.index, loser.index, overlap.example)
+    and decision.would_beat(@matchers.value, no_hint, winner.index, loser.index, overlap.example)
     and @matchers.value.get(winner.index) is some(first)
     and @matchers.value.get(loser.index) is some(second)
     and overlap.is_tie == (first.priority == second.priority)
@@ -586,15 +568,16 @@ spec fn has_one_priority_per_kind<Kind: Owned>(kinds: [Kind], matchers: [Matcher
 
 // The context's hint is for this catalog's kinds, and its scans are true to the prefix.
 spec fn Catalog.can_use(self, context: Context, prefix: [u8]) -> Bool {
-  @marks_whole_kinds(context.hinted) and context.can_be_trusted(@matchers.value, prefix)
+  @hints_whole_kinds(context.hinted) and context.can_be_trusted(@matchers.value, prefix)
 }
 
 // All of a kind's formats are hinted, or none is. Otherwise a kind could be kept waiting for
 // itself.
-spec fn Catalog.marks_whole_kinds(self, hinted: [Bool]) -> Bool {
+spec fn Catalog.hints_whole_kinds(self, hinted: [Bool]) -> Bool {
   every i, a in @kinds.value {
     every j, b in @kinds.value {
-      decision.is_marked(hinted, i) == decision.is_marked(hinted, j) or not identical(a, b)
+      decision.is_of_hinted_kind(hinted, i) == decision.is_of_hinted_kind(hinted, j)
+        or not identical(a, b)
     }
   }
 }

@@ -10,7 +10,7 @@ proof fn gives_the_hinted_kind(
 ) {
   require catalog.is_made_from(formats)
   claim every kind: Int? {
-    catalog.gives_with(catalog.marks(hint), stream, kind)
+    catalog.gives(stream, kind, catalog.hinted(hint))
       == has_hinted_kind(formats, hint, stream, kind)
   }
 
@@ -82,7 +82,7 @@ proof fn origin_is_ahead(
 proof fn has_one_kind(catalog: Catalog<Int>, stream: List<u8>) {
   claim every a: Int? {
     every b: Int? {
-      if catalog.gives(stream, a) and catalog.gives(stream, b) { a == b }
+      if catalog.gives(stream, a, no_hint) and catalog.gives(stream, b, no_hint) { a == b }
     }
   }
 }
@@ -98,7 +98,7 @@ proof fn give_alike(
   require catalog.is_made_from(formats) and spelled_catalog.is_made_from(spelled)
   require spells_out(formats, spelled, origins)
   claim every kind: Int? {
-    catalog.gives(stream, kind) == spelled_catalog.gives(stream, kind)
+    catalog.gives(stream, kind, no_hint) == spelled_catalog.gives(stream, kind, no_hint)
   }
 
   spec found = spelled_catalog.identify(stream)
@@ -112,7 +112,7 @@ proof fn give_alike(
   }
 
   prove has_kind(formats, stream, found)
-  prove catalog.gives(stream, found) and spelled_catalog.gives(stream, found)
+  prove catalog.gives(stream, found, no_hint) and spelled_catalog.gives(stream, found, no_hint)
 }
 
 proof fn give_alike_with_hint(
@@ -127,8 +127,8 @@ proof fn give_alike_with_hint(
   require catalog.is_made_from(formats) and spelled_catalog.is_made_from(spelled)
   require spells_out(formats, spelled, origins)
   claim every kind: Int? {
-    catalog.gives_with(catalog.marks(hint), stream, kind)
-      == spelled_catalog.gives_with(spelled_catalog.marks(hint), stream, kind)
+    catalog.gives(stream, kind, catalog.hinted(hint))
+      == spelled_catalog.gives(stream, kind, spelled_catalog.hinted(hint))
   }
 
   prove hint_wins(formats, hint, stream) == hint_wins(spelled, hint, stream) by {
@@ -151,17 +151,17 @@ proof fn give_alike_with_hint(
 // when.
 proof fn verdicts_agree(
   a: Catalog<Int>,
-  a_marks: [Bool],
+  a_hinted: [Bool],
   b: Catalog<Int>,
-  b_marks: [Bool],
+  b_hinted: [Bool],
   prefix: List<u8>,
   first: Answer<Int>,
   second: Answer<Int>,
 ) {
-  require a.is_right_with(a_marks, first, prefix) and b.is_right_with(b_marks, second, prefix)
+  require a.is_right(first, prefix, a_hinted) and b.is_right(second, prefix, b_hinted)
   require every stream: List<u8> {
     every kind: Int? {
-      a.gives_with(a_marks, stream, kind) == b.gives_with(b_marks, stream, kind)
+      a.gives(stream, kind, a_hinted) == b.gives(stream, kind, b_hinted)
     }
   }
 
