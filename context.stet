@@ -24,9 +24,9 @@ pub inline fn Context.is_hinted(self, index: Size) -> Bool {
   index < @hinted.size and @hinted[index]
 }
 
-// The scan of the format at this position. One that doesn't roam is spared the lookup.
-pub inline fn Context.scan_of(self, matcher: Matcher, index: Size) -> read Scan? {
-  if @scans is some(scans) and matcher.roamer is not none { scans.get(index) } else { none }
+// The scan of the format at this position.
+pub inline fn Context.scan_of(self, index: Size) -> read Scan? {
+  if @scans is some(scans) { scans.get(index) } else { none }
 }
 
 // Brings the scans up to date with a stream that has just grown by a chunk of this size.
@@ -69,6 +69,11 @@ fn extend_scans(matchers: [Matcher], edit scans: Map<Size, Scan>, bytes: [u8]) {
 
 pub spec fn Context.can_be_trusted(self, matchers: [Matcher], prefix: [u8]) -> Bool {
   if @scans is some(scans) { are_true(scans, matchers, prefix) }
+}
+
+// The same of just one format, which is at this position.
+pub spec fn Context.can_be_trusted_for(self, matcher: Matcher, index: Size, prefix: [u8]) -> Bool {
+  if @scans is some(scans) { can_trust(scans.get(index), matcher.roamer, prefix) }
 }
 
 spec fn are_true(scans: Map<Size, Scan>, matchers: [Matcher], prefix: [u8]) -> Bool {

@@ -18,6 +18,11 @@ pub fn Match.outranks(self, other: Match) -> Bool {
   @index < other.index
 }
 
+// The match that the format at this position would be, if it ended here.
+inline fn match_of(matcher: Matcher, index: Size, context: Context, end: Size) -> Match {
+  Match { index, priority: matcher.priority, is_hinted: context.is_hinted(index), end }
+}
+
 // The format that wins if the stream ends after these bytes.
 pub inline fn winner(matchers: [Matcher], context: Context, bytes: [u8]) -> Size? {
   spec hinted = context.hinted
@@ -41,17 +46,12 @@ pub inline fn winner(matchers: [Matcher], context: Context, bytes: [u8]) -> Size
     }
 
     // No match ends before its fixed rules do.
-    at_best = Match {
-      index,
-      priority: matcher.priority,
-      is_hinted: context.is_hinted(index),
-      end: matcher.fixed.size,
+    if best is some(leader) {
+      if leader.outranks(match_of(matcher, index, context, matcher.fixed.size)) { continue }
     }
 
-    if best is some(leader) and leader.outranks(at_best) { continue }
-
-    end = progress.match_end(matcher, bytes, context.scan_of(matcher, index)) else continue
-    found = Match { ..at_best, end }
+    end = progress.match_end(matcher, index, context, bytes) else continue
+    found = match_of(matcher, index, context, end)
     if best is some(leader) and leader.outranks(found) { continue }
     best = found
   }
@@ -116,7 +116,7 @@ pub inline fn next_size(
       if not (is_favored and matcher.priority == matchers[best].priority) { continue }
     }
 
-    next = progress.next_size(matcher, prefix, context.scan_of(matcher, index)) else continue
+    next = progress.next_size(matcher, index, context, prefix) else continue
     soonest = min(next, soonest else next)
   }
 

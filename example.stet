@@ -128,6 +128,7 @@ type Clashes { partners: Set<Size> = Set(), distances: Set<Int> = Set() }
 fn Pair.first_partner(self, place: Size, limit: Int, edit clashes: Clashes) -> Size? {
   proved require @has_partners() and clashes.are_real(self) and @first.places.has(place)
   proved require any stream: List<u8> { @fixed.accepts(stream) and @first.is_at(stream, place) }
+  proved require max(@fixed.size, place + @first.masked.pattern.size) < limit
   claim clashes.are_real(self)
   claim if result is some(b) {
     @partners.has(b) and @meets_at(place, b) and @end_at(place, b) < limit
@@ -148,7 +149,7 @@ fn Pair.first_partner(self, place: Size, limit: Int, edit clashes: Clashes) -> S
       }
     }
 
-    if @end_at(place, partner) >= limit { break }
+    if @second.end_at(partner) >= limit { break }
     if clashes.distances.has(partner - place) or clashes.partners.has(partner) { continue }
     if @first.masked.clashes(place, @second.masked, partner) {
       clashes.distances.add(partner - place)

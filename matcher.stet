@@ -11,7 +11,9 @@ import ./signature { Signature }
 
 pub type Matcher {
   pub readonly priority: Int,
-  pub readonly rules: List<Rule>,
+
+  // Only the claims read the rules as they were declared.
+  pub readonly rules: ProofOnly<List<Rule>>,
 
   // The rules that don't roam, which every place shares.
   pub readonly fixed: Signature,
@@ -69,7 +71,7 @@ fn without_roaming(rules: [Rule], priority: Int) -> Matcher? {
   claim (result is not none) == can_hold(rules)
 
   fixed = try Signature.new(rules)
-  Matcher { priority, rules, fixed, roamer: none }
+  Matcher { priority, rules: proof_only(rules), fixed, roamer: none }
 }
 
 fn with_roaming(rules: [Rule], index: Size, priority: Int) -> Matcher? {
@@ -102,7 +104,7 @@ fn with_roaming(rules: [Rule], index: Size, priority: Int) -> Matcher? {
   prove has_every_place(rules, fixed, masked, places)
   if places.is_empty() { return none }
   prove is_usable_at(rules, fixed, masked, places[0])
-  Matcher { priority, rules, fixed, roamer: Roamer.new(masked, places) }
+  Matcher { priority, rules: proof_only(rules), fixed, roamer: Roamer.new(masked, places) }
 }
 
 // The claims are written in terms of these definitions.

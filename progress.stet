@@ -1,7 +1,9 @@
 // How far a stream's first bytes have got with one format: whether they match it, and if they
-// don't, how many it takes before that could change.
+// don't, how many it takes before that could change. The format's `index` is its position, by which
+// the context knows its scan. That's looked up as late as it can be, since most formats need none.
 part proofs/progress
 
+import ./context { Context }
 import ./matcher { Matcher, is_usable_at }
 import ./overlay { patched }
 import ./roamer { Candidates, Miss, Roamer }
@@ -10,8 +12,8 @@ import ./scan { Scan, can_trust, places_left }
 import ./signature { Rest, prefix_decides, rest_can_follow }
 
 // How many of the bytes it takes to match, or none if they don't.
-pub inline fn match_end(matcher: Matcher, bytes: [u8], scan: read Scan?) -> Size? {
-  proved require can_trust(scan, matcher.roamer, bytes)
+pub inline fn match_end(matcher: Matcher, index: Size, context: Context, bytes: [u8]) -> Size? {
+  proved require context.can_be_trusted_for(matcher, index, bytes)
   claim (result is not none) == matcher.accepts(bytes)
   claim if result is some(end) { end == end_in(matcher.rules, bytes) }
 
@@ -21,7 +23,7 @@ pub inline fn match_end(matcher: Matcher, bytes: [u8], scan: read Scan?) -> Size
     return matcher.fixed.size
   }
 
-  place = try first_place(roamer, bytes, scan)
+  place = try first_place(roamer, bytes, context.scan_of(index))
   proof ends_at_first_place(matcher, roamer, bytes, place)
   max(matcher.fixed.size, roamer.end_at(place))
 }
@@ -40,15 +42,17 @@ fn first_place(roamer: Roamer, bytes: [u8], scan: read Scan?) -> Size? {
 
 // For a prefix that doesn't match, how long the stream has to get before the format could match or
 // be ruled out. It's none if the format is out already.
-pub inline fn next_size(matcher: Matcher, prefix: [u8], scan: read Scan?) -> Size? {
-  proved require not matcher.accepts(prefix) and can_trust(scan, matcher.roamer, prefix)
+pub inline fn next_size(matcher: Matcher, index: Size, context: Context, prefix: [u8]) -> Size? {
+  proved require not matcher.accepts(prefix) and context.can_be_trusted_for(matcher, index, prefix)
   claim if result is some(size) {
     matcher.is_open_until(prefix, size)
   } else {
     not matcher.can_match(prefix)
   }
 
-  if matcher.roamer is some(roamer) { return next_size_by_place(matcher, roamer, prefix, scan) }
+  if matcher.roamer is some(roamer) {
+    return next_size_by_place(matcher, roamer, prefix, context.scan_of(index))
+  }
 
   size = try matcher.fixed.next_size(prefix)
   proof fixed_is_open(matcher, prefix, size)
@@ -86,7 +90,7 @@ data Outlook {
 }
 
 // The least of the candidates' next sizes and the one that earlier places gave.
-fn Outlook.next_size_among(self, candidates: Candidates, so_far: Size?) -> Size? {
+inline fn Outlook.next_size_among(self, candidates: Candidates, so_far: Size?) -> Size? {
   proved require @is_sound() and @roamer.has_candidates(candidates, @prefix)
   proved require if so_far is some(size) {
     @is_due(size) and every place in candidates.places { size <= @end_at(place) }
@@ -124,6 +128,9 @@ fn Outlook.next_size_among(self, candidates: Candidates, so_far: Size?) -> Size?
       :could_be_sooner => if @is_alive(place, candidates.compared, edit miss) {
         soonest = @next_size_at(place)
         proof place_is_due(self, place)
+
+        // Nothing comes sooner than the very next byte.
+        if soonest == @prefix.size + 1 { break }
       }
       :no_sooner => {}
       :nor_any_later_place => break
@@ -139,9 +146,6 @@ type Prospect = could_be_sooner | no_sooner | nor_any_later_place
 
 inline fn Outlook.prospect(self, place: Size, soonest: Size?) -> Prospect {
   size = soonest else return :could_be_sooner
-
-  // Nothing comes sooner than the very next byte.
-  if size == @prefix.size + 1 { return :nor_any_later_place }
 
   // Places where the pattern is whole all wait for the same fixed rules, so one of them will do.
   if @roamer.end_at(place) <= @prefix.size { return :no_sooner }
@@ -164,11 +168,14 @@ inline fn Outlook.is_alive(self, place: Size, compared: Size, edit miss: Miss) -
 }
 
 // The size that takes in the next byte that's looked at with the pattern here, or else the end.
-fn Outlook.next_size_at(self, place: Size) -> Int {
-  var next = max(@matcher.fixed.size, @roamer.end_at(place))
-  if @fixed_look is some(at) { next = min(next, at + 1) }
-  if @roamer.next_look(@prefix.size, place) is some(at) { next = min(next, at + 1) }
-  next
+inline fn Outlook.next_size_at(self, place: Size) -> Int {
+  next = if @fixed_look is some(at) {
+    at + 1
+  } else {
+    max(@matcher.fixed.size, @roamer.end_at(place))
+  }
+
+  if @roamer.next_look(@prefix.size, place) is some(at) { min(next, at + 1) } else { next }
 }
 
 // The claims are written in terms of these definitions.

@@ -423,7 +423,7 @@ fn Catalog.match_in(self, index: Size, example: [u8]) -> Match {
   proved require @matches(index, example)
 
   matcher = @matchers.value[index]
-  end = progress.match_end(matcher, example, none)
+  end = progress.match_end(matcher, index, Context.empty(), example)
     else panic("an example matches both of its formats")
   Match { index, priority: matcher.priority, end }
 }
