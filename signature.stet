@@ -3,8 +3,8 @@ part proofs/signature
 
 import ./field { Field, all_fit, byte_at }
 import ./overlay {
-  can_hold_both, can_overlay, can_overlay_cut, is_placed, passes_a_gap, passes_the_end,
-  patch_keeps_fields, patched,
+  can_hold_both, can_overlay, can_overlay_cut, is_placed, padded, padding_keeps_fields,
+  passes_a_gap, passes_the_end, patch_keeps_fields, patched,
 }
 import ./rule { Masked, Rule, all_hold, are_plain, can_hold, end_of, max_size }
 import ./search

@@ -24,6 +24,16 @@ pub proof fn patch_keeps_fields(fields: [Field], base: [u8], patch: [u8], from: 
   claim all_fit(fields, patched(base, patch, from, to))
 }
 
+// The stream, and then zeros, so that it's long enough for any rule.
+pub spec fn padded(stream: [u8]) -> [u8] { patched(stream, [], 0, 0) }
+
+pub proof fn padding_keeps_fields(fields: [Field], stream: [u8]) {
+  require all_fit(fields, stream)
+  claim all_fit(fields, padded(stream))
+
+  patch_keeps_fields(fields, stream, [], 0, 0)
+}
+
 // Some stream satisfies all of the fields, and has the pattern's bytes before this offset.
 pub spec fn can_overlay_up_to(fields: [Field], masked: Masked, place: Size, to: Int) -> Bool {
   any stream: List<u8> {
@@ -81,7 +91,7 @@ pub proof fn passes_the_end(fields: [Field], masked: Masked, place: Size) {
       can_hold_both(fields, masked, place)
     }
   } by {
-    patch_keeps_fields(fields, base, [], 0, 0)
+    padding_keeps_fields(fields, base)
   }
 }
 

@@ -8,21 +8,6 @@ spec fn is_good_start(fields: [Field], head: [u8]) -> Bool {
   }
 }
 
-// `head`, and then the bytes of `tail` from there up to `size`.
-spec fn spliced(head: [u8], tail: [u8], size: Int) -> [u8] {
-  opaque
-
-  claim result.size == max(head.size, size) and appears_at(result, head, 0)
-  claim every at in head.size..size { byte_at(result, at) == byte_at(tail, at) }
-
-  head + range_list(head.size, max(head.size, size)).map(at => byte_at(tail, at))
-}
-
-proof fn splice_keeps_field(field: Field, head: [u8], tail: [u8], size: Int) {
-  require head.size <= field.offset and field.end() <= size and field.fits(tail)
-  claim field.fits(spliced(head, tail, size))
-}
-
 // A good start can be completed with the rest of any stream that fits.
 pub proof fn good_start_can_match(signature: Signature, head: [u8]) {
   require head.size <= max_size and is_good_start(signature.fields, head)
@@ -31,12 +16,12 @@ pub proof fn good_start_can_match(signature: Signature, head: [u8]) {
   prove every tail: List<u8> {
     if all_fit(signature.fields, tail) { signature.can_match(head) }
   } by {
-    spec whole = spliced(head, tail, signature.size)
+    spec whole = patched(tail, head, 0, head.size)
     prove search.fit_between(signature.fields, 0, head.size, whole)
     prove every field in signature.fields {
       if field.offset >= head.size { field.fits(whole) }
     } by {
-      splice_keeps_field(field, head, tail, signature.size)
+      patch_keeps_fields([field], tail, head, 0, head.size)
     }
   }
 }
@@ -106,10 +91,10 @@ proof fn some_stream_meets(a: Signature, b: Signature, patches: [search.Patch]) 
 
   claim any stream: List<u8> { a.accepts(stream) and b.accepts(stream) }
 
-  spec head = search.laid_out(patches)
-  spec whole = spliced(head, [], max(a.size, b.size))
-  prove search.has_patches(whole, patches)
-  prove a.accepts(whole) and b.accepts(whole)
+  spec short = search.laid_out(patches)
+  padding_keeps_fields(a.fields, short)
+  padding_keeps_fields(b.fields, short)
+  prove a.accepts(padded(short)) and b.accepts(padded(short))
 }
 
 proof fn some_stream_is_long_enough(signature: Signature, masked: Masked, place: Size) {
@@ -121,8 +106,7 @@ proof fn some_stream_is_long_enough(signature: Signature, masked: Masked, place:
   prove every short: List<u8> {
     if all_fit(signature.fields, short) and masked.is_at(short, place) { goal }
   } by {
-    spec whole = patched(short, [], 0, 0)
-    patch_keeps_fields(signature.fields, short, [], 0, 0)
-    prove signature.accepts(whole) and masked.is_at(whole, place)
+    padding_keeps_fields(signature.fields, short)
+    prove signature.accepts(padded(short)) and masked.is_at(padded(short), place)
   }
 }
