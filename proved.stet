@@ -8,6 +8,8 @@ import ./rule {
 }
 import ./sniffer { Answer, BadFormat, Catalog, Format, Overlap, number_at }
 
+// ---- Declaring ----
+
 // A number is read as the parser that gets the bytes next would read it, with std's functions.
 pub proof fn numbers_are_read_as_usual(stream: List<u8>, offset: Int, low: Int, high: Int) {
   claim number_at(offset, :byte, low, high).holds(stream)
@@ -21,6 +23,8 @@ pub proof fn numbers_are_read_as_usual(stream: List<u8>, offset: Int, low: Int, 
   claim number_at(offset, :le32, low, high).holds(stream)
     == (stream.le32(offset) is some(number) and low <= number <= high)
 }
+
+// ---- Answers ----
 
 // Once there's a verdict, it's the kind of the whole stream, whatever comes later.
 pub fn verdict_is_final(catalog: Catalog<Int>, stream: List<u8>, seen: Size) -> Bool {
@@ -51,9 +55,7 @@ pub fn verdict_follows_the_rules(
     every format in formats { not all_hold(format.rules, stream) }
   }
 
-  answer = catalog.peek(prefix)
-
-  answer
+  catalog.peek(prefix)
 }
 
 spec fn is_unbeaten(formats: [Format<Int>], chosen: Format<Int>, stream: [u8]) -> Bool {
@@ -120,59 +122,6 @@ pub proof fn a_fixed_format_has_one_end(
   claim end_in(rules, stream) == end_of(rules)
 
   fixed_rules_end(rules, stream)
-}
-
-// Which declared format, and which of its places, another format was written out for.
-pub data Origin { index: Size, place: Size }
-
-// Each format has been replaced, where it stood, by one for each of its usable places.
-spec fn spells_out(formats: [Format<Int>], spelled: [Format<Int>], origins: [Origin]) -> Bool {
-  origins.size == spelled.size
-    and (every at, origin in origins {
-      formats.get(origin.index) is some(format)
-        and all_allow(format.rules, origin.place)
-        and spelled[at].rules == placed(format.rules, origin.place)
-        and spelled[at].kind == format.kind
-        and spelled[at].priority == format.priority
-        and every earlier in 0..at { origins[earlier].index <= origin.index }
-    })
-    and every index, format in formats {
-      every place: Size {
-        if all_allow(format.rules, place) and can_hold(placed(format.rules, place)) {
-          any at, origin in origins {
-            origin.index == index and spelled[at].rules == placed(format.rules, place)
-          }
-        }
-      }
-    }
-}
-
-// A roaming rule gives every stream the same verdict, at the same byte, as a format for each place.
-pub fn roaming_is_a_format_per_place(
-  formats: [Format<Int>],
-  catalog: Catalog<Int>,
-  spelled: [Format<Int>],
-  spelled_catalog: Catalog<Int>,
-  origins: [Origin],
-  stream: List<u8>,
-) -> Bool {
-  proved require catalog.is_made_from(formats) and spelled_catalog.is_made_from(spelled)
-  proved require spells_out(formats, spelled, origins)
-  claim result
-
-  prove every input: List<u8> {
-    every kind: Int? {
-      catalog.gives(input, kind, no_hint) == spelled_catalog.gives(input, kind, no_hint)
-    }
-  } by {
-    give_alike(formats, catalog, spelled, spelled_catalog, origins, input)
-  }
-
-  (answer, other) = (catalog.peek(stream), spelled_catalog.peek(stream))
-  proof verdicts_agree(catalog, no_hint, spelled_catalog, no_hint, stream, answer, other)
-  proof has_one_kind(catalog, stream)
-  catalog.identify(stream) == spelled_catalog.identify(stream)
-    and (answer == other or (answer is :need(_) and other is :need(_)))
 }
 
 // Until all of the bytes that were asked for have come, any verdict could turn out to be wrong.
@@ -243,6 +192,63 @@ pub fn no_input_is_lost(catalog: Catalog<Int>, chunks: [List<u8>]) -> Bool {
   sniffed = stream.finish()
   sniffed.bytes == sent and sniffed.kind == catalog.identify(sent)
 }
+
+// ---- Roaming ----
+
+// Which declared format, and which of its places, another format was written out for.
+pub data Origin { index: Size, place: Size }
+
+// Each format has been replaced, where it stood, by one for each of its usable places.
+spec fn spells_out(formats: [Format<Int>], spelled: [Format<Int>], origins: [Origin]) -> Bool {
+  origins.size == spelled.size
+    and (every at, origin in origins {
+      formats.get(origin.index) is some(format)
+        and all_allow(format.rules, origin.place)
+        and spelled[at].rules == placed(format.rules, origin.place)
+        and spelled[at].kind == format.kind
+        and spelled[at].priority == format.priority
+        and every earlier in 0..at { origins[earlier].index <= origin.index }
+    })
+    and every index, format in formats {
+      every place: Size {
+        if all_allow(format.rules, place) and can_hold(placed(format.rules, place)) {
+          any at, origin in origins {
+            origin.index == index and spelled[at].rules == placed(format.rules, place)
+          }
+        }
+      }
+    }
+}
+
+// A roaming rule gives every stream the same verdict, at the same byte, as a format for each place.
+pub fn roaming_is_a_format_per_place(
+  formats: [Format<Int>],
+  catalog: Catalog<Int>,
+  spelled: [Format<Int>],
+  spelled_catalog: Catalog<Int>,
+  origins: [Origin],
+  stream: List<u8>,
+) -> Bool {
+  proved require catalog.is_made_from(formats) and spelled_catalog.is_made_from(spelled)
+  proved require spells_out(formats, spelled, origins)
+  claim result
+
+  prove every input: List<u8> {
+    every kind: Int? {
+      catalog.gives(input, kind, no_hint) == spelled_catalog.gives(input, kind, no_hint)
+    }
+  } by {
+    give_alike(formats, catalog, spelled, spelled_catalog, origins, input)
+  }
+
+  (answer, other) = (catalog.peek(stream), spelled_catalog.peek(stream))
+  proof verdicts_agree(catalog, no_hint, spelled_catalog, no_hint, stream, answer, other)
+  proof has_one_kind(catalog, stream)
+  catalog.identify(stream) == spelled_catalog.identify(stream)
+    and (answer == other or (answer is :need(_) and other is :need(_)))
+}
+
+// ---- Hints ----
 
 // Bytes that match the hinted kind, and nothing of a higher priority, are of the hinted kind. All
 // other bytes are of the kind that they have with no hint.
@@ -424,6 +430,8 @@ pub fn no_hinted_input_is_lost(catalog: Catalog<Int>, hint: Int?, chunks: [List<
   sniffed.bytes == sent and sniffed.kind == catalog.identify_with_hint(sent, hint)
 }
 
+// ---- Auditing ----
+
 // An example satisfies every rule of both formats.
 pub fn examples_are_real(formats: [Format<Int>], catalog: Catalog<Int>) -> List<Overlap<Int>> {
   proved require catalog.is_made_from(formats)
@@ -494,6 +502,8 @@ pub fn no_overlap_is_missed(
     pair == (a, b) or pair == (b, a)
   })
 }
+
+// ---- Every call, for several sorts of kind ----
 
 // A generic function is only proved for the kinds that it's called with, and a user's release
 // proves it again for theirs. So these calls also find a claim that would stop such a release.
