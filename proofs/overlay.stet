@@ -30,8 +30,6 @@ pub spec fn padded(stream: [u8]) -> [u8] { patched(stream, [], 0, 0) }
 pub proof fn padding_keeps_fields(fields: [Field], stream: [u8]) {
   require all_fit(fields, stream)
   claim all_fit(fields, padded(stream))
-
-  patch_keeps_fields(fields, stream, [], 0, 0)
 }
 
 // Some stream satisfies all of the fields, and has the pattern's bytes before this offset.

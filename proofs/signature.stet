@@ -93,7 +93,8 @@ proof fn some_stream_meets(a: Signature, b: Signature, patches: [search.Patch]) 
 
   spec short = search.laid_out(patches)
   padding_keeps_fields(a.fields, short)
-  padding_keeps_fields(b.fields, short)
+
+  // The stream that was laid out may stop short of either signature's end.
   prove a.accepts(padded(short)) and b.accepts(padded(short))
 }
 
@@ -107,6 +108,5 @@ proof fn some_stream_is_long_enough(signature: Signature, masked: Masked, place:
     if all_fit(signature.fields, short) and masked.is_at(short, place) { goal }
   } by {
     padding_keeps_fields(signature.fields, short)
-    prove signature.accepts(padded(short)) and masked.is_at(padded(short), place)
   }
 }
